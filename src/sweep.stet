@@ -1,0 +1,51 @@
+// A frequency sweep: one material's stiffness across frequencies, at one temperature.
+import server/store
+
+pub const min_points = 5
+
+// A distance or a position on a log10 axis. It's exact, so that shifts add up without rounding and
+// the rule about shared points has one answer.
+pub type Decades = Decimal(9)
+
+// This holds the log10 of any positive F64.
+pub type Logarithm = Decades where -400 <= it <= 400
+
+pub type Degrees = Decimal(3)
+pub type Celsius = Degrees where -273.15 < it <= 10_000
+
+pub data Point { log_frequency: Logarithm, log_modulus: Logarithm }
+
+// Returns none unless both numbers are positive and finite.
+pub fn Point.measured(frequency: F64, modulus: F64) -> Point? {
+  Point { log_frequency: try logarithm(frequency), log_modulus: try logarithm(modulus) }
+}
+
+fn logarithm(value: F64) -> Logarithm? {
+  Logarithm.of(try Decades.from_float(value.log10(), :half_even))
+}
+
+pub type Sweep { pub readonly temperature: Celsius, pub readonly points: List<Point> }
+  claim @points.size >= 5
+  claim every i in 1..@points.size { @points[i - 1].log_frequency < @points[i].log_frequency }
+
+pub Sweep is store.Row
+
+pub type BadPoints = too_few | repeated_frequency
+
+// The points may come in any order, since many instruments sweep downward.
+pub fn Sweep.new(temperature: Celsius, points: [Point]) -> Sweep {
+  claim (fails BadPoints.too_few) == (points.size < 5)
+  claim if succeeds { result.temperature == temperature and is_permutation(result.points, points) }
+
+  if points.size < min_points { fail BadPoints.too_few }
+  sorted = points.sorted_by(point => point.log_frequency)
+  for i in 1..sorted.size {
+    if sorted[i - 1].log_frequency == sorted[i].log_frequency { fail BadPoints.repeated_frequency }
+  }
+
+  Sweep { temperature, points: sorted }
+}
+
+pub fn Sweep.lowest_frequency(self) -> Logarithm { @points[0].log_frequency }
+
+pub fn Sweep.highest_frequency(self) -> Logarithm { @points[@points.size - 1].log_frequency }

@@ -1,0 +1,67 @@
+const five_rows = "frequency,modulus\n1,10\n10,100\n100,1e3\n1000,1e4\n1e4,2e4\n"
+
+fn refusal(text: Str) -> Text {
+  _ = parse(25, text) catch e { return e.public_message() }
+  "accepted"
+}
+
+test "a file's points are kept as logarithms" {
+  parsed = parse(25, five_rows)
+  expect parsed.temperature == 25
+  expect parsed.points.map(point => "{point.log_frequency.to_int(:down)}").join(" ") == "0 1 2 3 4"
+  expect parsed.points[4] == Point { log_frequency: 4, log_modulus: 4.301029996 }
+}
+
+test "an instrument's export reads the same as a plain file" {
+  separator = each(",", ";", "\t")
+  rows = [
+    "\u{feff}Point| Modulus |FREQUENCY",
+    "1|2.0E+04| 10000",
+    "2|10000|1000",
+    "3|1000|100.0",
+    "",
+    "4|100|10",
+    "5|10|1",
+    "||",
+  ]
+
+  expect parse(25, rows.join("\r\n").replace("|", separator)) == parse(25, five_rows)
+}
+
+test "a column that isn't used may be in another encoding" {
+  latin_1: [u8] = [0xb0, 'C', ',']
+  file = concat([latin_1, five_rows.trim().replace("\n", "\n25,")])
+  expect parse(25, file) == parse(25, five_rows)
+}
+
+test "fewer than five points are refused" {
+  count = each(0..5)
+  text = five_rows.lines()[..=count].join("\n")
+  expect refusal(text) == "a sweep needs at least 5 points, and this has {count}"
+}
+
+test "a frequency can't be counted twice" {
+  expect refusal(five_rows + "1.0e1,7\n") == "two rows have the same frequency"
+}
+
+test "a value with no logarithm is refused by its line" {
+  bad = each("0", "-1", "nan", "inf", "1e999", "1e-999", "", "soft")
+  row = each("{bad},5", "5,{bad}")
+  expect refusal(five_rows + row) == "line 7: frequency and modulus have to be positive numbers"
+}
+
+test "the smallest and largest floats are read" {
+  expect refusal(five_rows + "5e-324,1.7e308\n1.7e308,5e-324") == "accepted"
+}
+
+test "a file needs its header and whole rows" {
+  text = each("", "1,10\n2,20\n3,30\n4,40\n5,50\n6,60\n", "frequency,stiffness\n")
+  expect refusal(text) == "the first row has to name the columns frequency and modulus"
+  expect refusal(five_rows + "7\n").starts_with("line 7: ")
+}
+
+test "a sweep has at most 1,000 points" {
+  rows = List.filled_by(1_001, i => "{i + 1},5\n")
+  expect refusal("frequency,modulus\n" + rows[..1_000].join("")) == "accepted"
+  expect refusal("frequency,modulus\n" + rows.join("")) == "a sweep may have at most 1000 points"
+}
