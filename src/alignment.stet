@@ -1,0 +1,133 @@
+// Slides one sweep along the log-frequency axis until it agrees with another.
+//
+// Each sweep is taken as straight lines between its points, on log-log axes. The best shift has the
+// least mean squared gap in log modulus over the frequencies that the two then share. That mean is
+// an integral and not a sum over points, so it doesn't jump as a point enters the shared range.
+import ./minimum { Sloped, constant }
+import ./sweep { Decades, Sweep }
+
+const min_shared_points = 3
+
+// No two log frequencies are further apart than this.
+pub type PairShift = Decades where -800 <= it <= 800
+
+// `residual` is the root mean square of the gap that's left, in decades of modulus.
+pub data Alignment { log_shift: PairShift, residual: F64 }
+
+pub table Mismatch      | explanation: Literal {
+  no_common_modulus     | "their curves never overlap"
+  too_few_shared_points | "where they agree best, they share fewer than three points of each"
+  flat                  | "a curve is flat, so no one shift fits best"
+}
+
+// Whether the log-frequency ranges share three points of each sweep, once `b` is moved by `shift`.
+pub spec fn share_three_points(a: Sweep, b: Sweep, shift: Int) -> Bool {
+  count_within(a, b, shift) >= 3 and count_within(b, a, -shift) >= 3
+}
+
+spec fn count_within(counted: Sweep, other: Sweep, shift: Int) -> Int {
+  first = other.points[0].log_frequency.units + shift
+  last = other.points[other.points.size - 1].log_frequency.units + shift
+  counted.points.count(point => first <= point.log_frequency.units <= last)
+}
+
+// Whether every modulus of `a` is below every modulus of `b`.
+pub spec fn is_wholly_softer(a: Sweep, b: Sweep) -> Bool {
+  every soft in a.points {
+    every stiff in b.points { soft.log_modulus < stiff.log_modulus }
+  }
+}
+
+// Returns what to add to `moving`'s log frequencies, or fails with a Mismatch.
+pub fn align(fixed: Sweep, moving: Sweep) -> Alignment {
+  claim if succeeds { share_three_points(fixed, moving, result.log_shift.units) }
+  claim (fails Mismatch.no_common_modulus)
+    == (is_wholly_softer(fixed, moving) or is_wholly_softer(moving, fixed))
+
+  if stays_below(fixed, moving) or stays_below(moving, fixed) { fail Mismatch.no_common_modulus }
+  if is_flat(fixed) or is_flat(moving) { fail Mismatch.flat }
+
+  (fixed_curve, moving_curve) = (curve_of(fixed), curve_of(moving))
+  log_shift = best_shift(fixed_curve, moving_curve)
+  fixed_shared = points_within(fixed, moving, log_shift)
+  moving_shared = points_within(moving, fixed, -log_shift)
+  if min(fixed_shared, moving_shared) < min_shared_points { fail Mismatch.too_few_shared_points }
+
+  misfit = mean_squared_gap(fixed_curve, moving_curve, constant(F64(log_shift)))
+  Alignment { log_shift, residual: misfit.v.sqrt() }
+}
+
+fn stays_below(soft: Sweep, stiff: Sweep) -> Bool {
+  top = soft.points.map(point => point.log_modulus).max() else panic("a sweep has points")
+  stiff.points.all(point => top < point.log_modulus)
+}
+
+fn is_flat(measured: Sweep) -> Bool {
+  measured.points.all(point => point.log_modulus == measured.points[0].log_modulus)
+}
+
+// How many points of `own` lie in `other`'s range, once `other` is moved by `shift`.
+fn points_within(own: Sweep, other: Sweep, shift: Decades) -> Size {
+  (low, high) = (other.lowest_frequency() + shift, other.highest_frequency() + shift)
+  own.points.count(point => low <= point.log_frequency <= high)
+}
+
+// A point as floats: x is its log frequency, and y its log modulus.
+data Knot { x: F64, y: F64 }
+
+fn curve_of(measured: Sweep) -> List<Knot> {
+  measured.points.map(point => Knot { x: F64(point.log_frequency), y: F64(point.log_modulus) })
+}
+
+// The search goes on until only two points of a curve reach the other, which is past what the rule
+// allows. If it stopped at three, curves that agree only further apart would be held at that limit,
+// and accepted with the wrong shift.
+fn best_shift(fixed: [Knot], moving: [Knot]) -> PairShift {
+  found = minimum.find(
+    -furthest_shift(moving, fixed),
+    furthest_shift(fixed, moving),
+    shift => mean_squared_gap(fixed, moving, shift),
+  )
+
+  rounded = Decades.from_float(found, :half_even) else panic("the search stays in its range")
+  PairShift.of(rounded) else panic("the search stays in its range")
+}
+
+// How far `moving` can go up before under two points of either curve reach the other's end.
+fn furthest_shift(fixed: [Knot], moving: [Knot]) -> F64 {
+  min(fixed[fixed.size - 1].x - moving[1].x, fixed[fixed.size - 2].x - moving[0].x)
+}
+
+// The ranges have to overlap at this shift. Between one knot of either curve and the next, the gap
+// is a straight line, whose square has an exact integral.
+fn mean_squared_gap(fixed: [Knot], moving: [Knot], shift: Sloped) -> Sloped {
+  // These are the first knots after the start of the shared range.
+  var i = max(1, fixed.partition_point(knot => knot.x <= moving[0].x + shift.v))
+  var j = max(1, moving.partition_point(knot => knot.x + shift.v <= fixed[0].x))
+
+  start = if fixed[0].x < moving[0].x + shift.v {
+    shift + moving[0].x
+  } else {
+    constant(fixed[0].x)
+  }
+
+  var x = start, gap = height(fixed, i, start) - height(moving, j, start - shift)
+  var area = constant(0.0)
+  while i < fixed.size and j < moving.size {
+    is_fixed_next = fixed[i].x < moving[j].x + shift.v
+    next_x = if is_fixed_next { constant(fixed[i].x) } else { shift + moving[j].x }
+    next_gap = height(fixed, i, next_x) - height(moving, j, next_x - shift)
+    area += (next_x - x) * (gap * gap + gap * next_gap + next_gap * next_gap)
+    x = next_x
+    gap = next_gap
+    if is_fixed_next { i += 1 } else { j += 1 }
+  }
+
+  area / ((x - start) * 3.0)
+}
+
+// The height at `x` of the line that ends at this knot.
+fn height(curve: [Knot], knot: Int, x: Sloped) -> Sloped {
+  (from, to) = (curve[knot - 1], curve[knot])
+  (x - from.x) * ((to.y - from.y) / (to.x - from.x)) + from.y
+}

@@ -1,0 +1,122 @@
+import random
+import ./sweep { Point }
+import ./polymer { measure, sweep_of, true_shift }
+
+// A sweep with these log moduli, a decade apart from 1 Hz.
+fn stepped(moduli: [F64]) -> Sweep {
+  sweep_of(25, List.filled_by(moduli.size, i => (F64(i), moduli[i])))
+}
+
+fn ramp(from: F64) -> Sweep { stepped(List.filled_by(5, i => from + F64(i))) }
+
+test "a shifted copy is slid back exactly" {
+  shift: PairShift = each(-2, -1.25, 0, 0.000000001, 0.3, 2)
+  found = align(ramp(0.0), ramp(F64(shift)))
+  expect found.log_shift == shift and found.residual < 1e-12
+}
+
+test "a pair that agrees just past three shared points isn't pulled back to fit" {
+  shift = each(2.000001, 2.5, 3.0, 3.5, 4.0) * each(-1.0, 1.0)
+  expect align(ramp(0.0), ramp(shift)) fails :too_few_shared_points
+}
+
+test "three points of each sweep are needed, and not just of the denser one" {
+  dense = sweep_of(25, List.filled_by(20, i => (F64(i) / 10.0, 0.55 + F64(i) / 10.0)))
+  expect align(ramp(0.0), dense) fails :too_few_shared_points
+  expect align(dense, ramp(0.0)) fails :too_few_shared_points
+}
+
+test "curves with no modulus in common are refused, though their frequencies are the same" {
+  expect align(ramp(0.0), ramp(each(-4.001, 4.001, 50.0))) fails :no_common_modulus
+}
+
+test "a flat curve has no best shift" {
+  level = stepped([2.0; 5])
+  expect align(level, level) fails :flat
+  expect align(ramp(0.0), level) fails :flat
+  expect align(
+    stepped([0.0, 2.0, 2.0, 2.0, 2.0, 2.0]),
+    stepped([2.0, 2.0, 2.0, 2.0, 2.0, 9.0]),
+  ) fails _
+}
+
+test "a falling curve and a peak are aligned too" {
+  falling = align(stepped([9.0, 7.0, 6.0, 3.0, 2.0]), stepped([7.0, 6.0, 3.0, 2.0, 0.0]))
+  peaked = align(stepped([1.0, 2.0, 4.0, 3.0, 1.0]), stepped([0.0, 1.0, 2.0, 4.0, 3.0]))
+  expect falling.log_shift == 1 and peaked.log_shift == -1
+}
+
+test "the residual is the root mean square gap" {
+  // The gap zigzags between -0.1 and 0.1, which no shift can take out.
+  found = align(ramp(0.0), stepped([0.1, 0.9, 2.1, 2.9, 4.1]))
+  expect found.residual.is_near(0.1 / (3.0).sqrt(), 0.001)
+}
+
+fn noisy(temperature: sweep.Celsius, edit rng: random.Rng) -> Sweep {
+  var logs = polymer.readings(temperature)
+  for edit reading in logs { reading.1 += (rng.float() - 0.5) * 0.01 }
+  sweep_of(temperature, logs)
+}
+
+test "a polymer's true shift is found through 1% of noise" (seed: u32) {
+  var rng = random.new(seed)
+  colder = sweep.Celsius(5 + rng.below(40))
+  found = align(noisy(colder, edit rng), noisy(colder + 10, edit rng))
+  truth = true_shift(F64(colder) + 10.0) - true_shift(F64(colder))
+  expect (F64(found.log_shift) - truth).abs() < 0.03 and found.residual < 0.006
+}
+
+// A slow model of the residual, which samples the shared range.
+fn sampled_residual(a: Sweep, b: Sweep, shift: F64) -> F64 {
+  low = max(F64(a.points[0].log_frequency), F64(b.points[0].log_frequency) + shift)
+  high = min(F64(a.highest_frequency()), F64(b.highest_frequency()) + shift)
+  var total = 0.0
+  for i in 0..400 {
+    x = low + (high - low) * (F64(i) + 0.5) / 400.0
+    total += (interpolate(a, x) - interpolate(b, x - shift)).powi(2)
+  }
+
+  (total / 400.0).sqrt()
+}
+
+fn interpolate(measured: Sweep, x: F64) -> F64 {
+  at = measured.points.find_where(point => F64(point.log_frequency) > x) else panic("x is inside")
+  (left, right) = (measured.points[at - 1], measured.points[at])
+  share = (x - F64(left.log_frequency)) / F64(right.log_frequency - left.log_frequency)
+  F64(left.log_modulus) * (1.0 - share) + F64(right.log_modulus) * share
+}
+
+// A rising curve on uneven frequencies.
+fn uneven(edit rng: random.Rng) -> Sweep {
+  var logs: List<(F64, F64)> = [(rng.float(), rng.float())]
+  for i in 0..8 + rng.below(6) {
+    logs.push((logs[i].0 + 0.2 + rng.float() * 0.4, logs[i].1 + 0.1 + rng.float() * 0.4))
+  }
+
+  sweep_of(25, logs)
+}
+
+fn expect_best_by_model(seed: u32) {
+  var rng = random.new(seed)
+  (a, b) = (uneven(edit rng), uneven(edit rng))
+  found = align(a, b)
+  shift = F64(found.log_shift)
+  residual = sampled_residual(a, b, shift)
+  expect (found.residual - residual).abs() < 1e-4
+  for offset in [-0.5, -0.1, -0.01, 0.01, 0.1, 0.5] {
+    expect sampled_residual(a, b, shift + offset) > residual
+  }
+
+  expect (align(b, a).log_shift + found.log_shift).abs() <= 0.000001
+}
+
+test "no other shift agrees better, by a slow model" (seed: u32) { expect_best_by_model(seed) }
+
+test "the better of two dips a hundredth of a decade apart is found" { expect_best_by_model(2561) }
+
+// The generated points reach the ends of their ranges, and come a billionth of a decade apart.
+test "any two sweeps are refused or get a finite residual" (a: [Point; 6], b: [Point; 5]) {
+  (fixed, moving) = (Sweep(0, a), Sweep(1, b)) catch _ { return }
+  found = align(fixed, moving) catch _ { return }
+  expect found.residual.is_finite()
+}
