@@ -1,0 +1,68 @@
+import ./polymer { measure, sweep_of }
+
+const temperatures: List<Celsius> = [-5, 5, 15, 25, 40, 60, 80]
+
+// A straight line that's at log modulus `from` at 1 Hz.
+fn ramp(temperature: Celsius, from: F64) -> Sweep {
+  sweep_of(temperature, List.filled_by(5, i => (F64(i), from + F64(i))))
+}
+
+test "pairwise shifts are chained to the reference from both sides" {
+  curve = build([ramp(0, 9.0), ramp(10, 7.0), ramp(20, 5.5), ramp(30, 4.5), ramp(40, 4.25)], 20)
+  shifts: List<Decades> = [3.5, 1.5, 0, -1, -1.25]
+  expect curve.placed.map(each => each.log_shift) == shifts
+
+  links = curve.placed.filter_map(each => each.link)
+  expect links.map(link => (F64(link.neighbor), F64(link.log_shift)))
+    == [(10.0, 2.0), (20.0, 1.5), (20.0, -1.0), (30.0, -0.25)]
+}
+
+test "a polymer's shifts, constants and curve are recovered" {
+  curve = build(temperatures.map(measure), 25)
+  for each in curve.placed {
+    expect (F64(each.log_shift) - polymer.true_shift(F64(each.sweep.temperature))).abs() < 0.001
+    expect curve.wlf_residual(each) is some(residual) and residual.abs() < 0.001
+  }
+
+  expect curve.wlf is :fitted(found)
+    and (found.c1 - polymer.c1).abs() < 0.01
+    and (found.c2 - polymer.c2).abs() < 0.1
+
+  points = curve.points()
+  expect points.size == 7 * 16 and points.map(point => point.log_frequency).is_sorted()
+  for point in points {
+    expect (F64(point.log_modulus) - polymer.log_modulus(F64(point.log_frequency))).abs() < 0.001
+  }
+}
+
+test "another reference moves the whole curve by one amount" {
+  at = each(0..7)
+  sweeps = temperatures.map(measure)
+  (usual, other) = (build(sweeps, 25), build(sweeps, temperatures[at]))
+  for i, each in other.placed {
+    expect each.log_shift == usual.placed[i].log_shift - usual.placed[at].log_shift
+  }
+
+  // The equation's pole is a fact about the material.
+  expect other.wlf is :fitted(found) and (F64(temperatures[at]) - found.c2 + 76.6).abs() < 0.1
+}
+
+test "every gap is named by its two temperatures" {
+  sweeps = [ramp(0, 20.0), ramp(10, 9.0), ramp(20, 8.0), ramp(30, 5.0)]
+  expect build(sweeps, each(0, 10, 20, 30)) fails Refusal.gaps([
+    Gap { colder: 0, warmer: 10, reason: :no_common_modulus },
+    Gap { colder: 20, warmer: 30, reason: :too_few_shared_points },
+  ])
+}
+
+test "the reference has to be one of the temperatures" {
+  expect build([], 25) fails :unknown_reference
+  expect build([measure(20), measure(30)], 25) fails :unknown_reference
+}
+
+test "one or two sweeps make a curve with no WLF constants" {
+  count = each(1, 2)
+  curve = build(temperatures[..count].map(measure), -5)
+  expect curve.points().size == 16 * count and curve.wlf == :unfitted(:too_few_temperatures)
+  expect curve.wlf_residual(curve.placed[0]) is none
+}
