@@ -27,22 +27,121 @@ pub data Gap { colder: Celsius, warmer: Celsius, reason: Mismatch }
 
 pub type Refusal = unknown_reference | gaps(List<Gap>)
 
+// Whether `placed` is shifted by its own link plus its neighbor's shift.
+spec fn hangs_from(placed: Placed, neighbor: Placed) -> Bool {
+  placed.link is some(link)
+    and link.neighbor == neighbor.sweep.temperature
+    and placed.log_shift.units == neighbor.log_shift.units + link.log_shift.units
+}
+
+spec fn can_join(colder: Sweep, warmer: Sweep) -> Bool { alignment.align(colder, warmer) succeeds }
+
+spec fn is_between(gap: Gap, colder: Sweep, warmer: Sweep) -> Bool {
+  gap.colder == colder.temperature and gap.warmer == warmer.temperature
+}
+
+// Whether `gaps` has each adjacent pair that can't be joined, and no other.
+spec fn names_every_gap(gaps: [Gap], sweeps: [Sweep]) -> Bool {
+  (every i in 1..sweeps.size {
+    can_join(sweeps[i - 1], sweeps[i])
+      or any gap in gaps { is_between(gap, sweeps[i - 1], sweeps[i]) }
+  })
+    and every gap in gaps {
+      any i in 1..sweeps.size {
+        is_between(gap, sweeps[i - 1], sweeps[i]) and not can_join(sweeps[i - 1], sweeps[i])
+      }
+    }
+}
+
 // Fails with a Refusal. It lists every gap, so that one more round of measurements can fill them.
 pub fn build(sweeps: [Sweep], reference: Celsius) -> MasterCurve {
-  require every i in 1..sweeps.size { sweeps[i - 1].temperature < sweeps[i].temperature }
+  require every j in 0..sweeps.size {
+    every i in 0..j { sweeps[i].temperature < sweeps[j].temperature }
+  }
+
+  claim if succeeds {
+    result.reference == reference and result.placed.map(each => each.sweep) == sweeps
+  }
+
+  // The reference's shift is exactly zero.
+  claim if succeeds {
+    every each in result.placed {
+      if each.sweep.temperature == reference { each.log_shift == 0 and each.link is none }
+    }
+  }
+
+  // Every other shift is its neighbor's plus their pairwise shift, so it's the sum of the pairwise
+  // shifts that lead to it.
+  claim if succeeds {
+    every i in 1..sweeps.size {
+      if sweeps[i].temperature > reference {
+        hangs_from(result.placed[i], result.placed[i - 1])
+      } else {
+        hangs_from(result.placed[i - 1], result.placed[i])
+      }
+    }
+  }
+
+  // Adjacent sweeps end up exactly as far apart as aligning them said.
+  claim if succeeds {
+    every i in 1..sweeps.size {
+      result.placed[i].log_shift.units - result.placed[i - 1].log_shift.units
+        == alignment.align(sweeps[i - 1], sweeps[i]).log_shift.units
+    }
+  }
+
+  // The finished curve has no hole, and no joint that rests on a point or two.
+  claim if succeeds {
+    every i in 1..sweeps.size {
+      alignment.share_three_points(
+        sweeps[i - 1],
+        sweeps[i],
+        result.placed[i].log_shift.units - result.placed[i - 1].log_shift.units,
+      )
+    }
+  }
+
+  claim (fails Refusal.unknown_reference) == not sweeps.any(each => each.temperature == reference)
+  claim if fails Refusal.gaps(gaps) { not gaps.is_empty() and names_every_gap(gaps, sweeps) }
 
   reference_at =
     sweeps.find_where(each => each.temperature == reference) else fail Refusal.unknown_reference
   pairs = align_neighbors(sweeps)
-  placed = List.filled_by(sweeps.size, at => place(sweeps, pairs, reference_at, at))
+  shifts = chain(pairs, reference_at)
+  placed = List.filled_by(sweeps.size, at => Placed {
+    sweep: sweeps[at],
+    log_shift: shifts[at],
+    link: link_of(sweeps, pairs, reference_at, at),
+  })
+
   MasterCurve { reference, placed, wlf: fit_wlf(placed, reference) }
 }
 
 // Item i is the shift of sweep i + 1 against sweep i. A pair is always aligned that way round, so
 // that another reference moves the master curve without changing its shape.
 fn align_neighbors(sweeps: [Sweep]) -> List<Alignment> {
+  claim if fails {
+    fails Refusal.gaps(gaps) and not gaps.is_empty() and names_every_gap(gaps, sweeps)
+  }
+
+  claim if succeeds {
+    every i in 1..sweeps.size {
+      i <= result.size
+        and result[i - 1].log_shift == alignment.align(sweeps[i - 1], sweeps[i]).log_shift
+        and alignment.share_three_points(sweeps[i - 1], sweeps[i], result[i - 1].log_shift.units)
+    }
+  }
+
   var pairs = List<Alignment>(), gaps = List<Gap>()
   for i in 1..sweeps.size {
+    invariant pairs.size + gaps.size == i - 1
+    invariant if gaps.is_empty() {
+      every k in 1..i {
+        pairs[k - 1].log_shift == alignment.align(sweeps[k - 1], sweeps[k]).log_shift
+          and alignment.share_three_points(sweeps[k - 1], sweeps[k], pairs[k - 1].log_shift.units)
+      }
+    }
+
     (colder, warmer) = (sweeps[i - 1], sweeps[i])
     pair = alignment.align(colder, warmer) catch reason {
       gaps.push(Gap { colder: colder.temperature, warmer: warmer.temperature, reason })
@@ -56,23 +155,41 @@ fn align_neighbors(sweeps: [Sweep]) -> List<Alignment> {
   pairs
 }
 
-fn place(sweeps: [Sweep], pairs: [Alignment], reference_at: Size, at: Size) -> Placed {
-  if at == reference_at {
-    return Placed { sweep: sweeps[at], log_shift: 0, link: none }
+// Returns each sweep's shift. It starts from the coldest, which is as far from the reference as the
+// pairs between them add up to.
+fn chain(pairs: [Alignment], reference_at: Size) -> List<Decades> {
+  require reference_at <= pairs.size
+  claim result.size == pairs.size + 1 and result[reference_at] == 0
+  claim every i in 1..result.size {
+    result[i].units - result[i - 1].units == pairs[i - 1].log_shift.units
   }
 
-  if at > reference_at {
-    Alignment { log_shift, residual } = pairs[at - 1]
-    link = Link { neighbor: sweeps[at - 1].temperature, log_shift, residual }
-    Placed { sweep: sweeps[at], log_shift: total_shift(pairs[reference_at..at]), link }
-  } else {
-    Alignment { log_shift, residual } = pairs[at]
-    link = Link { neighbor: sweeps[at + 1].temperature, log_shift: -log_shift, residual }
-    Placed { sweep: sweeps[at], log_shift: -total_shift(pairs[at..reference_at]), link }
+  var shifts: List<Decades> = [-pairs[..reference_at].sum(pair => pair.log_shift)]
+  for i, pair in pairs {
+    invariant shifts.size == i + 1
+    invariant every k in 0..=i {
+      shifts[k].units == total_units(pairs[..k]) - total_units(pairs[..reference_at])
+    }
+
+    shifts.push(shifts[i] + pair.log_shift)
   }
+
+  shifts
 }
 
-fn total_shift(pairs: [Alignment]) -> Decades { pairs.sum(pair => pair.log_shift) }
+spec fn total_units(pairs: [Alignment]) -> Int { pairs.sum(pair => pair.log_shift.units) }
+
+fn link_of(sweeps: [Sweep], pairs: [Alignment], reference_at: Size, at: Size) -> Link? {
+  if at > reference_at {
+    Alignment { log_shift, residual } = pairs[at - 1]
+    Link { neighbor: sweeps[at - 1].temperature, log_shift, residual }
+  } else if at < reference_at {
+    Alignment { log_shift, residual } = pairs[at]
+    Link { neighbor: sweeps[at + 1].temperature, log_shift: -log_shift, residual }
+  } else {
+    none
+  }
+}
 
 fn fit_wlf(placed: [Placed], reference: Celsius) -> WlfOutcome {
   others =
@@ -95,6 +212,17 @@ pub data ReducedPoint { log_frequency: Decades, log_modulus: Logarithm, temperat
 
 // Every point of every sweep, from the lowest reduced frequency to the highest.
 pub fn MasterCurve.points(self) -> List<ReducedPoint> {
+  claim result.size == @placed.sum(each => each.sweep.points.size)
+  claim every each in @placed {
+    every point in each.sweep.points {
+      any reduced in result {
+        reduced.log_frequency.units == point.log_frequency.units + each.log_shift.units
+          and reduced.log_modulus == point.log_modulus
+          and reduced.temperature == each.sweep.temperature
+      }
+    }
+  }
+
   var points = List<ReducedPoint>()
   for each in @placed {
     for point in each.sweep.points {
