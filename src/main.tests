@@ -3,12 +3,10 @@ import server/access_test { Customer }
 import server/request_search
 import server/scenarios { TestClient, anonymous, as_user, day, kill, start, wait }
 import server/two_worlds
+import ./lab { add_sample, sign_up, upload_file }
+import ./polymer
 
 fn with_server(scenario: fn()) { scenarios.run(main, scenario) }
-
-fn sign_up(name: Str) -> TestClient {
-  as_user(name).with_login(anonymous().post("/join", "name={name}&password={name}+password", :form))
-}
 
 fn log_in(name: Str) -> TestClient {
   as_user(name)
@@ -32,7 +30,11 @@ test "a sample is saved once for each idempotency key, and survives a crash" wit
 // send that route one here.
 fn set_up_customer(name: Str) -> Customer {
   (owner, spare) = (sign_up(name), log_in(name))
-  _ = owner.post("/samples", `{"name":"` + name + `'s rubber"}`)
+  sample = add_sample(owner, "{name}'s rubber")
+
+  // The name goes in a column of the file, so that a leak of the file is recognized.
+  file = polymer.file_at(25).replace("\n", ",{name}\n")
+  expect upload_file(owner, sample, "25", file).status() == 201
   Customer { people: [owner], leavers: [(spare, spare.new_request("POST", "/logout", ""))] }
 }
 

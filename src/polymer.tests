@@ -5,7 +5,9 @@ import ./sweep { Celsius, Point, Sweep }
 pub const c1 = 8.86
 pub const c2 = 101.6
 
-pub fn true_shift(temperature: F64) -> F64 { -c1 * (temperature - 25.0) / (c2 + temperature - 25.0) }
+pub fn true_shift(temperature: F64) -> F64 {
+  -c1 * (temperature - 25.0) / (c2 + temperature - 25.0)
+}
 
 // It rises from a rubbery 1 MPa to a glassy 1 GPa.
 pub fn log_modulus(reduced_log_frequency: F64) -> F64 {
@@ -27,3 +29,9 @@ pub fn readings(temperature: Celsius) -> List<(F64, F64)> {
 }
 
 pub fn measure(temperature: Celsius) -> Sweep { sweep_of(temperature, readings(temperature)) }
+
+// The file that the instrument exports for that sweep.
+pub fn file_at(temperature: Celsius) -> Text {
+  rows = readings(temperature).map(((x, y)) => "{(10.0).pow(x)},{(10.0).pow(y)}\n")
+  "frequency,modulus\n" + rows.join("")
+}

@@ -1,16 +1,22 @@
 // These tests break each rule in `State.rules` on purpose. The routes never do, so nothing else
 // would notice if a rule were weakened or removed.
 
-// Ann has one sample, whose id is "0".
+import ./sweep { Celsius, Point }
+
+// Ann has one sample with one upload, and the id of each is "0".
 fn anns_state() -> State {
   var state = State {}
   add_sample(edit state, "ann", 0)
+  add_upload(edit state, "ann", 0)
   state
 }
 
 // Returns whether the rules let `user_id` make this edit to Ann's state.
 fn is_allowed(user_id: Str, make_edit: fn(edit State)) -> Bool {
-  before = anns_state()
+  allows(anns_state(), user_id, make_edit)
+}
+
+fn allows(before: State, user_id: Str, make_edit: fn(edit State)) -> Bool {
   var after = copy before, tx = saved_state.fake_tx(user_id, Moment.epoch())
   make_edit(edit after)
   saved_state.run_rules(before, after, edit tx)
@@ -19,6 +25,18 @@ fn is_allowed(user_id: Str, make_edit: fn(edit State)) -> Bool {
 
 fn add_sample(edit state: State, owner: Str, number: Int) {
   state.samples.put((owner, "{number}"), Private(owner, Sample { name: "rubber" }))
+}
+
+fn upload_at(temperature: Celsius, size: Int = 5) -> Upload {
+  points =
+    List.filled_by(size, i => Point { log_frequency: sweep.Decades.units(i), log_modulus: 6 })
+  measured = Sweep(temperature, points) catch e { panic("a test's sweep is bad: {e}") }
+  Upload { sweep: measured, file: attachments.fake_file("sweep at {temperature}") }
+}
+
+// Adds an upload to sample "0", whose number is both its id and its temperature.
+fn add_upload(edit state: State, owner: Str, number: Int, size: Int = 5) {
+  state.uploads.put((owner, "0", "{number}"), Private(owner, upload_at(Celsius(number), size)))
 }
 
 test "a technician changes only their own samples" {
@@ -30,6 +48,39 @@ test "a technician changes only their own samples" {
   expect not is_allowed("bo", state => state.samples.insert(("bo", "1"), anns))
 }
 
+test "a technician changes only their own uploads" {
+  expect is_allowed("ann", state => state.uploads.remove(("ann", "0", "0")))
+  expect not is_allowed("bo", state => state.uploads.remove(("ann", "0", "0")))
+  expect not is_allowed("bo", state => add_upload(edit state, "ann", 1))
+
+  bos = Private("bo", upload_at(1))
+  expect not is_allowed("ann", state => state.uploads.insert(("ann", "0", "1"), bos))
+}
+
+test "an upload is never edited" {
+  expect not is_allowed("ann", state => add_upload(edit state, "ann", 0, size: 6))
+}
+
+test "an upload belongs to a sample" {
+  expect not is_allowed("bo", state => add_upload(edit state, "bo", 0))
+}
+
+test "a sample has at most 100 sweeps" {
+  expect is_allowed("ann", state => for i in 1..100 { add_upload(edit state, "ann", i) })
+  expect not is_allowed("ann", state => for i in 1..101 { add_upload(edit state, "ann", i) })
+}
+
+test "a technician stores at most 5,000,000 points" {
+  var before = anns_state()
+  large = upload_at(1, size: 4_999)
+  for i in 1..=1_000 {
+    before.uploads.put(("ann", "{i}", "0"), Private("ann", large))
+  }
+
+  expect allows(before, "ann", state => add_upload(edit state, "ann", 1, size: 995))
+  expect not allows(before, "ann", state => add_upload(edit state, "ann", 1, size: 996))
+}
+
 test "a technician has at most 10,000 samples" {
   expect is_allowed("ann", state => for i in 1..10_000 { add_sample(edit state, "ann", i) })
   expect not is_allowed("ann", state => for i in 1..10_001 { add_sample(edit state, "ann", i) })
@@ -38,6 +89,8 @@ test "a technician has at most 10,000 samples" {
 test "a removed member's rows are deleted, and nobody else's are" {
   var state = anns_state(), tx = saved_state.fake_tx("ann", Moment.epoch())
   add_sample(edit state, "bo", 0)
+  add_upload(edit state, "bo", 0)
   state.remove_member(edit tx, "ann")
+  expect state.uploads.all().keys() == [("bo", "0", "0")]
   expect state.samples.all().keys() == [("bo", "0")]
 }

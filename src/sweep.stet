@@ -35,7 +35,9 @@ pub type BadPoints = too_few | repeated_frequency
 // The points may come in any order, since many instruments sweep downward.
 pub fn Sweep.new(temperature: Celsius, points: [Point]) -> Sweep {
   claim (fails BadPoints.too_few) == (points.size < 5)
-  claim if succeeds { result.temperature == temperature and is_permutation(result.points, points) }
+  claim if succeeds {
+    result.temperature == temperature and is_permutation(result.points, points)
+  }
 
   if points.size < min_points { fail BadPoints.too_few }
   sorted = points.sorted_by(point => point.log_frequency)

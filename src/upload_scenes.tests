@@ -1,0 +1,86 @@
+import codec
+import sha256
+import tasks
+import server/scenarios { kill, start }
+import ./lab { add_sample, sign_up, upload, upload_file }
+import ./main
+import ./polymer
+
+with scenarios
+
+test "uploads are listed coldest first, and come back byte for byte after a crash" {
+  scenarios.run(main.main, () => {
+    ann = sign_up("ann")
+    sample = add_sample(ann)
+    id = upload(ann, sample, 25).text_at("id")
+    expect upload(ann, sample, -5.5).status() == 201
+    kill()
+    start([])
+
+    listed = ann.get("{sample}/sweeps")
+    file = polymer.file_at(25)
+    hash = codec.hex(sha256.sha256(file))
+    expect listed.int_at("items.size") == 2 and listed.json_at("items.0.temperature") == "-5.500"
+    expect listed.json_at("items.1")
+      == "\{\"id\":\"{id}\",\"temperature\":25.000,\"points\":16,\"sha256\":\"{hash}\"}"
+    expect ann.get("{sample}/sweeps/{id}").body == file
+  })
+}
+
+test "a second sweep at a temperature is refused, however that's written" {
+  scenarios.run(main.main, () => {
+    ann = sign_up("ann")
+    sample = add_sample(ann)
+    id = upload(ann, sample, 0).text_at("id")
+    for spelling in ["0", "0.0", "-0"] {
+      refused = upload_file(ann, sample, spelling, polymer.file_at(5))
+      expect refused.status() == 409 and refused.text_at("error") == "duplicate_temperature"
+    }
+
+    expect ann.get("{sample}/sweeps/{id}").body == polymer.file_at(0)
+    expect upload(ann, add_sample(ann), 0).status() == 201
+    expect ann.delete("{sample}/sweeps/{id}").status() == 204
+    expect upload(ann, sample, 0).status() == 201
+  })
+}
+
+test "a short sweep, a bad temperature and an unknown sample are refused" {
+  scenarios.run(main.main, () => {
+    ann = sign_up("ann")
+    sample = add_sample(ann)
+    short = upload_file(ann, sample, "25", "frequency,modulus\n1,1\n2,2\n3,3\n4,4\n")
+    expect short.status() == 422 and short.text_at("error") == "too_few_points"
+    for temperature in ["", "warm", "-273.15", "10000.001", "25.0001"] {
+      expect upload_file(ann, sample, temperature, polymer.file_at(25)).status() == 400
+    }
+
+    expect upload(ann, "/samples/unknown", 25).status() == 404
+    expect ann.get("{sample}/sweeps").int_at("items.size") == 0
+  })
+}
+
+test "of three uploads at one temperature at once, one is kept" {
+  scenarios.run(main.main, () => {
+    ann = sign_up("ann")
+    sample = add_sample(ann)
+    statuses = simulate(only: [], () => tasks.map_index(3, _ => upload(ann, sample, 25).status()))
+    expect statuses.sorted() == [201, 409, 409]
+    expect ann.get("{sample}/sweeps").int_at("items.size") == 1
+  })
+}
+
+test "whatever fails, an acknowledged upload is kept and a retry doesn't save it twice" {
+  scenarios.run(main.main, () => {
+    ann = sign_up("ann")
+    sample = add_sample(ann)
+    first = simulate(() => upload(ann, sample, 25))
+
+    was_saved = ann.get("{sample}/sweeps").int_at("items.size") == 1
+    if first.end is :status(201) { expect was_saved }
+    expect upload(ann, sample, 25).status() == if was_saved { 409 } else { 201 }
+
+    listed = ann.get("{sample}/sweeps")
+    expect listed.int_at("items.size") == 1
+    expect ann.get("{sample}/sweeps/{listed.text_at("items.0.id")}").body == polymer.file_at(25)
+  })
+}

@@ -1,0 +1,111 @@
+// The routes for a sample's sweeps.
+import error
+import json { Json }
+import server/attachments
+import server/http { Created, Reply, Request, Response, SignedIn }
+import server/private_rows { Private }
+import server/rules
+import server/verbs { Verbs }
+import ./access
+import ./state { database, Upload }
+import ./sweep { Celsius }
+import ./sweep_file
+
+const max_file_bytes = 1 << 20
+
+pub fn add_routes(edit router: http.Router<Text>) {
+  router.with(http.Options { max_body: max_file_bytes }, group => {
+    group.write("POST /samples/:sample_id/sweeps", create)
+  })
+
+  router.read("GET /samples/:sample_id/sweeps", list)
+  router.stream("GET /samples/:sample_id/sweeps/:sweep_id", download)
+  router.write("DELETE /samples/:sample_id/sweeps/:sweep_id", delete)
+}
+
+pub data UploadView is Json { id: Text, temperature: Celsius, points: Int, sha256: Text }
+
+fn view(id: Str, upload: Upload) -> UploadView {
+  Upload { sweep: measured, file } = upload
+  UploadView {
+    id,
+    temperature: measured.temperature,
+    points: measured.points.size,
+    sha256: file.sha256,
+  }
+}
+
+data Conditions is http.Query { temperature: Celsius }
+
+// The file is read before it's stored, so a refused one never reaches the disk.
+fn create(
+  caller: SignedIn<Text>,
+  request: Request,
+  sample_id: Str,
+  conditions: Conditions,
+  body: http.Body,
+) -> Response {
+  _ = database.read(request, state => access.sample(state, access.viewer_for(caller), sample_id))
+  measured = request.compute(() => sweep_file.parse(conditions.temperature, body.bytes))
+  created = attachments.create_many(
+    rules.caller(caller),
+    caller.id,
+    database.upload_folder(),
+    [body.bytes],
+    database,
+    (state, tx, files) => {
+      viewer = access.writer_for(tx)
+      _ = access.sample(state, viewer, sample_id)
+      id = tx.new_id()
+      upload = Upload { sweep: measured, file: files[0] }
+      (key, stored) = (viewer.part_key(sample_id, id), Private(tx.user_id, upload))
+      if state.uploads.has_conflict(key, stored) {
+        fail error.conflict(
+          "this sample already has a sweep at {conditions.temperature} °C",
+          code: "duplicate_temperature",
+        )
+      }
+
+      state.uploads.insert(key, stored)
+      view(id, upload)
+    },
+  )
+
+  Created(created).respond()
+}
+
+data UploadList is Json { items: List<UploadView> }
+
+fn list(caller: SignedIn<Text>, request: Request, sample_id: Str) -> UploadList {
+  database.read(request, state => {
+    uploads = access.uploads_of(state, access.viewer_for(caller), sample_id)
+    UploadList { items: uploads.map(((id, upload)) => view(id, upload)) }
+  })
+}
+
+fn download(
+  caller: SignedIn<Text>,
+  edit out: http.Stream,
+  request: Request,
+  sample_id: Str,
+  sweep_id: Str,
+) {
+  file = database.read(request, state => {
+    access.upload(state, access.viewer_for(caller), sample_id, sweep_id).file
+  })
+
+  send_file(request, file, sweep_id, edit out)
+}
+
+pub fn send_file(request: Request, file: attachments.File, sweep_id: Str, edit out: http.Stream) {
+  attachments.send(request, database.upload_folder(), file, "text/csv", "{sweep_id}.csv", edit out)
+}
+
+fn delete(caller: SignedIn<Text>, request: Request, sample_id: Str, sweep_id: Str) -> Response {
+  database.write(request, caller, (state, tx) => {
+    viewer = access.writer_for(tx)
+    _ = access.upload(state, viewer, sample_id, sweep_id)
+    state.uploads.remove(viewer.part_key(sample_id, sweep_id))
+    http.empty(204)
+  })
+}
