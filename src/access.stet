@@ -5,7 +5,7 @@ import error
 import server/http
 import server/private_rows { Private, Reader }
 import server/saved_state { Tx }
-import ./state { PartKey, Sample, State, Upload }
+import ./state { PartKey, Sample, State, StoredCurve, Upload }
 
 // Who is asking. The field is private, so that handlers can't read a row themselves.
 pub check Viewer { reader: Reader }
@@ -48,6 +48,11 @@ pub fn sample(state: State, viewer: Viewer, id: Str) -> Sample {
 
 pub fn upload(state: State, viewer: Viewer, sample_id: Str, id: Str) -> Upload {
   stored = error.found(state.uploads.get(viewer.part_key(sample_id, id)))
+  error.found(viewer.read(stored))
+}
+
+pub fn curve(state: State, viewer: Viewer, sample_id: Str, id: Str) -> StoredCurve {
+  stored = error.found(state.curves.get(viewer.part_key(sample_id, id)))
   error.found(viewer.read(stored))
 }
 

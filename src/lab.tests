@@ -22,3 +22,14 @@ pub fn upload_file(client: TestClient, sample: Str, temperature: Str, file: Str)
 pub fn upload(client: TestClient, sample: Str, temperature: Celsius) -> Reply {
   upload_file(client, sample, "{temperature}", polymer.file_at(temperature))
 }
+
+// Returns the path of a new sample that has the test polymer's sweeps at these temperatures.
+pub fn add_measured_sample(client: TestClient, temperatures: [Celsius]) -> Text {
+  sample = add_sample(client)
+  for temperature in temperatures { expect upload(client, sample, temperature).status() == 201 }
+  sample
+}
+
+pub fn build(client: TestClient, sample: Str, reference: Celsius) -> Reply {
+  client.post("{sample}/curves", json.object().put("reference", reference).finish())
+}

@@ -12,6 +12,7 @@ import server/private_rows
 import server/saved_state
 import ./access
 import ./accounts
+import ./curves
 import ./samples
 import ./uploads
 import ./state { database }
@@ -27,6 +28,7 @@ fn add_routes(edit router: http.Router<Text>) {
   accounts.add_routes(edit router)
   samples.add_routes(edit router)
   uploads.add_routes(edit router)
+  curves.add_routes(edit router)
   router.health("/healthz", () => true)
 }
 
@@ -40,7 +42,10 @@ fn main() {
   host = settings.host("HOST") else "127.0.0.1"
   port = settings.port("PORT") else 8080
 
-  http_config = http.Config { max_body: 65_536, logged_params: ["sample_id", "sweep_id"] }
+  http_config = http.Config {
+    max_body: 65_536,
+    logged_params: ["sample_id", "sweep_id", "curve_id"],
+  }
 
   // Check the settings first, since opening the data may upgrade it, and that can't be undone.
   http_config.validate(host)

@@ -3,7 +3,7 @@ import server/access_test { Customer }
 import server/request_search
 import server/scenarios { TestClient, anonymous, as_user, day, kill, start, wait }
 import server/two_worlds
-import ./lab { add_sample, sign_up, upload_file }
+import ./lab { add_sample, build, sign_up, upload, upload_file }
 import ./polymer
 
 fn with_server(scenario: fn()) { scenarios.run(main, scenario) }
@@ -32,9 +32,13 @@ fn set_up_customer(name: Str) -> Customer {
   (owner, spare) = (sign_up(name), log_in(name))
   sample = add_sample(owner, "{name}'s rubber")
 
-  // The name goes in a column of the file, so that a leak of the file is recognized.
+  // The name goes in a column of the file, so that a leak of the file is recognized. With its
+  // decimal places, the temperature is one that the access test varies in each copy of this
+  // request.
   file = polymer.file_at(25).replace("\n", ",{name}\n")
-  expect upload_file(owner, sample, "25", file).status() == 201
+  expect upload_file(owner, sample, "25.000", file).status() == 201
+  expect upload(owner, sample, 35).status() == 201
+  expect build(owner, sample, 25).status() == 201
   Customer { people: [owner], leavers: [(spare, spare.new_request("POST", "/logout", ""))] }
 }
 
@@ -52,6 +56,7 @@ test "no sequence of requests breaks a rule" (seed: request_search.Seed) with sc
 // This runs in two worlds, and Ann adds her sample in only one. Then Bo and a guest try every
 // route, and the test fails if they're sent anything different.
 test "nobody else can tell that Ann has a sample" with scenarios {
+  set_time_limit(5m)
   two_worlds.run(with_server, worlds => {
     (ann, bo) = (set_up_customer("ann").people[0], set_up_customer("bo").people[0])
     _ = worlds.secretly(

@@ -4,9 +4,12 @@ import server/attachments
 import server/private_rows { Private }
 import server/saved_state { Tx }
 import server/store
+import ./access
+import ./master_curve { MasterCurve }
 import ./sweep { Sweep }
 
 const max_samples_per_owner = 10_000
+const max_curves_per_owner = 10_000
 const max_sweeps_per_sample = 100
 const max_points_per_owner = 5_000_000
 
@@ -15,6 +18,13 @@ pub data Sample { name: SampleName }
 
 // A sweep, and the file that it was read from.
 pub data Upload { sweep: Sweep, file: attachments.File }
+
+// An upload that a curve was built from. Holding the file keeps it after the upload is deleted.
+pub data Source { upload_id: Text, file: attachments.File }
+
+// A result. It has its own copy of each sweep, and `sources[i]` is where `curve.placed[i]` is from.
+pub data StoredCurve { built_at: Moment, curve: MasterCurve, sources: List<Source> }
+  where sources.size == curve.placed.size
 
 // The key of a row that belongs to a sample: its owner, the sample's id and its own.
 pub type PartKey = (Text, Text, Text)
@@ -29,9 +39,20 @@ pub UploadIndexes is store.Indexes<PartKey, Private<Upload>> {
   }
 }
 
+pub data CurveIndexes { points: store.Index<Text> }
+
+pub CurveIndexes is store.Indexes<PartKey, Private<StoredCurve>> {
+  fn add_keys(edit self, key: PartKey, stored: Private<StoredCurve>) {
+    placed = stored.read_for_index(@points).curve.placed
+    @points.add_amount(key.0, placed.sum(each => each.sweep.points.size))
+  }
+}
+
 pub type State {
   pub samples: store.Table<(Text, Text), Private<Sample>> = store.Table(),  // by owner and id
   pub uploads: store.Table<PartKey, Private<Upload>, store.InMemory, UploadIndexes> = store.Table(),
+  pub curves: store.Table<PartKey, Private<StoredCurve>, store.InMemory, CurveIndexes> =
+    store.Table(),
 }
 
 pub State is store.Tables
@@ -40,7 +61,9 @@ pub const database = saved_state.Database<State>.new()
 
 // Deletes a removed member's rows. The library calls it as that member.
 pub fn State.remove_member(edit self, edit tx: Tx, _member_id: Str) {
-  State { samples: _, uploads: _ } = self  // A new table won't compile until it's listed here.
+  // A new table won't compile until it's listed here.
+  State { samples: _, uploads: _, curves: _ } = self
+  _ = @curves.remove_range(:under(tx.user_id))
   _ = @uploads.remove_range(:under(tx.user_id))
   _ = @samples.remove_range(:under(tx.user_id))
 }
@@ -51,9 +74,11 @@ pub State is saved_state.Stored {
 
   // This runs after every change. If a rule is broken, nothing is saved.
   fn rules(before: State, after: State, edit tx: Tx) {
-    State { samples: _, uploads: _ } = after  // A new table won't compile until it's listed here.
+    // A new table won't compile until it's listed here.
+    State { samples: _, uploads: _, curves: _ } = after
     check_owners(before, after, edit tx)
     check_uploads(before, after, edit tx)
+    check_curves(before, after, edit tx)
     check_quotas(before, after, edit tx)
   }
 }
@@ -70,6 +95,12 @@ fn check_owners(before: State, after: State, edit tx: Tx) {
   })
 
   tx.guard_rule("a technician changes only their own uploads", own_uploads)
+
+  own_curves = after.curves.all_changes(before.curves, (key, _, row) => {
+    key.0 == tx.user_id and is_absent_or_owned(row, tx.user_id)
+  })
+
+  tx.guard_rule("a technician changes only their own curves", own_curves)
 }
 
 fn is_absent_or_owned<T>(row: Private<T>?, owner: Str) -> Bool {
@@ -87,6 +118,32 @@ fn check_uploads(before: State, after: State, edit tx: Tx) {
   tx.guard_rule("an upload belongs to a sample", has_sample)
 }
 
+fn check_curves(before: State, after: State, edit tx: Tx) {
+  is_fixed = after.curves.all_changes(before.curves, (_, was, now) => was is none or now is none)
+  tx.guard_rule("a curve is never edited", is_fixed)
+
+  viewer = access.writer_for(tx)
+  is_traceable = after.curves.all_changes(before.curves, ((owner, sample_id, _), _, row) => {
+    stored = row else return true
+    viewer.read(stored) is some(built)
+      and after.samples.has((owner, sample_id))
+      and names_its_uploads(after, owner, sample_id, built)
+  })
+
+  tx.guard_rule("a curve names the exact uploads that it was built from", is_traceable)
+}
+
+// Whether the curve has each of its sample's uploads, with that upload's own sweep and file.
+fn names_its_uploads(state: State, owner: Str, sample_id: Str, built: StoredCurve) -> Bool {
+  if built.sources.size != state.uploads.count_under((owner, sample_id)) { return false }
+  for i, source in built.sources {
+    named = Private(owner, Upload { sweep: built.curve.placed[i].sweep, file: source.file })
+    if state.uploads.get((owner, sample_id, source.upload_id)) != some(named) { return false }
+  }
+
+  true
+}
+
 // A request may break these. They have messages, so it gets 409 and that text.
 fn check_quotas(before: State, after: State, edit tx: Tx) {
   samples = after.samples.count_under(tx.user_id)
@@ -94,6 +151,13 @@ fn check_quotas(before: State, after: State, edit tx: Tx) {
     "a technician has at most 10,000 samples",
     samples <= max(max_samples_per_owner, before.samples.count_under(tx.user_id)),
     message: "You have too many samples.",
+  )
+
+  curves = after.curves.count_under(tx.user_id)
+  tx.guard_rule(
+    "a technician has at most 10,000 curves",
+    curves <= max(max_curves_per_owner, before.curves.count_under(tx.user_id)),
+    message: "You have too many curves.",
   )
 
   few_sweeps = after.uploads.all_changes(before.uploads, ((owner, sample_id, _), _, row) => {
@@ -113,4 +177,6 @@ fn check_quotas(before: State, after: State, edit tx: Tx) {
   )
 }
 
-fn State.points_of(self, owner: Str) -> Int { @uploads.sum_by(it => it.points, owner) }
+fn State.points_of(self, owner: Str) -> Int {
+  @uploads.sum_by(it => it.points, owner) + @curves.sum_by(it => it.points, owner)
+}

@@ -1,6 +1,7 @@
 // These tests break each rule in `State.rules` on purpose. The routes never do, so nothing else
 // would notice if a rule were weakened or removed.
 
+import ./master_curve
 import ./sweep { Celsius, Point }
 
 // Ann has one sample with one upload, and the id of each is "0".
@@ -39,6 +40,22 @@ fn add_upload(edit state: State, owner: Str, number: Int, size: Int = 5) {
   state.uploads.put((owner, "0", "{number}"), Private(owner, upload_at(Celsius(number), size)))
 }
 
+// A curve of the one upload that `anns_state` has.
+fn first_curve() -> StoredCurve { curve_from("0", upload_at(0)) }
+
+fn curve_from(upload_id: Str, upload: Upload) -> StoredCurve {
+  curve = master_curve.build([upload.sweep], 0) catch _ { panic("one sweep makes a curve") }
+  StoredCurve {
+    built_at: Moment.epoch(),
+    curve,
+    sources: [Source { upload_id, file: upload.file }],
+  }
+}
+
+fn add_curve(edit state: State, owner: Str, number: Int, built: StoredCurve) {
+  state.curves.put((owner, "0", "{number}"), Private(owner, built))
+}
+
 test "a technician changes only their own samples" {
   expect is_allowed("ann", state => add_sample(edit state, "ann", 1))
   expect not is_allowed("bo", state => state.samples.remove(("ann", "0")))
@@ -65,6 +82,40 @@ test "an upload belongs to a sample" {
   expect not is_allowed("bo", state => add_upload(edit state, "bo", 0))
 }
 
+test "a curve is never edited, and only its owner removes it" {
+  var before = anns_state()
+  add_curve(edit before, "ann", 0, first_curve())
+  redated = StoredCurve { ..first_curve(), built_at: Moment.epoch() + 1s }
+  expect not allows(before, "ann", state => add_curve(edit state, "ann", 0, redated))
+  expect not allows(before, "bo", state => state.curves.remove(("ann", "0", "0")))
+  expect allows(before, "ann", state => state.curves.remove(("ann", "0", "0")))
+}
+
+test "a curve names the exact uploads that it was built from" {
+  expect is_allowed("ann", state => add_curve(edit state, "ann", 0, first_curve()))
+
+  other_id = curve_from("1", upload_at(0))
+  other_sweep = curve_from("0", upload_at(0, size: 6))
+  other_file = curve_from("0", Upload { ..upload_at(0), file: attachments.fake_file("other") })
+  for wrong in [other_id, other_sweep, other_file] {
+    expect not is_allowed("ann", state => add_curve(edit state, "ann", 0, wrong))
+  }
+
+  expect not is_allowed("ann", state => {
+    add_upload(edit state, "ann", 1)  // The curve leaves this one out.
+    add_curve(edit state, "ann", 0, first_curve())
+  })
+}
+
+test "a technician has at most 10,000 curves" {
+  built = first_curve()
+  var before = anns_state()
+  for i in 1..10_000 { add_curve(edit before, "ann", i, built) }
+  expect allows(before, "ann", state => add_curve(edit state, "ann", 0, built))
+  add_curve(edit before, "ann", 10_000, built)
+  expect not allows(before, "ann", state => add_curve(edit state, "ann", 0, built))
+}
+
 test "a sample has at most 100 sweeps" {
   expect is_allowed("ann", state => for i in 1..100 { add_upload(edit state, "ann", i) })
   expect not is_allowed("ann", state => for i in 1..101 { add_upload(edit state, "ann", i) })
@@ -72,13 +123,14 @@ test "a sample has at most 100 sweeps" {
 
 test "a technician stores at most 5,000,000 points" {
   var before = anns_state()
+  add_curve(edit before, "ann", 0, first_curve())
   large = upload_at(1, size: 4_999)
   for i in 1..=1_000 {
     before.uploads.put(("ann", "{i}", "0"), Private("ann", large))
   }
 
-  expect allows(before, "ann", state => add_upload(edit state, "ann", 1, size: 995))
-  expect not allows(before, "ann", state => add_upload(edit state, "ann", 1, size: 996))
+  expect allows(before, "ann", state => add_upload(edit state, "ann", 1, size: 990))
+  expect not allows(before, "ann", state => add_upload(edit state, "ann", 1, size: 991))
 }
 
 test "a technician has at most 10,000 samples" {
@@ -90,7 +142,9 @@ test "a removed member's rows are deleted, and nobody else's are" {
   var state = anns_state(), tx = saved_state.fake_tx("ann", Moment.epoch())
   add_sample(edit state, "bo", 0)
   add_upload(edit state, "bo", 0)
+  for owner in ["ann", "bo"] { add_curve(edit state, owner, 0, first_curve()) }
   state.remove_member(edit tx, "ann")
+  expect state.curves.all().keys() == [("bo", "0", "0")]
   expect state.uploads.all().keys() == [("bo", "0", "0")]
   expect state.samples.all().keys() == [("bo", "0")]
 }

@@ -1,0 +1,93 @@
+import server/scenarios { Reply, kill, start }
+import ./lab { add_measured_sample, add_sample, build, sign_up, upload, upload_file }
+import ./main
+import ./polymer
+
+with scenarios
+
+fn float_at(reply: Reply, path: Str) -> F64 {
+  reply.json_at(path).to_float() else panic("{path} isn't a number")
+}
+
+test "a build returns each shift with its upload and residual, and every point" {
+  scenarios.run(main.main, () => {
+    ann = sign_up("ann")
+    sample = add_sample(ann)
+    warm =
+      upload_file(ann, sample, "30", "frequency,modulus\n1,1\n10,10\n100,100\n1e3,1e3\n1e4,1e4")
+    cold =
+      upload_file(ann, sample, "20", "frequency,modulus\n1,10\n10,100\n100,1e3\n1e3,1e4\n1e4,1e5")
+    built = build(ann, sample, 30)
+    expect built.status() == 201 and built.json_at("reference") == "30.000"
+
+    for i, source in [cold, warm] {
+      expect built.text_at("shifts.{i}.sweep_id") == source.text_at("id")
+      expect built.text_at("shifts.{i}.sha256") == source.text_at("sha256")
+      expect built.json_at("shifts.{i}.temperature") == source.json_at("temperature")
+    }
+
+    expect built.json_at("shifts.0.log_shift") == "1.000000000"
+    expect built.json_at("shifts.0.pair")
+      == `{"neighbor":30.000,"log_shift":1.000000000,"residual":0}`
+    expect built.json_at("shifts.1.log_shift") == "0.000000000"
+    expect built.json_at("shifts.1.pair") == "null"
+    expect built.json_at("wlf") == "null"
+      and built.text_at("no_wlf_reason") == "too_few_temperatures"
+    expect built.int_at("points.size") == 10
+    expect built.json_at("points.9")
+      == `{"log_frequency":5.000000000,"log_modulus":5.000000000,"temperature":20.000}`
+  })
+}
+
+test "a polymer's WLF constants are found, and the result survives a crash" {
+  scenarios.run(main.main, () => {
+    ann = sign_up("ann")
+    sample = add_measured_sample(ann, [40, 5, 25, -5, 15])
+    built = build(ann, sample, 25)
+    expect (float_at(built, "wlf.c1") - polymer.c1).abs() < 0.01
+    expect (float_at(built, "wlf.c2") - polymer.c2).abs() < 0.1
+    expect 0.0 < float_at(built, "shifts.0.wlf_residual").abs() < 0.001
+
+    kill()
+    start([])
+    expect ann.get("{sample}/curves/{built.text_at("id")}").body == built.body
+  })
+}
+
+test "a gap is named by its temperatures, and a sweep between them closes it" {
+  scenarios.run(main.main, () => {
+    ann = sign_up("ann")
+    sample = add_measured_sample(ann, [-5, 25, 40])
+    refused = build(ann, sample, 25)
+    expect refused.status() == 422 and refused.text_at("error") == "no_overlap"
+    expect refused.json_at("pairs")
+      == `[{"colder":-5.000,"warmer":25.000,"reason":"no_common_modulus"}]`
+    expect refused.text_at("message")
+      == "-5 °C and 25 °C can't be joined: their curves never overlap. Add a sweep between them."
+
+    expect upload(ann, sample, 10).status() == 201
+    expect build(ann, sample, 25).status() == 201
+  })
+}
+
+test "a reference that wasn't measured is refused" {
+  scenarios.run(main.main, () => {
+    ann = sign_up("ann")
+    for sample in [add_sample(ann), add_measured_sample(ann, [20, 30])] {
+      refused = build(ann, sample, 25)
+      expect refused.status() == 422 and refused.text_at("error") == "unknown_reference"
+    }
+  })
+}
+
+test "a retry gets the first result, even if the sweeps no longer fit" {
+  scenarios.run(main.main, () => {
+    ann = sign_up("ann")
+    sample = add_measured_sample(ann, [25, 40])
+    retrying = ann.with_header("idempotency-key", "k")
+    first = build(retrying, sample, 25)
+    expect first.status() == 201 and upload(ann, sample, -20).status() == 201
+    expect build(ann, sample, 25).status() == 422
+    expect build(retrying, sample, 25).body == first.body
+  })
+}
