@@ -1,4 +1,4 @@
-import server/scenarios { Reply, kill, start }
+import server/scenarios { Reply, becomes_true, count_files_containing, kill, start, wait }
 import ./lab { add_measured_sample, add_sample, build, sign_up, upload, upload_file }
 import ./main
 import ./polymer
@@ -89,5 +89,46 @@ test "a retry gets the first result, even if the sweeps no longer fit" {
     expect first.status() == 201 and upload(ann, sample, -20).status() == 201
     expect build(ann, sample, 25).status() == 422
     expect build(retrying, sample, 25).body == first.body
+  })
+}
+
+test "a replaced sweep's file is kept for just as long as a result names it" {
+  scenarios.run(main.main, () => {
+    ann = sign_up("ann")
+    sample = add_measured_sample(ann, [25])
+    file = polymer.file_at(35).replace("\n", ",first try\n")
+    sweep_id = upload_file(ann, sample, "35", file).text_at("id")
+    built = build(ann, sample, 25)
+    curve = "{sample}/curves/{built.text_at("id")}"
+
+    expect ann.delete("{sample}/sweeps/{sweep_id}").status() == 204
+    new_id = upload_file(ann, sample, "35", polymer.file_at(36)).text_at("id")
+    expect build(ann, sample, 25).text_at("shifts.1.sweep_id") == new_id
+    wait(1m)
+    kill()
+    start([])
+
+    expect ann.get("{sample}/curves").int_at("items.size") == 2
+    expect ann.get(curve).body == built.body
+    expect ann.get("{curve}/sweeps/{sweep_id}").body == file
+    expect ann.get("{curve}/sweeps/{new_id}").status() == 404
+    expect ann.get("{sample}/sweeps/{sweep_id}").status() == 404
+    expect count_files_containing("first try") == 1
+
+    expect ann.delete(curve).status() == 204 and ann.get(curve).status() == 404
+    expect becomes_true(1m, () => count_files_containing("first try") == 0)
+  })
+}
+
+test "deleting a sample never takes a result with it" {
+  scenarios.run(main.main, () => {
+    ann = sign_up("ann")
+    (sample, other) = (add_measured_sample(ann, [25, 35]), add_measured_sample(ann, [25]))
+    curve = "{sample}/curves/{build(ann, sample, 25).text_at("id")}"
+    expect ann.delete(sample).text_at("error") == "has_curves"
+
+    expect ann.delete(curve).status() == 204 and ann.delete(sample).status() == 204
+    expect ann.get("{sample}/sweeps").status() == 404 and ann.get("{sample}/curves").status() == 404
+    expect ann.get("{other}/sweeps").int_at("items.size") == 1
   })
 }

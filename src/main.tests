@@ -3,8 +3,7 @@ import server/access_test { Customer }
 import server/request_search
 import server/scenarios { TestClient, anonymous, as_user, day, kill, start, wait }
 import server/two_worlds
-import ./lab { add_sample, build, sign_up, upload, upload_file }
-import ./polymer
+import ./lab { add_sample, build, sign_up, upload_file }
 
 fn with_server(scenario: fn()) { scenarios.run(main, scenario) }
 
@@ -26,18 +25,18 @@ test "a sample is saved once for each idempotency key, and survives a crash" wit
   })
 }
 
-// The next three tests find each route by themselves. If one of them can't make a request work,
+// The name heads a column, so that a leak of the file is recognized.
+fn small_file(name: Str) -> Text { "frequency,modulus,{name}\n1,1,\n2,2,\n3,3,\n4,4,\n5,5,\n" }
+
+// The next two tests find each route by themselves. If one of them can't make a request work,
 // send that route one here.
 fn set_up_customer(name: Str) -> Customer {
   (owner, spare) = (sign_up(name), log_in(name))
   sample = add_sample(owner, "{name}'s rubber")
 
-  // The name goes in a column of the file, so that a leak of the file is recognized. With its
-  // decimal places, the temperature is one that the access test varies in each copy of this
-  // request.
-  file = polymer.file_at(25).replace("\n", ",{name}\n")
-  expect upload_file(owner, sample, "25.000", file).status() == 201
-  expect upload(owner, sample, 35).status() == 201
+  // With its decimal places, the temperature is one that the access test varies in each copy of
+  // this request.
+  expect upload_file(owner, sample, "25.000", small_file(name)).status() == 201
   expect build(owner, sample, 25).status() == 201
   Customer { people: [owner], leavers: [(spare, spare.new_request("POST", "/logout", ""))] }
 }
@@ -53,17 +52,25 @@ test "no sequence of requests breaks a rule" (seed: request_search.Seed) with sc
   request_search.run(with_server, seed, set_up_customer)
 }
 
-// This runs in two worlds, and Ann adds her sample in only one. Then Bo and a guest try every
-// route, and the test fails if they're sent anything different.
-test "nobody else can tell that Ann has a sample" with scenarios {
+// This runs in two worlds, and Ann does her work in only one. Then Bo and a guest try every route,
+// and the test fails if they're sent anything different.
+test "nobody else can tell that Ann has a sample, a sweep or a curve" with scenarios {
   set_time_limit(5m)
   two_worlds.run(with_server, worlds => {
-    (ann, bo) = (set_up_customer("ann").people[0], set_up_customer("bo").people[0])
-    _ = worlds.secretly(
-      owner: ann,
-      outsiders: [bo, anonymous()],
-      () => ann.post("/samples", `{"name":"rubber"}`),
-    )
+    (ann, bo) = (sign_up("ann"), sign_up("bo"))
+    outsiders = [bo, anonymous()]
+    added = worlds.secretly(ann, outsiders, () => ann.post("/samples", `{"name":"rubber"}`))
+    sample = "/samples/{added.text_at("id")}"
+    sweep = worlds.secretly(ann, outsiders, () => upload_file(ann, sample, "25", small_file("ann")))
+    curve = worlds.secretly(ann, outsiders, () => build(ann, sample, 25))
+
+    for outsider in outsiders {
+      _ = upload_file(outsider, sample, "25", small_file("bo"))
+      _ = build(outsider, sample, 25)
+      _ = outsider.delete("{sample}/curves/{curve.text_at("id")}")
+      _ = outsider.delete("{sample}/sweeps/{sweep.text_at("id")}")
+      _ = outsider.delete(sample)
+    }
   })
 }
 

@@ -1,4 +1,5 @@
 // The routes for samples. A sample is one material, and groups the sweeps that were measured on it.
+import error
 import json { Json }
 import server/http { Created, Reply, Request, Response, SignedIn }
 import server/private_rows { Private }
@@ -10,6 +11,7 @@ import ./state { database, Sample, SampleName }
 pub fn add_routes(edit router: http.Router<Text>) {
   router.write("POST /samples", create)
   router.read("GET /samples", list)
+  router.write("DELETE /samples/:sample_id", delete)
 }
 
 data NewSample is Json { name: SampleName }
@@ -34,5 +36,22 @@ fn list(caller: SignedIn<Text>, request: Request, query: PageQuery) -> Page<Samp
     })
 
     Page { items: page.items, next: page.next }
+  })
+}
+
+// Deletes a sample and its sweeps. A result is only ever deleted by name, so a sample that still
+// has one is refused.
+fn delete(caller: SignedIn<Text>, request: Request, sample_id: Str) -> Response {
+  database.write(request, caller, (state, tx) => {
+    viewer = access.writer_for(tx)
+    _ = access.sample(state, viewer, sample_id)
+    key = viewer.key(sample_id)
+    if state.curves.count_under(key) > 0 {
+      fail error.conflict("delete this sample's curves first", code: "has_curves")
+    }
+
+    _ = state.uploads.remove_range(:under(key))
+    state.samples.remove(key)
+    http.empty(204)
   })
 }

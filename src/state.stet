@@ -77,6 +77,7 @@ pub State is saved_state.Stored {
     // A new table won't compile until it's listed here.
     State { samples: _, uploads: _, curves: _ } = after
     check_owners(before, after, edit tx)
+    check_samples(before, after, edit tx)
     check_uploads(before, after, edit tx)
     check_curves(before, after, edit tx)
     check_quotas(before, after, edit tx)
@@ -105,6 +106,14 @@ fn check_owners(before: State, after: State, edit tx: Tx) {
 
 fn is_absent_or_owned<T>(row: Private<T>?, owner: Str) -> Bool {
   if row is some(stored) { stored.owner == owner } else { true }
+}
+
+fn check_samples(before: State, after: State, edit tx: Tx) {
+  nothing_is_left = after.samples.all_changes(before.samples, (key, _, row) => {
+    row is not none or (after.uploads.count_under(key) == 0 and after.curves.count_under(key) == 0)
+  })
+
+  tx.guard_rule("a deleted sample leaves no uploads or curves behind", nothing_is_left)
 }
 
 fn check_uploads(before: State, after: State, edit tx: Tx) {

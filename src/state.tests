@@ -74,6 +74,17 @@ test "a technician changes only their own uploads" {
   expect not is_allowed("ann", state => state.uploads.insert(("ann", "0", "1"), bos))
 }
 
+test "a deleted sample leaves no uploads or curves behind" {
+  expect not is_allowed("ann", state => state.samples.remove(("ann", "0")))
+
+  var before = anns_state()
+  before.uploads.clear()
+  expect allows(before, "ann", state => state.samples.remove(("ann", "0")))
+  expect not allows(before, "bo", state => state.samples.remove(("ann", "0")))
+  add_curve(edit before, "ann", 0, first_curve())
+  expect not allows(before, "ann", state => state.samples.remove(("ann", "0")))
+}
+
 test "an upload is never edited" {
   expect not is_allowed("ann", state => add_upload(edit state, "ann", 0, size: 6))
 }
