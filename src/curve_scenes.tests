@@ -1,7 +1,11 @@
-import server/scenarios { Reply, becomes_true, count_files_containing, kill, start, wait }
+import tasks
+import server/scenarios {
+  set_disk_fault, Reply, becomes_true, count_files_containing, kill, start, wait,
+}
 import ./lab { add_measured_sample, add_sample, build, sign_up, upload, upload_file }
 import ./main
 import ./polymer
+import ./sweep
 
 with scenarios
 
@@ -130,5 +134,75 @@ test "deleting a sample never takes a result with it" {
     expect ann.delete(curve).status() == 204 and ann.delete(sample).status() == 204
     expect ann.get("{sample}/sweeps").status() == 404 and ann.get("{sample}/curves").status() == 404
     expect ann.get("{other}/sweeps").int_at("items.size") == 1
+  })
+}
+
+test "a fit whose sweep is deleted meanwhile isn't stored" {
+  scenarios.run(main.main, () => {
+    ann = sign_up("ann")
+    sample = add_measured_sample(ann, [25])
+    sweep_id = upload(ann, sample, 35).text_at("id")
+
+    // The build reads the sweeps while the deletion is still being saved.
+    set_disk_fault(:slow(2s))
+    (deleted, built) = tasks.all(
+      () => ann.delete("{sample}/sweeps/{sweep_id}"),
+      () => {
+        wait(1s)
+        build(ann, sample, 25)
+      },
+    )
+
+    expect deleted.status() == 204
+    expect built.status() == 409 and built.text_at("error") == "sweeps_changed"
+    expect ann.get("{sample}/curves").int_at("items.size") == 0
+  })
+}
+
+test "a build that races a deletion and an upload names just the files that it used" {
+  scenarios.run(main.main, () => {
+    ann = sign_up("ann")
+    sample = add_measured_sample(ann, [25])
+    sweep_id = upload(ann, sample, 35).text_at("id")
+    (built, deleted, added) = simulate(
+      only: [],
+      () => tasks.all(
+        () => build(ann, sample, 25),
+        () => ann.delete("{sample}/sweeps/{sweep_id}"),
+        () => upload(ann, sample, 15),
+      ),
+    )
+
+    expect deleted.status() == 204 and added.status() == 201
+    if built.status() != 201 {
+      expect built.text_at("error") == "sweeps_changed"
+      return
+    }
+
+    wait(1m)
+    for i in 0..built.int_at("shifts.size") {
+      temperature =
+        sweep.Degrees.read(built.json_at("shifts.{i}.temperature")) else panic("a number")
+      file = ann.get(
+        "{sample}/curves/{built.text_at("id")}/sweeps/{built.text_at("shifts.{i}.sweep_id")}"
+      )
+      expect file.body == polymer.file_at(sweep.Celsius(temperature))
+    }
+  })
+}
+
+test "whatever fails, an acknowledged result is kept and a retry doesn't save it twice" {
+  scenarios.run(main.main, () => {
+    ann = sign_up("ann")
+    sample = add_measured_sample(ann, [25, 35])
+    retrying = ann.with_header("idempotency-key", "k")
+    first = simulate(() => build(retrying, sample, 25))
+
+    if first.end is :status(201) {
+      expect ann.get("{sample}/curves/{first.text_at("id")}").body == first.body
+    }
+
+    expect build(retrying, sample, 25).status() == 201
+    expect ann.get("{sample}/curves").int_at("items.size") == 1
   })
 }
