@@ -1,4 +1,5 @@
-// A check of the built server, for what a simulation can't show: real sockets, files and signals.
+// A check of the built server, for what a simulation can't show: real sockets, files and signals,
+// and the largest sample that the limits allow.
 import exec
 import json { Json }
 import settings
@@ -7,7 +8,27 @@ import web
 
 data Login is Json { name: Text, password: Text }
 data Joined is Json { token: Text }
-data Sample is Json { id: Text }
+data Created is Json { id: Text }
+data Wlf { c1: F64, c2: F64 }
+data Point { log_frequency: F64 }
+data Curve is Json { id: Text, wlf: Wlf, points: List<Point> }
+
+const most_sweeps = 100
+const most_points = 1_000
+const largest_file = 1 << 20
+
+// A sweep of a polymer whose WLF constants at 25 °C are 8.86 and 101.6. A third column pads the
+// file to the largest size.
+fn sweep_file(temperature: F64) -> Text {
+  shift = -8.86 * (temperature - 25.0) / (101.6 + temperature - 25.0)
+  var file = "frequency,modulus,remark"
+  for i in 0..most_points {
+    x = F64(i) * 0.003 - 1.0
+    file.add("\n{(10.0).pow(x)},{(10.0).pow(7.5 + 1.5 * ((x + shift) / 4.0).tanh())},")
+  }
+
+  file + "x".repeat(largest_file - file.size)
+}
 
 // Starts the server, and waits until it says that it's ready.
 fn start() -> exec.Child {
@@ -24,7 +45,30 @@ fn main() {
   login = Login { name: "ann", password: "a long password" }
   token = api.post_json<Joined>("/join", json.encode(login)).token
   api.auth = web.bearer_from_secret(copy token, url)
-  _ = api.post_json<Sample>("/samples", `{"name":"rubber"}`)
+  sample = api.post_json<Created>("/samples", `{"name":"rubber"}`).id
+
+  var last_sweep = ""
+  for temperature in 0..most_sweeps {
+    file = sweep_file(F64(temperature))
+    sent = api.post("/samples/{sample}/sweeps?temperature={temperature}", :bytes("text/csv", file))
+    last_sweep = json.decode<Created>(sent.body).id
+  }
+
+  curve = api.post_json<Curve>("/samples/{sample}/curves", `{"reference":25}`)
+  if curve.points.size != most_sweeps * most_points { panic("points are missing") }
+  if (curve.wlf.c1 - 8.86).abs() > 1e-4 or (curve.wlf.c2 - 101.6).abs() > 1e-3 {
+    panic("the constants are wrong: {curve.wlf}")
+  }
+
+  // The result and its files are really on the disk.
+  _ = exec.stop(server, :kill, 0s)
+  server = start()
+  if api.get_json<Curve>("/samples/{sample}/curves/{curve.id}") != curve {
+    panic("the curve is lost")
+  }
+
+  kept = api.get("/samples/{sample}/curves/{curve.id}/sweeps/{last_sweep}")
+  if kept.body.utf8_lossy() != sweep_file(F64(most_sweeps - 1)) { panic("the file is lost") }
 
   // On Windows, :term is a kill.
   stopped = exec.stop(server, :term, 10s)
