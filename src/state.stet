@@ -76,70 +76,70 @@ pub State is saved_state.Stored {
   fn rules(before: State, after: State, edit tx: Tx) {
     // A new table won't compile until it's listed here.
     State { samples: _, uploads: _, curves: _ } = after
-    check_owners(before, after, edit tx)
-    check_samples(before, after, edit tx)
-    check_uploads(before, after, edit tx)
-    check_curves(before, after, edit tx)
+
+    kept_own_samples = tx.keeps_rule(
+      "a technician changes only their own samples",
+      changes_own_samples(before, after, tx.user_id),
+    )
+    proved require kept_own_samples
+
+    kept_own_parts = tx.keeps_rule(
+      "a technician changes only their own uploads and curves",
+      changes_own_parts(before, after, tx.user_id),
+    )
+    proved require kept_own_parts
+
+    kept_fixed = tx.keeps_rule("an upload or a curve is never edited", edits_no_part(before, after))
+    proved require kept_fixed
+
+    kept_in_sample =
+      tx.keeps_rule("every upload and curve belongs to a sample", leaves_no_orphans(before, after))
+    proved require kept_in_sample
+
+    viewer = access.writer_for(tx)
+    is_traceable = after.curves.all_changes(before.curves, ((owner, sample_id, _), _, row) => {
+      stored = row else return true
+      viewer.read(stored) is some(built) and names_its_uploads(after, owner, sample_id, built)
+    })
+
+    tx.guard_rule("a curve names the exact uploads that it was built from", is_traceable)
     check_quotas(before, after, edit tx)
   }
 }
 
-fn check_owners(before: State, after: State, edit tx: Tx) {
-  own_samples = after.samples.all_changes(before.samples, (key, _, row) => {
-    key.0 == tx.user_id and is_absent_or_owned(row, tx.user_id)
-  })
-
-  tx.guard_rule("a technician changes only their own samples", own_samples)
-
-  own_uploads = after.uploads.all_changes(before.uploads, (key, _, row) => {
-    key.0 == tx.user_id and is_absent_or_owned(row, tx.user_id)
-  })
-
-  tx.guard_rule("a technician changes only their own uploads", own_uploads)
-
-  own_curves = after.curves.all_changes(before.curves, (key, _, row) => {
-    key.0 == tx.user_id and is_absent_or_owned(row, tx.user_id)
-  })
-
-  tx.guard_rule("a technician changes only their own curves", own_curves)
+fn changes_own_samples(before: State, after: State, user_id: Str) -> Bool {
+  after.samples.all_changes(before.samples, (key, _, row) => is_own(key.0, row, user_id))
 }
 
-fn is_absent_or_owned<T>(row: Private<T>?, owner: Str) -> Bool {
-  if row is some(stored) { stored.owner == owner } else { true }
+fn changes_own_parts(before: State, after: State, user_id: Str) -> Bool {
+  after.uploads.all_changes(before.uploads, (key, _, row) => is_own(key.0, row, user_id))
+    and after.curves.all_changes(before.curves, (key, _, row) => is_own(key.0, row, user_id))
 }
 
-fn check_samples(before: State, after: State, edit tx: Tx) {
+// `row` is none if it was removed.
+fn is_own<T>(key_owner: Str, row: Private<T>?, user_id: Str) -> Bool {
+  key_owner == user_id and if row is some(stored) { stored.owner == user_id } else { true }
+}
+
+fn edits_no_part(before: State, after: State) -> Bool {
+  after.uploads.all_changes(before.uploads, (_, was, now) => was is none or now is none)
+    and after.curves.all_changes(before.curves, (_, was, now) => was is none or now is none)
+}
+
+fn leaves_no_orphans(before: State, after: State) -> Bool {
+  uploads_have_samples = after.uploads.all_changes(before.uploads, (key, _, row) => {
+    row is none or after.samples.has((key.0, key.1))
+  })
+
+  curves_have_samples = after.curves.all_changes(before.curves, (key, _, row) => {
+    row is none or after.samples.has((key.0, key.1))
+  })
+
   nothing_is_left = after.samples.all_changes(before.samples, (key, _, row) => {
     row is not none or (after.uploads.count_under(key) == 0 and after.curves.count_under(key) == 0)
   })
 
-  tx.guard_rule("a deleted sample leaves no uploads or curves behind", nothing_is_left)
-}
-
-fn check_uploads(before: State, after: State, edit tx: Tx) {
-  is_fixed = after.uploads.all_changes(before.uploads, (_, was, now) => was is none or now is none)
-  tx.guard_rule("an upload is never edited", is_fixed)
-
-  has_sample = after.uploads.all_changes(before.uploads, ((owner, sample_id, _), _, row) => {
-    row is none or after.samples.has((owner, sample_id))
-  })
-
-  tx.guard_rule("an upload belongs to a sample", has_sample)
-}
-
-fn check_curves(before: State, after: State, edit tx: Tx) {
-  is_fixed = after.curves.all_changes(before.curves, (_, was, now) => was is none or now is none)
-  tx.guard_rule("a curve is never edited", is_fixed)
-
-  viewer = access.writer_for(tx)
-  is_traceable = after.curves.all_changes(before.curves, ((owner, sample_id, _), _, row) => {
-    stored = row else return true
-    viewer.read(stored) is some(built)
-      and after.samples.has((owner, sample_id))
-      and names_its_uploads(after, owner, sample_id, built)
-  })
-
-  tx.guard_rule("a curve names the exact uploads that it was built from", is_traceable)
+  uploads_have_samples and curves_have_samples and nothing_is_left
 }
 
 // Whether the curve has each of its sample's uploads, with that upload's own sweep and file.
