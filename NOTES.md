@@ -5,6 +5,16 @@
   shifted however large its residual is, and the technician judges it.
 - **Must the reference be a measured temperature?** Its shift is exactly zero and the others chain
   to it, so it has to be one of the sweeps' temperatures.
+- **What if the WLF constants can't be fitted?** The curve is still stored, with `wlf` null. The
+  reason is `too_few_temperatures` with under three sweeps. It's `not_wlf_shaped` if the best fit has
+  no positive c1, or its pole isn't from 0.001 to a million degrees below the coldest sweep, as when
+  the shifts lie straight or bend the wrong way.
+- **What about a sweep whose modulus never changes?** Any shift suits it as well as another, so its
+  pairs are refused, with the reason `flat`. SPEC.md doesn't list that refusal.
+- **Is stiffness one number?** A sweep has one modulus, and is only shifted sideways. There's no
+  joint fit of storage and loss moduli, and no vertical correction for temperature or density.
+- **Do technicians share a lab's data?** They don't. Anyone who can reach the service may sign up,
+  and sees only their own.
 
 ## Rules that must always hold
 1. My reference temperature's shift is exactly zero.
@@ -16,3 +26,25 @@
 5. A stored result names the exact uploads that it was built from. It never changes, and I can get
    those files back for as long as I keep it.
 6. Nobody else can see or change my data.
+
+## Other rules
+- A pair's shift is the one with the least mean squared gap in log modulus over the frequencies that
+  they then share, with straight lines between points on log-log axes.
+- A pair whose ranges of modulus don't meet is refused as `no_common_modulus`. One that agrees best
+  with under three shared points is refused as `too_few_shared_points`, and is never pulled closer.
+- A point exactly at the end of the other sweep's range is shared. Logarithms and shifts are rounded
+  to nine places, and the rules apply to those.
+- A temperature is above −273.15 and at most 10,000, with up to three decimal places. Others get
+  400. Two are duplicates only if they're equal and in the same sample.
+- A duplicate gets 409 `duplicate_temperature`, and so does a retry of an upload that was saved. To
+  replace a sweep, delete it first.
+- A sweep of under five points gets 422 `too_few_points`. A file gets 422 `bad_file` if it has a
+  frequency twice, or a value that isn't a positive number. A decimal comma isn't read. Rows may
+  come in any order, and blank ones are skipped.
+- A build gets 409 `sweeps_changed` if a sweep was added or deleted while it ran.
+- A build that repeats an `idempotency-key` isn't stored twice. It gets the first reply, or 409
+  `already_done` if that was too large to keep.
+- Deleting an account deletes its samples, sweeps and curves.
+- A file may have 1 MiB, 1,000 points and 1,000 columns, and a sample 100 sweeps and a name of 200
+  characters. A technician may keep 10,000 samples, 10,000 curves, 100,000 files of 1 GiB in all, and
+  5,000,000 points, counting each curve's own copy.

@@ -1,3 +1,87 @@
 # Master Curve Builder
 
-An HTTP service that builds time-temperature master curves from uploaded frequency sweeps.
+An HTTP service that builds time-temperature master curves. A technician uploads a material's
+frequency sweeps and picks a reference temperature. The service slides each sweep along the
+log-frequency axis against its neighbor, chains the shifts to the reference, fits the WLF constants,
+and stores the result along with the files that it came from.
+
+## Running it
+
+    stet build
+    tmp/main
+
+It listens on `HOST` and `PORT` (127.0.0.1 and 8080), and keeps its data in the folder `DATA` (data).
+
+    TOKEN=$(curl -s 127.0.0.1:8080/join --json '{"name":"ann","password":"a long password"}' |
+      sed 's/.*"token":"\([^"]*\)".*/\1/')
+    api() { path=$1; shift; curl -s "127.0.0.1:8080$path" -H "Authorization: Bearer $TOKEN" "$@"; }
+    ID=$(api /samples --json '{"name":"rubber"}' | sed 's/.*"id":"\([^"]*\)".*/\1/')
+
+    for t in 15 25 35 45; do
+      api "/samples/$ID/sweeps?temperature=$t" --data-binary @examples/$t.csv
+    done
+
+    api /samples/$ID/curves --json '{"reference":25}'
+
+A sweep's file is CSV, separated by commas, semicolons or tabs. Its first row names the columns
+`frequency` and `modulus`, and other columns are ignored. Use any units, as long as a sample's sweeps
+all have the same. Temperatures are in °C.
+
+| Route | What it does |
+|-|-|
+| `POST /join`, `POST /login`, `POST /logout`, `DELETE /me` | Accounts. The first two take `name` and `password` |
+| `POST /samples`, `GET /samples` | Adds a material by its `name`, or lists yours |
+| `DELETE /samples/:id` | Deletes a sample and its sweeps, once it has no curves |
+| `POST /samples/:id/sweeps?temperature=25` | Uploads the body as a sweep |
+| `GET /samples/:id/sweeps` | Lists the sweeps, coldest first |
+| `GET`, `DELETE /samples/:id/sweeps/:sweep` | Downloads or deletes one |
+| `POST /samples/:id/curves` | Builds a master curve from all of the sample's sweeps, at `reference` |
+| `GET /samples/:id/curves` | Lists the stored curves |
+| `GET`, `DELETE /samples/:id/curves/:curve` | Returns or deletes one |
+| `GET /samples/:id/curves/:curve/sweeps/:sweep` | Downloads a file that it was built from, even if that sweep was deleted |
+
+Samples and curves are listed in pages. Pass a page's `next` as `?from=` to get the following one.
+
+## A result
+Every logarithm is to base 10.
+
+| Field | Meaning |
+|-|-|
+| `shifts[].temperature`, `sweep_id`, `sha256` | The upload, and its file's hash |
+| `shifts[].log_shift` | log a<sub>T</sub>, which is added to that sweep's log frequencies |
+| `shifts[].pair` | Its `log_shift` against its `neighbor` toward the reference, and the `residual`: the root mean square gap in log modulus where the two overlap. It's null for the reference |
+| `shifts[].wlf_residual` | Its shift less the WLF equation's |
+| `wlf` | `c1` and `c2` in log a<sub>T</sub> = −c1 (T − T<sub>ref</sub>) / (c2 + T − T<sub>ref</sub>), and the root mean square `residual` of the other temperatures. If it's null, `no_wlf_reason` says why |
+| `points[]` | The master curve: each point's reduced `log_frequency`, its `log_modulus` and its sweep's `temperature` |
+
+If any adjacent pair can't be joined, nothing is stored, and the reply is a 422 that lists them all:
+
+    {"error":"no_overlap",
+     "message":"-5 °C and 25 °C can't be joined: their curves never overlap. Add a sweep between them.",
+     "pairs":[{"colder":-5.000,"warmer":25.000,"reason":"no_common_modulus"}]}
+
+NOTES.md has the other refusals and the limits.
+
+## How it's checked
+**Proved**
+- When a curve is built, the reference's shift is exactly zero, and every other shift is exactly its
+  neighbor's plus their pairwise shift.
+- On the finished curve, each two adjacent sweeps share at least three points of each. A pair
+  whose ranges of modulus don't meet is never joined.
+- A refusal for overlap lists every adjacent pair that couldn't be aligned, and no other.
+- The master curve's points are all of the sweeps' points, each moved by its sweep's shift.
+- No sweep has fewer than five points.
+- No route edits a stored upload or curve, or changes another technician's samples, uploads or
+  curves. A stored row can only be opened for its owner, which takes sign-in on trust.
+
+**Checked at every change, and tested**
+- A sample never has two sweeps at one temperature.
+- A new curve names each of its sample's uploads, and holds that upload's own points and file.
+
+**Only tested**
+- That a pairwise shift is the one that agrees best, and so that a pair which overlaps enough is
+  accepted. The residuals and the WLF constants too. They're compared with slow models, and with a
+  made-up polymer whose true shifts are known.
+- Reading a file, taking its logarithms, and putting a result or a refusal into a reply.
+- That results and their files outlast crashes, disk faults, races and shutdowns.
+- The largest sample: 100 sweeps of 1,000 points, which takes about a second to build.
