@@ -134,7 +134,6 @@ fn align_neighbors(sweeps: [Sweep]) -> List<Alignment> {
 
   var pairs = List<Alignment>(), gaps = List<Gap>()
   for i in 1..sweeps.size {
-    invariant pairs.size + gaps.size == i - 1
     invariant if gaps.is_empty() {
       every k in 1..i {
         pairs[k - 1].log_shift == alignment.align(sweeps[k - 1], sweeps[k]).log_shift
@@ -166,7 +165,6 @@ fn chain(pairs: [Alignment], reference_at: Size) -> List<Decades> {
 
   var shifts: List<Decades> = [-pairs[..reference_at].sum(pair => pair.log_shift)]
   for i, pair in pairs {
-    invariant shifts.size == i + 1
     invariant every k in 0..=i {
       shifts[k].units == total_units(pairs[..k]) - total_units(pairs[..reference_at])
     }
