@@ -90,6 +90,15 @@ pub fn build(sweeps: [Sweep], reference: Celsius) -> MasterCurve {
     }
   }
 
+  // Each pairwise shift comes with the residual of that same pair.
+  claim if succeeds {
+    every i in 1..sweeps.size {
+      outer = if sweeps[i].temperature > reference { i } else { i - 1 }
+      result.placed[outer].link is some(link)
+        and identical(link.residual, alignment.align(sweeps[i - 1], sweeps[i]).residual)
+    }
+  }
+
   // The finished curve has no hole, and no joint that rests on a point or two.
   claim if succeeds {
     every i in 1..sweeps.size {
@@ -127,7 +136,7 @@ fn align_neighbors(sweeps: [Sweep]) -> List<Alignment> {
   claim if succeeds {
     every i in 1..sweeps.size {
       i <= result.size
-        and result[i - 1].log_shift == alignment.align(sweeps[i - 1], sweeps[i]).log_shift
+        and identical(result[i - 1], alignment.align(sweeps[i - 1], sweeps[i]))
         and alignment.share_three_points(sweeps[i - 1], sweeps[i], result[i - 1].log_shift.units)
     }
   }
@@ -136,7 +145,7 @@ fn align_neighbors(sweeps: [Sweep]) -> List<Alignment> {
   for i in 1..sweeps.size {
     invariant if gaps.is_empty() {
       every k in 1..i {
-        pairs[k - 1].log_shift == alignment.align(sweeps[k - 1], sweeps[k]).log_shift
+        identical(pairs[k - 1], alignment.align(sweeps[k - 1], sweeps[k]))
           and alignment.share_three_points(sweeps[k - 1], sweeps[k], pairs[k - 1].log_shift.units)
       }
     }

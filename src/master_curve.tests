@@ -17,6 +17,21 @@ test "pairwise shifts are chained to the reference from both sides" {
     == [(10.0, 2.0), (20.0, 1.5), (20.0, -1.0), (30.0, -0.25)]
 }
 
+// A line that rises a decade with each decade, and zigzags by `wobble` about that.
+fn zigzag(temperature: Celsius, wobble: F64) -> Sweep {
+  sweep_of(temperature, List.filled_by(9, i => (F64(i), F64(i) + wobble * (-1.0).powi(i))))
+}
+
+test "each shift has the residual of its own pair, wherever the reference is" {
+  sweeps = [zigzag(0, 0.0), zigzag(10, 0.01), zigzag(20, 0.03), zigzag(30, 0.06), zigzag(40, 0.1)]
+  curve = build(sweeps, each(0, 10, 20, 30, 40))
+  residuals = curve.placed.filter_map(each => each.link?.residual)
+
+  // A pair's gap zigzags by the difference of their wobbles.
+  expect residuals.size == 4
+  for i, gap in [0.01, 0.02, 0.03, 0.04] { expect (residuals[i] - gap / (3.0).sqrt()).abs() < 1e-4 }
+}
+
 test "a polymer's shifts, constants and curve are recovered" {
   curve = build(temperatures.map(measure), 25)
   for each in curve.placed {
