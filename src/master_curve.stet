@@ -53,6 +53,19 @@ spec fn names_every_gap(gaps: [Gap], sweeps: [Sweep]) -> Bool {
     }
 }
 
+// A sweep's shift, and how far its temperature is above the reference.
+pub spec fn observation(placed: Placed, reference: Celsius) -> Observed {
+  Observed { offset: F64(placed.sweep.temperature - reference), log_shift: F64(placed.log_shift) }
+}
+
+// Whether `outcome` is just what `wlf.fit` makes of these shifts.
+spec fn is_fit_of(outcome: WlfOutcome, observed: [Observed]) -> Bool {
+  match outcome {
+    :fitted(constants) => wlf.fit(observed) returns found and identical(constants, found)
+    :unfitted(reason) => wlf.fit(observed) fails failure and failure == reason
+  }
+}
+
 // Fails with a Refusal. It lists every gap, so that one more round of measurements can fill them.
 pub fn build(sweeps: [Sweep], reference: Celsius) -> MasterCurve {
   require every j in 0..sweeps.size {
@@ -108,6 +121,12 @@ pub fn build(sweeps: [Sweep], reference: Celsius) -> MasterCurve {
         result.placed[i].log_shift.units - result.placed[i - 1].log_shift.units,
       )
     }
+  }
+
+  // The WLF constants and their residual are those of every shift but the reference's.
+  claim if succeeds {
+    others = result.placed.filter(each => each.link is not none)
+    is_fit_of(result.wlf, others.map(each => observation(each, reference)))
   }
 
   claim (fails Refusal.unknown_reference) == not sweeps.any(each => each.temperature == reference)
@@ -210,6 +229,12 @@ fn Placed.observed(self, reference: Celsius) -> Observed {
 
 // How far a sweep's shift is above the WLF equation's, if that was fitted.
 pub fn MasterCurve.wlf_residual(self, placed: Placed) -> F64? {
+  claim match @wlf {
+    :fitted(constants) => result is some(residual)
+      and identical(residual, wlf.miss(constants.c1, constants.c2, observation(placed, @reference)))
+    :unfitted(_) => result is none
+  }
+
   :fitted(constants) = @wlf else return none
   constants.residual_of(placed.observed(@reference))
 }

@@ -50,6 +50,24 @@ test "a polymer's shifts, constants and curve are recovered" {
   }
 }
 
+test "the WLF residuals are those of the curve's own shifts and constants" {
+  // These shifts are a WLF curve's, each off by up to a tenth of a decade.
+  sweeps = [ramp(0, 9.0), ramp(10, 7.1), ramp(20, 5.8), ramp(30, 4.5), ramp(40, 3.7)]
+  reference: Celsius = each(0, 20, 40)
+  curve = build(sweeps, reference)
+  :fitted(found) = curve.wlf else panic("these shifts bend the right way")
+
+  var squares = 0.0
+  for placed in curve.placed {
+    offset = F64(placed.sweep.temperature) - F64(reference)
+    miss = F64(placed.log_shift) + found.c1 * offset / (found.c2 + offset)
+    expect curve.wlf_residual(placed) is some(residual) and residual.is_near(miss, 1e-12)
+    squares += miss * miss
+  }
+
+  expect found.residual > 0.01 and found.residual.is_near((squares / 4.0).sqrt(), 1e-12)
+}
+
 test "another reference moves the whole curve by one amount" {
   at = each(0..7)
   sweeps = temperatures.map(measure)

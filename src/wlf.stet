@@ -18,10 +18,25 @@ pub type NoFit = too_few_temperatures | not_wlf_shaped
 const nearest_pole = (1e-3).ln()
 const furthest_pole = (1e6).ln()
 
+// How far an observed shift is above the equation's.
+pub spec fn miss(c1: F64, c2: F64, observed: Observed) -> F64 {
+  observed.log_shift - c1 * (-observed.offset / (c2 + observed.offset))
+}
+
+spec fn sum_of_squared_misses(c1: F64, c2: F64, observed: [Observed]) -> F64 {
+  last = observed.last() else return 0.0
+  sum_of_squared_misses(c1, c2, observed[..observed.size - 1])
+    + miss(c1, c2, last) * miss(c1, c2, last)
+}
+
 // `others` are all of the sweeps but the reference. Fails with a NoFit.
 pub fn fit(others: [Observed]) -> Wlf {
   claim (fails NoFit.too_few_temperatures) == (others.size < 2)
   claim if succeeds { result.c1 > 0.0 }
+  claim if succeeds {
+    mean_square = sum_of_squared_misses(result.c1, result.c2, others) / F64(others.size)
+    identical(result.residual, mean_square.sqrt())
+  }
 
   if others.size < 2 { fail NoFit.too_few_temperatures }
   var coldest = 0.0
@@ -30,15 +45,27 @@ pub fn fit(others: [Observed]) -> Wlf {
   // The best c1 follows from c2, so there's only one number to search for.
   pole = minimum.find(nearest_pole, furthest_pole, at => fit_c1(others, at.exp() - coldest).1)
   c2 = pole.exp() - coldest
-  (c1, misfit) = fit_c1(others, constant(c2))
+  c1 = fit_c1(others, constant(c2)).0.v
 
   // Shifts that lie straight or bend the wrong way fit better as the constants grow without end.
-  if not (nearest_pole < pole < furthest_pole and c1.v > 0.0) { fail NoFit.not_wlf_shaped }
-  Wlf { c1: c1.v, c2, residual: misfit.v.sqrt() }
+  if not (nearest_pole < pole < furthest_pole and c1 > 0.0) { fail NoFit.not_wlf_shaped }
+
+  constants = Wlf { c1, c2, residual: 0.0 }
+  var squares = 0.0
+  for done, each in others {
+    invariant identical(squares, sum_of_squared_misses(c1, c2, others[..done]))
+
+    residual = constants.residual_of(each)
+    squares += residual * residual
+  }
+
+  Wlf { c1, c2, residual: (squares / F64(others.size)).sqrt() }
 }
 
 // The observed shift less the equation's.
 pub fn Wlf.residual_of(self, observed: Observed) -> F64 {
+  claim identical(result, miss(@c1, @c2, observed))
+
   observed.log_shift - @c1 * shape(observed.offset, constant(@c2)).v
 }
 
