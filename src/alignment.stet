@@ -38,11 +38,33 @@ pub spec fn is_wholly_softer(a: Sweep, b: Sweep) -> Bool {
   }
 }
 
+spec fn have_common_modulus(a: Sweep, b: Sweep) -> Bool {
+  not is_wholly_softer(a, b) and not is_wholly_softer(b, a)
+}
+
+spec fn has_one_modulus(measured: Sweep) -> Bool {
+  every a in measured.points {
+    every b in measured.points { a.log_modulus == b.log_modulus }
+  }
+}
+
 // Returns what to add to `moving`'s log frequencies, or fails with a Mismatch.
 pub fn align(fixed: Sweep, moving: Sweep) -> Alignment {
   claim if succeeds { share_three_points(fixed, moving, result.log_shift.units) }
   claim (fails Mismatch.no_common_modulus)
     == (is_wholly_softer(fixed, moving) or is_wholly_softer(moving, fixed))
+  claim (fails Mismatch.flat)
+    == (have_common_modulus(fixed, moving) and (has_one_modulus(fixed) or has_one_modulus(moving)))
+
+  // Any other pair is joined if it shares enough points where the search puts it, and just there.
+  claim if not (fails Mismatch.no_common_modulus) and not (fails Mismatch.flat) {
+    best = best_shift(curve_of(fixed), curve_of(moving))
+    if share_three_points(fixed, moving, best.units) {
+      succeeds and result.log_shift == best
+    } else {
+      fails Mismatch.too_few_shared_points
+    }
+  }
 
   if stays_below(fixed, moving) or stays_below(moving, fixed) { fail Mismatch.no_common_modulus }
   if is_flat(fixed) or is_flat(moving) { fail Mismatch.flat }

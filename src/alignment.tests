@@ -114,6 +114,44 @@ test "no other shift agrees better, by a slow model" (seed: u32) { expect_best_b
 
 test "the better of two dips a hundredth of a decade apart is found" { expect_best_by_model(2561) }
 
+// The step from one point to the next: a run in hundredths of a decade, and a rise in thousandths.
+// So the slope is from a plateau's to many times a glass transition's.
+type Run = Int where 5 <= it <= 50
+type Rise = Int where 1 <= it <= 1000
+type SharedSteps = List<(Run, Rise)> where it.size <= 8
+type Hundredths = Int where -600 <= it <= 600
+
+fn sweep_along(knots: [(Int, Int)], shift: Int) -> Sweep {
+  points = knots.map(((x, y)) => Point {
+    log_frequency: Decades.units((x - shift) * 10_000_000),
+    log_modulus: Decades.units(y * 1_000_000),
+  })
+
+  Sweep(25, points) catch e { panic("a test's sweep is bad: {e}") }
+}
+
+// The claims on `align` take the search's word for where a pair agrees best. Here that's known.
+test "two stretches of one rising curve are joined just if they share three points" (
+  lower: [(Run, Rise); 4],
+  shared: SharedSteps,
+  upper: [(Run, Rise); 4],
+  shift: Hundredths,
+) {
+  var knots: List<(Int, Int)> = [(0, 0)]
+  for i, (run, rise) in lower[..] + shared + upper[..] {
+    knots.push((knots[i].0 + run, knots[i].1 + rise))
+  }
+
+  (soft, stiff) = (sweep_along(knots[..knots.size - 4], 0), sweep_along(knots[4..], shift))
+  if shared.size + 1 >= 3 {
+    expect align(soft, stiff).log_shift.units == shift * 10_000_000
+    expect align(stiff, soft).log_shift.units == -shift * 10_000_000
+  } else {
+    expect align(soft, stiff) fails :too_few_shared_points
+    expect align(stiff, soft) fails :too_few_shared_points
+  }
+}
+
 // The generated points reach the ends of their ranges, and come a billionth of a decade apart.
 test "any two sweeps are refused or get a finite residual" (a: [Point; 6], b: [Point; 5]) {
   (fixed, moving) = (Sweep(0, a), Sweep(1, b)) catch _ { return }
