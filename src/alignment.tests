@@ -152,6 +152,26 @@ test "two stretches of one rising curve are joined just if they share three poin
   }
 }
 
+// Whether two stretches of a curve that jumps up and down, by up to a decade a point, are joined
+// where they were cut.
+fn rejoins_jagged(seed: u32) -> Bool {
+  var rng = random.new(seed)
+  (below, shared, above) = (2 + rng.below(40), 3 + rng.below(40), 2 + rng.below(40))
+  var knots: List<(Int, Int)> = [(0, 0)]
+  for i in 0..below + shared + above - 1 {
+    knots.push((knots[i].0 + 5 + rng.below(45), knots[i].1 + rng.below(2_001) - 1_000))
+  }
+
+  (fixed, moving) = (sweep_along(knots[..knots.size - above], 0), sweep_along(knots[below..], 100))
+  found = align(fixed, moving) catch _ { return false }
+  found.log_shift == 1
+}
+
+// In each of these, the scan's lowest probe is in another valley than the deepest.
+test "a jagged curve is joined where it was cut" {
+  expect rejoins_jagged(each(29, 44, 197, 824, 861, 891, 1083, 1376, 1472, 1520))
+}
+
 // The generated points reach the ends of their ranges, and come a billionth of a decade apart.
 test "any two sweeps are refused or get a finite residual" (a: [Point; 6], b: [Point; 5]) {
   (fixed, moving) = (Sweep(0, a), Sweep(1, b)) catch _ { return }

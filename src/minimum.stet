@@ -7,6 +7,8 @@ pub type Sloped = Dual<F64, 1>
 pub fn constant(value: F64) -> Sloped { Dual { v: value, d: [0.0] } }
 
 const coarse_steps = 256
+const valleys_tried = 8
+const trial_halvings = 6
 const fine_steps = 64
 const halvings = 36
 
@@ -19,31 +21,65 @@ data Probe { at: F64, cost: F64, slope: F64 }
 // It can miss a dip that's narrower than one step of that scan.
 pub fn find(low: F64, high: F64, cost: fn(Sloped) -> Sloped) -> F64 {
   // A kink in the cost can split one valley into two dips, so the valley is scanned again.
-  (_, valley_low, valley_high) = scan(low, high, coarse_steps, cost)
-  (best, dip_low, dip_high) = scan(valley_low, valley_high, fine_steps, cost)
+  (valley_low, valley_high) = deepest_valley(low, high, cost)
+  probes = scan(valley_low, valley_high, fine_steps, cost)
+  best = lowest(probes)
+  step = (valley_high - valley_low) / F64(fine_steps)
+  is_at_end = (best.at == low and best.slope >= 0.0) or (best.at == high and best.slope <= 0.0)
+  if is_at_end { return best.at }
 
-  // Near the bottom the costs differ by less than their rounding, but the exact slope still says
-  // which side it's on.
-  var left = dip_low, right = dip_high
-  for _ in 0..halvings {
+  bottom =
+    descend(max(best.at - step, valley_low), min(best.at + step, valley_high), halvings, cost)
+  if bottom.cost > best.cost { best.at } else { bottom.at }
+}
+
+// Returns the range within one coarse step of the deepest valley's floor. The probes may only meet
+// the sides of a steep valley, so the few that look deepest are each followed down a little.
+fn deepest_valley(low: F64, high: F64, cost: fn(Sloped) -> Sloped) -> (F64, F64) {
+  step = (high - low) / F64(coarse_steps)
+  probes = scan(low, high, coarse_steps, cost)
+  var valleys = List<Probe>()
+  for i, each in probes {
+    neighbors = probes[max(i - 1, 0)..min(i + 2, probes.size)]
+    if neighbors.all(other => each.cost <= other.cost) { valleys.push(each) }
+  }
+
+  valleys.sort_by(each => each.cost)
+  var best = lowest(probes)
+  for side in valleys.first_items(valleys_tried) {
+    floor = descend(max(side.at - step, low), min(side.at + step, high), trial_halvings, cost)
+    if floor.cost < best.cost { best = floor }
+  }
+
+  (max(best.at - step, low), min(best.at + step, high))
+}
+
+// Returns evenly spaced probes, from exactly `low` to exactly `high`.
+fn scan(low: F64, high: F64, steps: Size, cost: fn(Sloped) -> Sloped) -> List<Probe> {
+  step = (high - low) / F64(steps)
+  List.filled_by(steps + 1, i => probe(if i == steps { high } else { low + step * F64(i) }, cost))
+}
+
+// The first or the last probe wins a tie.
+fn lowest(probes: [Probe]) -> Probe {
+  var best = probes[probes.size - 1]
+  for each in probes {
+    if each.cost < best.cost { best = each }
+  }
+
+  best
+}
+
+// Halves a range toward its bottom. Near there the costs differ by less than their rounding, but
+// the exact slope still says which side it's on.
+fn descend(low: F64, high: F64, count: Int, cost: fn(Sloped) -> Sloped) -> Probe {
+  var left = low, right = high
+  for _ in 0..count {
     middle = (left + right) / 2.0
     if probe(middle, cost).slope < 0.0 { left = middle } else { right = middle }
   }
 
-  is_at_end = (best.at == low and best.slope >= 0.0) or (best.at == high and best.slope <= 0.0)
-  if is_at_end or probe(left, cost).cost > best.cost { best.at } else { left }
-}
-
-// Returns the best of some evenly spaced probes, and the range within one step of it.
-fn scan(low: F64, high: F64, steps: Int, cost: fn(Sloped) -> Sloped) -> (Probe, F64, F64) {
-  step = (high - low) / F64(steps)
-  var best = probe(high, cost)
-  for i in 0..steps {
-    tried = probe(low + step * F64(i), cost)
-    if tried.cost < best.cost { best = tried }
-  }
-
-  (best, max(best.at - step, low), min(best.at + step, high))
+  probe(left, cost)
 }
 
 fn probe(at: F64, cost: fn(Sloped) -> Sloped) -> Probe {

@@ -10,6 +10,16 @@ test "the deeper of two dips is found" {
   expect (found + tilt.sign()).abs() < 0.02
 }
 
+test "a steep valley between two probes is preferred to a wide one that's not as deep" {
+  // The probes are at whole numbers, where the steep valley's sides are at 0.25.
+  found = find(0.0, 256.0, x => {
+    (steep, wide) = ((x - 200.5) * (x - 200.5), (x - 50.0) * (x - 50.0) + 0.1)
+    if steep.v < wide.v { steep } else { wide }
+  })
+
+  expect found.is_near(200.5, 1e-9)
+}
+
 test "a cost that's still falling at an end gives exactly that end" {
   expect find(0.1, 0.7, x => x) == 0.1
   expect find(0.1, 0.7, x => -x) == 0.7
