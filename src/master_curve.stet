@@ -14,11 +14,41 @@ pub data Placed { sweep: Sweep, log_shift: Decades, link: Link? }
 
 pub type WlfOutcome = fitted(Wlf) | unfitted(NoFit)
 
+// Its claims are also tested whenever one is read from the disk, so they hold of a stored curve.
 pub type MasterCurve {
   pub readonly reference: Celsius,
   pub readonly placed: List<Placed>,  // coldest first
   pub readonly wlf: WlfOutcome,
 }
+  // No two sweeps have one temperature.
+  // allow(slow-guard): a sample has at most 100 sweeps
+  claim every j in 0..@placed.size {
+    every i in 0..j { @placed[i].sweep.temperature < @placed[j].sweep.temperature }
+  }
+
+  // The reference's shift is exactly zero.
+  claim any each in @placed {
+    each.sweep.temperature == @reference and each.log_shift == 0 and each.link is none
+  }
+
+  // Every other shift is its neighbor's plus their pairwise shift, so it's the sum of the pairwise
+  // shifts that lead to it.
+  claim every i in 1..@placed.size {
+    if @placed[i].sweep.temperature > @reference {
+      hangs_from(@placed[i], @placed[i - 1])
+    } else {
+      hangs_from(@placed[i - 1], @placed[i])
+    }
+  }
+
+  // The curve has no hole, and no joint that rests on a point or two.
+  claim every i in 1..@placed.size {
+    alignment.share_three_points(
+      @placed[i - 1].sweep,
+      @placed[i].sweep,
+      @placed[i].log_shift.units - @placed[i - 1].log_shift.units,
+    )
+  }
 
 pub MasterCurve is store.Row
 
@@ -58,8 +88,10 @@ pub spec fn observation(placed: Placed, reference: Celsius) -> Observed {
   Observed { offset: F64(placed.sweep.temperature - reference), log_shift: F64(placed.log_shift) }
 }
 
-// Whether `outcome` is just what `wlf.fit` makes of these shifts.
-spec fn is_fit_of(outcome: WlfOutcome, observed: [Observed]) -> Bool {
+// Whether `outcome` is just what `wlf.fit` makes of every shift but the reference's.
+spec fn is_fit_of(outcome: WlfOutcome, placed: [Placed], reference: Celsius) -> Bool {
+  opaque
+  observed = placed.filter(each => each.link is not none).map(each => observation(each, reference))
   match outcome {
     :fitted(constants) => wlf.fit(observed) returns found and identical(constants, found)
     :unfitted(reason) => wlf.fit(observed) fails failure and failure == reason
@@ -74,25 +106,6 @@ pub fn build(sweeps: [Sweep], reference: Celsius) -> MasterCurve {
 
   claim if succeeds {
     result.reference == reference and result.placed.map(each => each.sweep) == sweeps
-  }
-
-  // The reference's shift is exactly zero.
-  claim if succeeds {
-    every each in result.placed {
-      if each.sweep.temperature == reference { each.log_shift == 0 and each.link is none }
-    }
-  }
-
-  // Every other shift is its neighbor's plus their pairwise shift, so it's the sum of the pairwise
-  // shifts that lead to it.
-  claim if succeeds {
-    every i in 1..sweeps.size {
-      if sweeps[i].temperature > reference {
-        hangs_from(result.placed[i], result.placed[i - 1])
-      } else {
-        hangs_from(result.placed[i - 1], result.placed[i])
-      }
-    }
   }
 
   // Adjacent sweeps end up exactly as far apart as aligning them said.
@@ -112,22 +125,8 @@ pub fn build(sweeps: [Sweep], reference: Celsius) -> MasterCurve {
     }
   }
 
-  // The finished curve has no hole, and no joint that rests on a point or two.
-  claim if succeeds {
-    every i in 1..sweeps.size {
-      alignment.share_three_points(
-        sweeps[i - 1],
-        sweeps[i],
-        result.placed[i].log_shift.units - result.placed[i - 1].log_shift.units,
-      )
-    }
-  }
-
   // The WLF constants and their residual are those of every shift but the reference's.
-  claim if succeeds {
-    others = result.placed.filter(each => each.link is not none)
-    is_fit_of(result.wlf, others.map(each => observation(each, reference)))
-  }
+  claim if succeeds { is_fit_of(result.wlf, result.placed, reference) }
 
   claim (fails Refusal.unknown_reference) == not sweeps.any(each => each.temperature == reference)
   claim if fails Refusal.gaps(gaps) { not gaps.is_empty() and names_every_gap(gaps, sweeps) }
@@ -218,6 +217,8 @@ fn link_of(sweeps: [Sweep], pairs: [Alignment], reference_at: Size, at: Size) ->
 }
 
 fn fit_wlf(placed: [Placed], reference: Celsius) -> WlfOutcome {
+  claim is_fit_of(result, placed, reference)
+
   others =
     placed.filter_map(each => if each.link is none { none } else { each.observed(reference) })
   :fitted(wlf.fit(others) catch reason { return :unfitted(reason) })
