@@ -74,6 +74,66 @@ test "a gap is named by its temperatures, and a sweep between them closes it" {
   })
 }
 
+// A line with a slope of 1 that's at log modulus `from` at 1 Hz, and zigzags by `wobble`.
+fn line_file(from: F64, wobble: F64 = 0.0) -> Text {
+  rows = List.filled_by(9, i => {
+    "1e{i},{(10.0).pow(from + F64(i) + wobble * (-1.0).powi(i))}\n"
+  })
+
+  "frequency,modulus\n" + rows.join("")
+}
+
+test "a reply gives each sweep its own pair's residual and its own WLF residual" {
+  scenarios.run(main.main, () => {
+    ann = sign_up("ann")
+    sample = add_sample(ann)
+    for i, (from, wobble) in [(9.0, 0.0), (7.0, 0.01), (5.0, 0.03), (5.0, 0.06), (5.0, 0.1)] {
+      expect upload_file(ann, sample, "{i * 10}", line_file(from, wobble)).status() == 201
+    }
+
+    built = build(ann, sample, 20)
+    for (i, gap) in [(0, 0.01), (1, 0.02), (3, 0.03), (4, 0.04)] {
+      expect float_at(built, "shifts.{i}.pair.residual").is_near(gap / (3.0).sqrt(), 1e-4)
+    }
+
+    (c1, c2) = (float_at(built, "wlf.c1"), float_at(built, "wlf.c2"))
+    var squares = 0.0
+    for i in 0..5 {
+      offset = F64(i * 10 - 20)
+      miss = float_at(built, "shifts.{i}.log_shift") + c1 * offset / (c2 + offset)
+      expect float_at(built, "shifts.{i}.wlf_residual").is_near(miss, 1e-12)
+      squares += miss * miss
+    }
+
+    expect squares > 0.01 and float_at(built, "wlf.residual").is_near((squares / 4.0).sqrt(), 1e-12)
+  })
+}
+
+test "a refusal names every gap with its reason, and stores nothing" {
+  scenarios.run(main.main, () => {
+    ann = sign_up("ann")
+    sample = add_sample(ann)
+    flat = "frequency,modulus\n1,1e3\n2,1e3\n3,1e3\n4,1e3\n5,1e3\n"
+    for i, file in [line_file(30.0), line_file(9.0), line_file(8.0), line_file(1.0), flat] {
+      expect upload_file(ann, sample, "{i * 10}", file).status() == 201
+    }
+
+    refused = build(ann, sample, 10)
+    expect refused.status() == 422
+    expect refused.json_at("pairs")
+      == `[{"colder":0.000,"warmer":10.000,"reason":"no_common_modulus"},`
+        + `{"colder":20.000,"warmer":30.000,"reason":"too_few_shared_points"},`
+        + `{"colder":30.000,"warmer":40.000,"reason":"flat"}]`
+    expect refused.text_at("message")
+      == "0 °C and 10 °C can't be joined: their curves never overlap. Add a sweep between them. "
+        + "20 °C and 30 °C can't be joined: where they agree best, they share fewer than three "
+        + "points of each. Add a sweep between them. "
+        + "30 °C and 40 °C can't be joined: a curve is flat, so no one shift fits best. "
+        + "Delete the flat sweep, or measure it over more frequencies."
+    expect ann.get("{sample}/curves").int_at("items.size") == 0
+  })
+}
+
 test "a reference that wasn't measured is refused" {
   scenarios.run(main.main, () => {
     ann = sign_up("ann")

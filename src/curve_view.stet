@@ -5,7 +5,7 @@ import server/http { Response }
 import ./master_curve { Gap, Link, ReducedPoint, Refusal }
 import ./state { StoredCurve }
 import ./sweep { Celsius, Decades }
-import ./wlf { NoFit, Wlf }
+import ./wlf { NoFit, Observed, Wlf }
 
 pub data ShiftView {
   temperature: Celsius,
@@ -30,7 +30,63 @@ pub data CurveView {
 
 pub CurveView is Json { writes_null = true }
 
+// Whether `view` has all that's stored about each sweep and the WLF fit, under the right names.
+pub spec fn shows(view: CurveView, id: Str, stored: StoredCurve) -> Bool {
+  view.id == id
+    and view.built_at == stored.built_at
+    and view.reference == stored.curve.reference
+    and view.shifts.size == stored.curve.placed.size
+    and (every i, placed in stored.curve.placed {
+      view.shifts[i].temperature == placed.sweep.temperature
+        and view.shifts[i].log_shift == placed.log_shift
+        and identical(view.shifts[i].pair, placed.link)
+        and view.shifts[i].sweep_id == stored.sources[i].upload_id
+        and view.shifts[i].sha256 == stored.sources[i].file.sha256
+    })
+    and match stored.curve.wlf {
+      :fitted(constants) => identical(view.wlf, some(constants)) and view.no_wlf_reason is none
+      :unfitted(reason) => view.wlf is none and view.no_wlf_reason == some(reason)
+    }
+}
+
+spec fn follows_from(shift: ShiftView, neighbor: ShiftView) -> Bool {
+  shift.pair is some(pair)
+    and pair.neighbor == neighbor.temperature
+    and shift.log_shift.units == neighbor.log_shift.units + pair.log_shift.units
+}
+
+// Whether a technician who checks the view's numbers against each other finds that they agree.
+pub spec fn adds_up(view: CurveView) -> Bool {
+  has_zero = any shift in view.shifts {
+    shift.temperature == view.reference and shift.log_shift == 0 and shift.pair is none
+  }
+
+  is_chained = every i in 1..view.shifts.size {
+    (colder, warmer) = (view.shifts[i - 1], view.shifts[i])
+    colder.temperature < warmer.temperature
+      and if warmer.temperature > view.reference {
+        follows_from(warmer, colder)
+      } else {
+        follows_from(colder, warmer)
+      }
+  }
+
+  has_own_residuals = every shift in view.shifts {
+    observed = Observed {
+      offset: F64(shift.temperature - view.reference),
+      log_shift: F64(shift.log_shift),
+    }
+
+    identical(shift.wlf_residual, view.wlf.map(fit => wlf.miss(fit.c1, fit.c2, observed)))
+  }
+
+  has_zero and is_chained and has_own_residuals
+}
+
 pub fn of(id: Str, stored: StoredCurve) -> CurveView {
+  claim shows(result, id, stored) and result.points == stored.curve.points()
+  claim adds_up(result)
+
   StoredCurve { built_at, curve, sources } = stored
   shifts = List.filled_by(sources.size, i => ShiftView {
     temperature: curve.placed[i].sweep.temperature,
@@ -55,7 +111,16 @@ pub fn of(id: Str, stored: StoredCurve) -> CurveView {
 // This has the members of every other error, and the pairs as well.
 data GapsView is Json { error: Text, message: Text, pairs: List<Gap> }
 
+// Whether the reply is a refusal whose JSON has just these pairs.
+pub spec fn lists_gaps(reply: Response, gaps: [Gap]) -> Bool {
+  reply.status == 422 and reply.bytes() is some(body) and any view: GapsView {
+    json.spells(body, view) and view.error == "no_overlap" and view.pairs == gaps
+  }
+}
+
 pub fn refusal(reason: Refusal) -> Response {
+  claim if reason is :gaps(gaps) { succeeds and lists_gaps(result, gaps) } else { fails }
+
   match reason {
     :unknown_reference => fail error.new(
       422,
