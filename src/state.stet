@@ -4,9 +4,9 @@ import server/attachments
 import server/private_rows { Private }
 import server/saved_state { Tx }
 import server/store
-import ./access
+import ./access { Viewer }
 import ./master_curve { MasterCurve }
-import ./sweep { Sweep }
+import ./sweep { Celsius, Sweep }
 
 const max_samples_per_owner = 10_000
 const max_curves_per_owner = 10_000
@@ -97,6 +97,12 @@ pub State is saved_state.Stored {
     proved require kept_in_sample
 
     viewer = access.writer_for(tx)
+    kept_distinct = tx.keeps_rule(
+      "a sample never has two sweeps at one temperature",
+      adds_no_duplicate(before, after, viewer),
+    )
+    proved require kept_distinct
+
     is_traceable = after.curves.all_changes(before.curves, ((owner, sample_id, _), _, row) => {
       stored = row else return true
       viewer.read(stored) is some(built) and names_its_uploads(after, owner, sample_id, built)
@@ -140,6 +146,35 @@ fn leaves_no_orphans(before: State, after: State) -> Bool {
   })
 
   uploads_have_samples and curves_have_samples and nothing_is_left
+}
+
+fn adds_no_duplicate(before: State, after: State, viewer: Viewer) -> Bool {
+  after.uploads.all_changes(before.uploads, (key, _, row) => {
+    stored = row else return true
+    viewer.read(stored) is some(added) and is_alone_at(after, viewer, key, added.sweep.temperature)
+  })
+}
+
+// Whether the viewer has an upload under this key, at this temperature.
+pub spec fn State.has_sweep_at(self, viewer: Viewer, key: PartKey, temperature: Celsius) -> Bool {
+  @uploads.row(key) is some(stored)
+    and viewer.read(stored) is some(upload)
+    and upload.sweep.temperature == temperature
+}
+
+// This reads the rows themselves, so it would notice a mistake in the index of temperatures.
+fn is_alone_at(state: State, viewer: Viewer, key: PartKey, temperature: Celsius) -> Bool {
+  claim result == every id: Text {
+    id == key.2 or not state.has_sweep_at(viewer, (key.0, key.1, id), temperature)
+  }
+
+  for other_key in state.uploads.keys_in(:under((key.0, key.1))) {
+    stored = state.uploads.get(other_key) else continue
+    other = viewer.read(stored) else continue
+    if other_key != key and other.sweep.temperature == temperature { return false }
+  }
+
+  true
 }
 
 // Whether the curve has each of its sample's uploads, with that upload's own sweep and file.

@@ -89,6 +89,20 @@ test "an upload is never edited" {
   expect not is_allowed("ann", state => add_upload(edit state, "ann", 0, size: 6))
 }
 
+test "a sample never has two sweeps at one temperature" {
+  second = Private("ann", upload_at(0, size: 6))
+  expect not is_allowed("ann", state => state.uploads.insert(("ann", "0", "1"), second))
+  expect is_allowed("ann", state => {
+    state.uploads.remove(("ann", "0", "0"))
+    state.uploads.insert(("ann", "0", "1"), second)
+  })
+
+  expect is_allowed("ann", state => {
+    add_sample(edit state, "ann", 1)
+    state.uploads.insert(("ann", "1", "1"), second)
+  })
+}
+
 test "an upload belongs to a sample" {
   expect not is_allowed("bo", state => add_upload(edit state, "bo", 0))
 }

@@ -6,8 +6,8 @@ import server/http { Created, Reply, Request, Response, SignedIn }
 import server/private_rows { Private }
 import server/rules
 import server/verbs { Verbs }
-import ./access
-import ./state { database, Upload }
+import ./access { Viewer }
+import ./state { database, State, Upload }
 import ./sweep { Celsius }
 import ./sweep_file
 
@@ -54,24 +54,52 @@ fn create(
     [body.bytes],
     database,
     (state, tx, files) => {
-      viewer = access.writer_for(tx)
-      _ = access.sample(state, viewer, sample_id)
-      id = tx.new_id()
-      upload = Upload { sweep: measured, file: files[0] }
-      (key, stored) = (viewer.part_key(sample_id, id), Private(tx.user_id, upload))
-      if state.uploads.has_conflict(key, stored) {
-        fail error.conflict(
-          "this sample already has a sweep at {conditions.temperature} °C",
-          code: "duplicate_temperature",
-        )
-      }
-
-      state.uploads.insert(key, stored)
+      (id, upload) = (tx.new_id(), Upload { sweep: measured, file: files[0] })
+      add(edit state, access.writer_for(tx), sample_id, id, upload)
       view(id, upload)
     },
   )
 
   Created(created).respond()
+}
+
+spec fn is_new_temperature(state: State, viewer: Viewer, sample_id: Str, at: Celsius) -> Bool {
+  every id: Text {
+    if state.uploads.row(viewer.part_key(sample_id, id)) is some(stored) {
+      viewer.read(stored) is some(upload) and upload.sweep.temperature != at
+    }
+  }
+}
+
+fn add(edit state: State, viewer: Viewer, sample_id: Str, id: Str, upload: Upload) {
+  // A sweep at a new temperature is accepted, and no other is.
+  claim if access.sample(old state, viewer, sample_id) succeeds
+      and is_new_temperature(old state, viewer, sample_id, upload.sweep.temperature) {
+    succeeds
+  }
+
+  claim if succeeds {
+    every other: Text {
+      key = viewer.part_key(sample_id, other)
+      not (old state).has_sweep_at(viewer, key, upload.sweep.temperature)
+    }
+  }
+
+  claim if succeeds {
+    state.uploads.row(viewer.part_key(sample_id, id)) == some(Private(viewer.owner(), upload))
+  }
+
+  _ = access.sample(state, viewer, sample_id)
+  temperature = upload.sweep.temperature
+  if state.uploads.find(it => it.temperature, (viewer.owner(), sample_id, temperature.units))
+      is not none {
+    fail error.conflict(
+      "this sample already has a sweep at {temperature} °C",
+      code: "duplicate_temperature",
+    )
+  }
+
+  state.uploads.insert(viewer.part_key(sample_id, id), Private(viewer.owner(), upload))
 }
 
 data UploadList is Json { items: List<UploadView> }
