@@ -58,12 +58,26 @@ pub fn curve(state: State, viewer: Viewer, sample_id: Str, id: Str) -> StoredCur
 
 // A sample's uploads with their ids, coldest first.
 pub fn uploads_of(state: State, viewer: Viewer, sample_id: Str) -> List<(Text, Upload)> {
-  _ = sample(state, viewer, sample_id)
-  var found = List<(Text, Upload)>()
-  for row in state.uploads.all_by(it => it.temperature).under(viewer.key(sample_id)) {
-    stored = row.value()
-    found.push((row.key().2, viewer.read(stored) else panic("a row is under its owner's key")))
+  claim succeeds == (sample(state, viewer, sample_id) succeeds)
+  claim if succeeds {
+    result.size == state.uploads.count_under(viewer.key(sample_id))
   }
 
+  claim if succeeds {
+    every (id, listed) in result { state.has_upload(viewer.part_key(sample_id, id), listed) }
+  }
+
+  _ = sample(state, viewer, sample_id)
+  var found = List<(Text, Upload)>()
+  for key in state.uploads.keys_in(:under(viewer.key(sample_id))) {
+    invariant every (id, listed) in found {
+      state.has_upload(viewer.part_key(sample_id, id), listed)
+    }
+
+    stored = state.uploads.get(key) else panic("the key was just listed")
+    found.push((key.2, viewer.read(stored) else panic("a row is under its owner's key")))
+  }
+
+  found.sort_by(((_, each)) => each.sweep.temperature)
   found
 }

@@ -4,11 +4,11 @@ import json { Json }
 import server/http { Created, Reply, Request, Response, SignedIn }
 import server/private_rows { Private }
 import server/verbs { Verbs }
-import ./access
+import ./access { Viewer }
 import ./curve_view { CurveView }
 import ./master_curve { MasterCurve, Refusal }
 import ./paging { Page, PageQuery }
-import ./state { database, Source, StoredCurve, Upload }
+import ./state { database, Source, State, StoredCurve, Upload }
 import ./sweep { Celsius }
 import ./uploads { send_file }
 
@@ -24,39 +24,75 @@ data NewCurve is Json { reference: Celsius }
 
 type Outcome = built(MasterCurve) | refused(Refusal)
 
+// What came of fitting some uploads, which are listed with their ids.
+type Fit { uploads: List<(Text, Upload)>, outcome: Outcome }
+  claim if @outcome is :built(curve) {
+    curve.placed.size == @uploads.size
+      and every i, (_, upload) in @uploads { curve.placed[i].sweep == upload.sweep }
+  }
+
+fn Fit.new(uploads: [(Text, Upload)], reference: Celsius) -> Fit {
+  sweeps = uploads.map(((_, upload)) => upload.sweep)
+  curve = master_curve.build(sweeps, reference) catch reason {
+    return Fit { uploads, outcome: :refused(reason) }
+  }
+
+  Fit { uploads, outcome: :built(curve) }
+}
+
 // Fitting can take a second, so it's done before the change, where it holds up no other writer.
 fn create(caller: SignedIn<Text>, request: Request, sample_id: Str, new: NewCurve) -> Response {
   uploads = database.read(request, state => {
     access.uploads_of(state, access.viewer_for(caller), sample_id)
   })
 
-  outcome = request.compute(() => fit(uploads, new.reference))
-  sources = uploads.map(((upload_id, upload)) => Source { upload_id, file: upload.file })
+  fit = request.compute(() => Fit(uploads, new.reference))
 
   // A refusal is also sent from inside the change. A retry of a build that was saved then gets its
   // first response, even if the sweeps no longer fit.
   database.write(request, caller, (state, tx) => {
-    viewer = access.writer_for(tx)
-    current_ids = access.uploads_of(state, viewer, sample_id).map(((id, _)) => id)
-    if current_ids != sources.map(source => source.upload_id) {
-      fail error.conflict("the sweeps changed during the fit, so try again", code: "sweeps_changed")
-    }
-
-    match outcome {
-      :refused(reason) => curve_view.refusal(reason)
-      :built(curve) => {
-        id = tx.new_id()
-        stored = StoredCurve { built_at: tx.now, curve, sources }
-        state.curves.insert(viewer.part_key(sample_id, id), Private(tx.user_id, stored))
-        Created(curve_view.of(id, stored)).respond()
-      }
-    }
+    save(edit state, access.writer_for(tx), sample_id, tx.new_id(), tx.now, fit)
   })
 }
 
-fn fit(uploads: [(Text, Upload)], reference: Celsius) -> Outcome {
-  sweeps = uploads.map(((_, upload)) => upload.sweep)
-  :built(master_curve.build(sweeps, reference) catch reason { return :refused(reason) })
+// Stores a curve under `id`, unless the uploads that it was fitted to have changed since.
+fn save(
+  edit state: State,
+  viewer: Viewer,
+  sample_id: Str,
+  id: Str,
+  now: Moment,
+  fit: Fit,
+) -> Response {
+  claim if succeeds and fit.outcome is :built(curve) {
+    state.curves.row(viewer.part_key(sample_id, id)) is some(row)
+      and viewer.read(row) is some(stored)
+      and identical(stored.curve, curve)
+      and state.has_just_the_sources(viewer.owner(), sample_id, stored)
+  }
+
+  if access.uploads_of(state, viewer, sample_id) != fit.uploads {
+    fail error.conflict("the sweeps changed during the fit, so try again", code: "sweeps_changed")
+  }
+
+  match fit.outcome {
+    :refused(reason) => curve_view.refusal(reason)
+    :built(curve) => {
+      sources = fit.uploads.map(((upload_id, upload)) => Source { upload_id, file: upload.file })
+      stored = StoredCurve { built_at: now, curve, sources }
+      prove every i in 0..fit.uploads.size {
+        state.has_upload(viewer.part_key(sample_id, fit.uploads[i].0), fit.uploads[i].1)
+      }
+
+      prove every i in 0..fit.uploads.size {
+        fit.uploads[i].1 == Upload { sweep: curve.placed[i].sweep, file: stored.sources[i].file }
+      }
+
+      prove state.has_just_the_sources(viewer.owner(), sample_id, stored)
+      state.curves.insert(viewer.part_key(sample_id, id), Private(viewer.owner(), stored))
+      Created(curve_view.of(id, stored)).respond()
+    }
+  }
 }
 
 data Summary is Json { id: Text, built_at: Moment, reference: Celsius }

@@ -103,12 +103,12 @@ pub State is saved_state.Stored {
     )
     proved require kept_distinct
 
-    is_traceable = after.curves.all_changes(before.curves, ((owner, sample_id, _), _, row) => {
-      stored = row else return true
-      viewer.read(stored) is some(built) and names_its_uploads(after, owner, sample_id, built)
-    })
+    kept_traceable = tx.keeps_rule(
+      "a curve names the exact uploads that it was built from",
+      adds_only_traceable_curves(before, after, viewer),
+    )
+    proved require kept_traceable
 
-    tx.guard_rule("a curve names the exact uploads that it was built from", is_traceable)
     check_quotas(before, after, edit tx)
   }
 }
@@ -177,8 +177,35 @@ fn is_alone_at(state: State, viewer: Viewer, key: PartKey, temperature: Celsius)
   true
 }
 
-// Whether the curve has each of its sample's uploads, with that upload's own sweep and file.
+fn adds_only_traceable_curves(before: State, after: State, viewer: Viewer) -> Bool {
+  after.curves.all_changes(before.curves, ((owner, sample_id, _), _, row) => {
+    stored = row else return true
+    viewer.read(stored) is some(built) and names_its_uploads(after, owner, sample_id, built)
+  })
+}
+
+pub spec fn State.has_upload(self, key: PartKey, upload: Upload) -> Bool {
+  @uploads.row(key) == some(Private(key.0, upload))
+}
+
+// Whether the curve has each of its sample's uploads, with that upload's own sweep and file. None
+// can stand in for another, since no two of a curve's sweeps have one temperature.
+pub spec fn State.has_just_the_sources(
+  self,
+  owner: Str,
+  sample_id: Str,
+  built: StoredCurve,
+) -> Bool {
+  built.sources.size == @uploads.count_in(:under((owner, sample_id)))
+    and every i, source in built.sources {
+      named = Upload { sweep: built.curve.placed[i].sweep, file: source.file }
+      @has_upload((owner, sample_id, source.upload_id), named)
+    }
+}
+
 fn names_its_uploads(state: State, owner: Str, sample_id: Str, built: StoredCurve) -> Bool {
+  claim result == state.has_just_the_sources(owner, sample_id, built)
+
   if built.sources.size != state.uploads.count_under((owner, sample_id)) { return false }
   for i, source in built.sources {
     named = Private(owner, Upload { sweep: built.curve.placed[i].sweep, file: source.file })
