@@ -1,7 +1,7 @@
 // What a technician is sent for a master curve, or for a refusal to build one.
 import error
 import json { Json }
-import server/http { Response }
+import server/http { Created, Reply, Response }
 import ./master_curve { Gap, Link, ReducedPoint, Refusal }
 import ./state { StoredCurve }
 import ./sweep { Celsius, Decades }
@@ -31,7 +31,7 @@ pub data CurveView {
 pub CurveView is Json { writes_null = true }
 
 // Whether `view` has all that's stored about each sweep and the WLF fit, under the right names.
-pub spec fn shows(view: CurveView, id: Str, stored: StoredCurve) -> Bool {
+spec fn shows(view: CurveView, id: Str, stored: StoredCurve) -> Bool {
   view.id == id
     and view.built_at == stored.built_at
     and view.reference == stored.curve.reference
@@ -56,7 +56,7 @@ spec fn follows_from(shift: ShiftView, neighbor: ShiftView) -> Bool {
 }
 
 // Whether a technician who checks the view's numbers against each other finds that they agree.
-pub spec fn adds_up(view: CurveView) -> Bool {
+spec fn adds_up(view: CurveView) -> Bool {
   has_zero = any shift in view.shifts {
     shift.temperature == view.reference and shift.log_shift == 0 and shift.pair is none
   }
@@ -83,9 +83,14 @@ pub spec fn adds_up(view: CurveView) -> Bool {
   has_zero and is_chained and has_own_residuals
 }
 
+// Whether `view` is all that a technician should be sent for this curve.
+pub spec fn is_view_of(view: CurveView, id: Str, stored: StoredCurve) -> Bool {
+  opaque
+  shows(view, id, stored) and adds_up(view) and stored.curve.has_just_these_points(view.points)
+}
+
 pub fn of(id: Str, stored: StoredCurve) -> CurveView {
-  claim shows(result, id, stored) and result.points == stored.curve.points()
-  claim adds_up(result)
+  claim is_view_of(result, id, stored)
 
   StoredCurve { built_at, curve, sources } = stored
   shifts = List.filled_by(sources.size, i => ShiftView {
@@ -108,11 +113,25 @@ pub fn of(id: Str, stored: StoredCurve) -> CurveView {
   }
 }
 
+// Whether the reply's JSON is a view of this curve.
+pub spec fn has_curve(reply: Response, id: Str, stored: StoredCurve) -> Bool {
+  opaque
+  reply.bytes() is some(body)
+    and any view: CurveView { json.spells(body, view) and is_view_of(view, id, stored) }
+}
+
+pub fn created(id: Str, stored: StoredCurve) -> Response {
+  claim result.status == 201 and has_curve(result, id, stored)
+
+  Created(of(id, stored)).respond()
+}
+
 // This has the members of every other error, and the pairs as well.
 data GapsView is Json { error: Text, message: Text, pairs: List<Gap> }
 
 // Whether the reply is a refusal whose JSON has just these pairs.
 pub spec fn lists_gaps(reply: Response, gaps: [Gap]) -> Bool {
+  opaque
   reply.status == 422 and reply.bytes() is some(body) and any view: GapsView {
     json.spells(body, view) and view.error == "no_overlap" and view.pairs == gaps
   }

@@ -1,7 +1,7 @@
 // The routes for a sample's master curves.
 import error
 import json { Json }
-import server/http { Created, Reply, Request, Response, SignedIn }
+import server/http { Request, Response, SignedIn }
 import server/private_rows { Private }
 import server/verbs { Verbs }
 import ./access { Viewer }
@@ -32,6 +32,17 @@ type Fit { uploads: List<(Text, Upload)>, outcome: Outcome }
   }
 
 fn Fit.new(uploads: [(Text, Upload)], reference: Celsius) -> Fit {
+  claim result.uploads == uploads
+  claim {
+    measured = uploads.map(((_, upload)) => upload.sweep)
+    match result.outcome {
+      :built(curve) =>
+        master_curve.build(measured, reference) returns built and identical(curve, built)
+      :refused(reason) =>
+        master_curve.build(measured, reference) fails failure and reason == failure
+    }
+  }
+
   sweeps = uploads.map(((_, upload)) => upload.sweep)
   curve = master_curve.build(sweeps, reference) catch reason {
     return Fit { uploads, outcome: :refused(reason) }
@@ -69,6 +80,21 @@ fn save(
       and viewer.read(row) is some(stored)
       and identical(stored.curve, curve)
       and state.has_just_the_sources(viewer.owner(), sample_id, stored)
+      and result.status == 201
+      and curve_view.has_curve(result, id, stored)
+  }
+
+  claim if fit.outcome is :refused(reason) {
+    identical(state, old state)
+      and if succeeds {
+        reason is :gaps(gaps) and curve_view.lists_gaps(result, gaps)
+      }
+  }
+
+  // If the uploads haven't changed, the curve is stored or its gaps are sent.
+  claim if access.uploads_of(old state, viewer, sample_id) returns current
+      and current == fit.uploads {
+    succeeds or fit.outcome is :refused(:unknown_reference)
   }
 
   if access.uploads_of(state, viewer, sample_id) != fit.uploads {
@@ -88,9 +114,10 @@ fn save(
         fit.uploads[i].1 == Upload { sweep: curve.placed[i].sweep, file: stored.sources[i].file }
       }
 
+      prove stored.sources.size == state.uploads.count_in(:under((viewer.owner(), sample_id)))
       prove state.has_just_the_sources(viewer.owner(), sample_id, stored)
       state.curves.insert(viewer.part_key(sample_id, id), Private(viewer.owner(), stored))
-      Created(curve_view.of(id, stored)).respond()
+      curve_view.created(id, stored)
     }
   }
 }
@@ -117,9 +144,18 @@ fn list(
 }
 
 fn show(caller: SignedIn<Text>, request: Request, sample_id: Str, curve_id: Str) -> CurveView {
-  database.read(request, state => {
-    curve_view.of(curve_id, access.curve(state, access.viewer_for(caller), sample_id, curve_id))
-  })
+  database.read(request, state => view(state, access.viewer_for(caller), sample_id, curve_id))
+}
+
+pub fn view(state: State, viewer: Viewer, sample_id: Str, curve_id: Str) -> CurveView {
+  claim if state.curves.row(viewer.part_key(sample_id, curve_id)) is some(row)
+      and viewer.read(row) is some(stored) {
+    succeeds and curve_view.is_view_of(result, curve_id, stored)
+  } else {
+    fails
+  }
+
+  curve_view.of(curve_id, access.curve(state, viewer, sample_id, curve_id))
 }
 
 // Sends a file that the curve was built from, even if its sweep has since been deleted.

@@ -243,18 +243,23 @@ pub fn MasterCurve.wlf_residual(self, placed: Placed) -> F64? {
 // A measured point, moved to its reduced frequency. `temperature` says which sweep it's from.
 pub data ReducedPoint { log_frequency: Decades, log_modulus: Logarithm, temperature: Celsius }
 
-// Every point of every sweep, from the lowest reduced frequency to the highest.
-pub fn MasterCurve.points(self) -> List<ReducedPoint> {
-  claim result.size == @placed.sum(each => each.sweep.points.size)
-  claim every each in @placed {
-    every point in each.sweep.points {
-      any reduced in result {
-        reduced.log_frequency.units == point.log_frequency.units + each.log_shift.units
-          and reduced.log_modulus == point.log_modulus
-          and reduced.temperature == each.sweep.temperature
+// Whether these are every point of every sweep, from the lowest reduced frequency to the highest.
+pub spec fn MasterCurve.has_just_these_points(self, points: [ReducedPoint]) -> Bool {
+  points.size == @placed.sum(each => each.sweep.points.size)
+    and (every i in 1..points.size { points[i - 1].log_frequency <= points[i].log_frequency })
+    and every each in @placed {
+      every point in each.sweep.points {
+        any reduced in points {
+          reduced.log_frequency.units == point.log_frequency.units + each.log_shift.units
+            and reduced.log_modulus == point.log_modulus
+            and reduced.temperature == each.sweep.temperature
+        }
       }
     }
-  }
+}
+
+pub fn MasterCurve.points(self) -> List<ReducedPoint> {
+  claim @has_just_these_points(result)
 
   var points = List<ReducedPoint>()
   for each in @placed {
