@@ -66,8 +66,12 @@ spec fn hangs_from(placed: Placed, neighbor: Placed) -> Bool {
 
 spec fn can_join(colder: Sweep, warmer: Sweep) -> Bool { alignment.align(colder, warmer) succeeds }
 
+// Whether these two can't be joined, and `gap` has their temperatures and the reason.
 spec fn is_between(gap: Gap, colder: Sweep, warmer: Sweep) -> Bool {
-  gap.colder == colder.temperature and gap.warmer == warmer.temperature
+  gap.colder == colder.temperature
+    and gap.warmer == warmer.temperature
+    and alignment.align(colder, warmer) fails reason
+    and gap.reason == reason
 }
 
 // Whether `gaps` has each adjacent pair that can't be joined, and no other.
@@ -77,9 +81,7 @@ spec fn names_every_gap(gaps: [Gap], sweeps: [Sweep]) -> Bool {
       or any gap in gaps { is_between(gap, sweeps[i - 1], sweeps[i]) }
   })
     and every gap in gaps {
-      any i in 1..sweeps.size {
-        is_between(gap, sweeps[i - 1], sweeps[i]) and not can_join(sweeps[i - 1], sweeps[i])
-      }
+      any i in 1..sweeps.size { is_between(gap, sweeps[i - 1], sweeps[i]) }
     }
 }
 
