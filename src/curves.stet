@@ -147,7 +147,7 @@ fn show(caller: SignedIn<Text>, request: Request, sample_id: Str, curve_id: Str)
   database.read(request, state => view(state, access.viewer_for(caller), sample_id, curve_id))
 }
 
-pub fn view(state: State, viewer: Viewer, sample_id: Str, curve_id: Str) -> CurveView {
+fn view(state: State, viewer: Viewer, sample_id: Str, curve_id: Str) -> CurveView {
   claim if state.curves.row(viewer.part_key(sample_id, curve_id)) is some(row)
       and viewer.read(row) is some(stored) {
     succeeds and curve_view.is_view_of(result, curve_id, stored)

@@ -13,6 +13,7 @@ import server/saved_state
 import ./access
 import ./accounts
 import ./curves
+import ./privacy
 import ./samples
 import ./uploads
 import ./state { database }

@@ -75,6 +75,27 @@ test "nobody else can tell that Ann has a sample, a sweep or a curve" with scena
   })
 }
 
+// Bo has work of his own here, under the same name and temperatures, so each route succeeds for
+// him.
+test "Ann's work makes no difference to Bo's own" with scenarios {
+  set_time_limit(5m)
+  two_worlds.run(with_server, worlds => {
+    (ann, bo) = (sign_up("ann"), sign_up("bo"))
+    (anns, bos) = (add_sample(ann), add_sample(bo))
+
+    // A server's first upload takes longer than the rest, and an id shows when it was made.
+    expect upload_file(bo, bos, "15", small_file("bo")).status() == 201
+    for temperature in ["25", "35"] {
+      _ = worlds.secretly(ann, [bo], () => upload_file(ann, anns, temperature, small_file("ann")))
+    }
+
+    _ = worlds.secretly(ann, [bo], () => build(ann, anns, 25))
+    expect upload_file(bo, bos, "25", small_file("bo")).status() == 201
+    expect build(bo, bos, 25).status() == 201 and build(bo, bos, 35).status() == 422
+    expect bo.delete(add_sample(bo)).status() == 204 and bo.delete(anns).status() == 404
+  })
+}
+
 test "an old session needs the password to delete the account" with scenarios {
   with_server(() => {
     ann = sign_up("ann")
