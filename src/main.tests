@@ -1,7 +1,9 @@
 // These tests run the real server on a simulated network, disk and clock.
 import server/access_test { Customer }
 import server/request_search
-import server/scenarios { TestClient, anonymous, as_user, day, kill, start, wait }
+import server/scenarios {
+  TestClient, anonymous, as_user, becomes_true, count_files_containing, day, kill, start, wait,
+}
 import server/two_worlds
 import ./lab { add_sample, build, sign_up, upload_file }
 
@@ -102,5 +104,44 @@ test "an old session needs the password to delete the account" with scenarios {
     wait(day)
     expect ann.delete("/me").status() == 403
     expect ann.call("DELETE", "/me", `{"password":"ann password"}`).status() == 204
+  })
+}
+
+test "deleting an account deletes its files, and nobody else's" with scenarios {
+  with_server(() => {
+    (ann, bo) = (set_up_customer("annabel").people[0], set_up_customer("boris").people[0])
+    expect count_files_containing("modulus,annabel") == 1
+    expect ann.delete("/me").status() == 204
+    expect becomes_true(5m, () => count_files_containing("modulus,annabel") == 0)
+    expect count_files_containing("modulus,boris") == 1
+    expect bo.get("/samples").int_at("items.size") == 1
+  })
+}
+
+test "samples and curves are listed a page at a time, oldest first" with scenarios {
+  with_server(() => {
+    ann = sign_up("ann")
+    samples = [add_sample(ann), add_sample(ann), add_sample(ann)]
+    expect upload_file(ann, samples[0], "25", small_file("ann")).status() == 201
+    curve_ids = List.filled_by(3, _ => build(ann, samples[0], 25).text_at("id"))
+    sample_ids = samples[..].map(path => path.replace("/samples/", ""))
+
+    for (path, ids) in [("/samples", sample_ids), ("{samples[0]}/curves", curve_ids)] {
+      first = ann.get("{path}?limit=2")
+      last = ann.get("{path}?limit=2&from={first.text_at("next")}")
+      expect first.int_at("items.size") == 2 and last.int_at("items.size") == 1
+      expect [first.text_at("items.0.id"), first.text_at("items.1.id"), last.text_at("items.0.id")]
+        == ids
+      expect last.json_at("next") == "null"
+    }
+  })
+}
+
+test "a sample's name has from 1 to 200 characters" with scenarios {
+  with_server(() => {
+    ann = sign_up("ann")
+    for (size, status) in [(0, 400), (1, 201), (200, 201), (201, 400)] {
+      expect ann.post("/samples", "\{\"name\":\"{"é".repeat(size)}\"}").status() == status
+    }
   })
 }

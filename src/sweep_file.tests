@@ -65,3 +65,8 @@ test "a sweep has at most 1,000 points" {
   expect refusal("frequency,modulus\n" + rows[..1_000].join("")) == "accepted"
   expect refusal("frequency,modulus\n" + rows.join("")) == "a sweep may have at most 1000 points"
 }
+
+test "a file has at most 1,000 columns" {
+  expect refusal(five_rows.replace("\n", ",".repeat(998) + "\n")) == "accepted"
+  expect refusal(five_rows.replace("\n", ",".repeat(999) + "\n")).starts_with("line 1: ")
+}

@@ -59,6 +59,25 @@ test "a short sweep, a bad temperature and an unknown sample are refused" {
   })
 }
 
+test "a file may have 1 MiB, and a sample 100 sweeps" {
+  scenarios.run(main.main, () => {
+    ann = sign_up("ann")
+    sample = add_sample(ann)
+    small = "frequency,modulus,remark\n1,1,\n2,2,\n3,3,\n4,4,\n5,5,"
+    largest = small + "x".repeat((1 << 20) - small.size)
+    expect upload_file(ann, sample, "0", largest + "x").status() == 413
+    expect upload_file(ann, sample, "0", largest).status() == 201
+
+    for temperature in 1..100 {
+      expect upload_file(ann, sample, "{temperature}", small).status() == 201
+    }
+
+    refused = upload_file(ann, sample, "100", small)
+    expect refused.status() == 409 and refused.contains("This sample has too many sweeps.")
+    expect ann.get("{sample}/sweeps").int_at("items.size") == 100
+  })
+}
+
 test "of three uploads at one temperature at once, one is kept" {
   scenarios.run(main.main, () => {
     ann = sign_up("ann")
