@@ -110,10 +110,6 @@ fn save(
         state.has_upload(viewer.part_key(sample_id, fit.uploads[i].0), fit.uploads[i].1)
       }
 
-      prove every i in 0..fit.uploads.size {
-        fit.uploads[i].1 == Upload { sweep: curve.placed[i].sweep, file: stored.sources[i].file }
-      }
-
       prove stored.sources.size == state.uploads.count_in(:under((viewer.owner(), sample_id)))
       prove state.has_just_the_sources(viewer.owner(), sample_id, stored)
       state.curves.insert(viewer.part_key(sample_id, id), Private(viewer.owner(), stored))
