@@ -25,6 +25,11 @@ import ./state { database }
 //   what's in an index, and `==` can confirm an exact guess.
 claim never uses private_rows.read_as except [access.viewer_for, access.writer_for]
 
+claim never uses private_rows.Private.read_for_index except [
+  state.UploadIndexes.add_keys,
+  state.CurveIndexes.add_keys,
+]
+
 fn add_routes(edit router: http.Router<Text>) {
   accounts.add_routes(edit router)
   samples.add_routes(edit router)

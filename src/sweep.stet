@@ -35,6 +35,7 @@ pub type BadPoints = too_few | repeated_frequency
 // The points may come in any order, since many instruments sweep downward.
 pub fn Sweep.new(temperature: Celsius, points: [Point]) -> Sweep {
   claim (fails BadPoints.too_few) == (points.size < 5)
+  claim succeeds == (points.size >= 5 and points.all_distinct(point => point.log_frequency))
   claim if succeeds {
     result.temperature == temperature and is_permutation(result.points, points)
   }
