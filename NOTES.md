@@ -10,7 +10,8 @@
   no positive c1, or its pole isn't from 0.001 to a million degrees below the coldest sweep, as when
   the shifts lie straight or bend the wrong way.
 - **What about a sweep whose modulus never changes?** Any shift suits it as well as another, so its
-  pairs are refused, with the reason `flat`. SPEC.md doesn't list that refusal.
+  pairs are refused, with the reason `flat` if their ranges of modulus meet. SPEC.md doesn't list
+  that refusal.
 - **Is stiffness one number?** A sweep has one modulus, and is only shifted sideways. There's no
   joint fit of storage and loss moduli, and no vertical correction for temperature or density.
 - **Do technicians share a lab's data?** They don't. Anyone who can reach the service may sign up,

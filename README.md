@@ -64,24 +64,51 @@ NOTES.md has the other refusals and the limits.
 
 ## How it's checked
 **Proved**
-- When a curve is built, the reference's shift is exactly zero, and every other shift is exactly its
-  neighbor's plus their pairwise shift.
-- On the finished curve, each two adjacent sweeps share at least three points of each. A pair
-  whose ranges of modulus don't meet is never joined.
-- A refusal for overlap lists every adjacent pair that couldn't be aligned, and no other.
-- The master curve's points are all of the sweeps' points, each moved by its sweep's shift.
-- No sweep has fewer than five points.
-- No route edits a stored upload or curve, or changes another technician's samples, uploads or
-  curves. A stored row can only be opened for its owner, which takes sign-in on trust.
+- Points make a sweep just if there are at least five, and no frequency comes twice.
+- A pair is refused as `no_common_modulus` just if its ranges of modulus don't meet, and otherwise as
+  `flat` just if one sweep's modulus never changes. Any other pair is joined at the shift that the
+  search finds, unless they share under three points of each there. The search is only tested.
+- In every curve, the reference's shift is exactly zero, every other shift is exactly its neighbor's
+  plus their pairwise shift, and each two adjacent sweeps share at least three points of each.
+- Each pairwise shift comes with the residual that was found for that same pair. Working out that
+  residual is only tested.
+- The WLF fit is given every shift but the reference's. Each `wlf_residual` is that sweep's shift less
+  the equation's, and `wlf.residual` is their root mean square. Finding the constants is only tested.
+- The master curve's points are all of the sweeps' points, each moved by its sweep's shift, in order
+  of frequency.
+- A build whose sweeps haven't changed, at one of their temperatures, gives the store its curve and
+  replies with that curve's own shifts, residuals, uploads and points. Or else it stores nothing, and
+  its `pairs` have every adjacent pair that couldn't be joined, each with its own reason, and no
+  other. Getting a curve later gives the stored values too.
+- No route gives a sample two sweeps at one temperature, and a sweep at a new one isn't refused as a
+  duplicate.
+- No route stores a curve unless it names each of its sample's uploads and no other, and holds that
+  upload's own points and file.
+- No route edits a stored upload or curve, leaves one without its sample, or changes another
+  technician's samples, uploads or curves.
+- A stored row can only be opened for its owner, or to index it. Looking up a sample, a sweep or a
+  curve by its id gives the same answer or refusal whatever other technicians have stored.
 
-**Checked at every change, and tested**
-- A sample never has two sweeps at one temperature.
-- A new curve names each of its sample's uploads, and holds that upload's own points and file.
+**Where the proofs stop**
+- They take sign-in, the store and the HTTP library on trust, and don't cover a request that panics
+  or runs out of time or memory.
+- Those about replies end at the functions that the handlers call. That a handler passes them the
+  request's own sample, temperature or reference, and sends what they return, is only tested.
+- The rules about routes are about each change, and don't look at rows that were already saved.
+
+**Checked at run time, and tested**
+- The quotas on samples, sweeps, curves and points, at every change. Each proved rule about routes is
+  checked there too.
 
 **Only tested**
-- That a pairwise shift is the one that agrees best, and so that a pair which overlaps enough is
-  accepted. The residuals and the WLF constants too. They're compared with slow models, and with a
-  made-up polymer whose true shifts are known.
-- Reading a file, taking its logarithms, and putting a result or a refusal into a reply.
-- That results and their files outlast crashes, disk faults, races and shutdowns.
+- That the search finds the shift that agrees best, and so that a pair which overlaps enough is
+  accepted. It's compared with a slow model, with stretches cut from one curve, and with a made-up
+  polymer whose true shifts are known. It can miss a dip that's narrower than 1/256 of the shifts that
+  it tries, which takes a very jagged curve.
+- A pair's residual, that the WLF constants fit best, and when they're refused as `not_wlf_shaped`.
+- Reading a file and taking its logarithms, downloads, lists, and the wording of a refusal.
+- That lists and writes tell a technician nothing about another's data. How long a request takes is
+  neither proved nor tested, and an id shows when it was made.
+- That results and their files outlast crashes, disk faults, races and shutdowns, and that deleting
+  an account deletes its files.
 - The largest sample: 100 sweeps of 1,000 points, which takes about a second to build.
