@@ -104,7 +104,7 @@ NOTES.md has the other refusals and the limits.
 - That the search finds the shift that agrees best, and so that a pair which overlaps enough is
   accepted. It's compared with a slow model, with stretches cut from one curve, and with a made-up
   polymer whose true shifts are known. It can miss a dip that's narrower than 1/256 of the shifts that
-  it tries, which takes a very jagged curve.
+  it tries, as on a very jagged curve.
 - A pair's residual, that the WLF constants fit best, and when they're refused as `not_wlf_shaped`.
 - Reading a file and taking its logarithms, downloads, lists, and the wording of a refusal.
 - That lists and writes tell a technician nothing about another's data. How long a request takes is
