@@ -172,6 +172,20 @@ test "a jagged curve is joined where it was cut" {
   expect rejoins_jagged(each(29, 44, 197, 824, 861, 891, 1083, 1376, 1472, 1520))
 }
 
+// 1,000 readings over three decades, of a plateau with 1% of ripple and one narrow peak.
+fn peaked_plateau(first: Int) -> Sweep {
+  sweep_of(25, List.filled_by(1_000, i => {
+    at = F64(first + i)
+    peak = 0.5 / (1.0 + (at - 600.0).powi(2))
+    (F64(i) * 0.003, 6.0 + at * 1e-5 + (at * at).sin() * 0.004 + peak)
+  }))
+}
+
+test "a narrow peak is slid onto itself" {
+  found = align(peaked_plateau(0), peaked_plateau(100))
+  expect found.log_shift == 0.3 and found.residual < 1e-6
+}
+
 // The generated points reach the ends of their ranges, and come a billionth of a decade apart.
 test "any two sweeps are refused or get a finite residual" (a: [Point; 6], b: [Point; 5]) {
   (fixed, moving) = (Sweep(0, a), Sweep(1, b)) catch _ { return }
