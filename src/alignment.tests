@@ -186,6 +186,67 @@ test "a narrow peak is slid onto itself" {
   expect found.log_shift == 0.3 and found.residual < 1e-6
 }
 
+type Stretch = Int where 0 <= it <= 495
+
+// Neighboring points have nothing in common, so the two agree only within a point of the cut.
+test "two stretches of pure scatter are joined where they were cut, however long they are" (
+  below: Stretch,
+  extra_shared: Stretch,
+  above: Stretch,
+  seed: u32,
+) {
+  set_time_limit(120s)
+  var rng = random.new(seed)
+  knots =
+    List.filled_by(below + 10 + extra_shared + above, i => (i * 4 + rng.below(3), rng.below(2_000)))
+  (fixed, moving) = (sweep_along(knots[..knots.size - above], 0), sweep_along(knots[below..], 100))
+  expect align(fixed, moving).log_shift == 1
+}
+
+type Shape = plateau | rise | hump | spike
+type Spacing = logarithmic | linear | ragged
+type PointCount = Int where 5 <= it <= 300
+
+// `scatter` is in thousandths of a decade, from none to more than a shape's own height.
+data Readings { shape: Shape, spacing: Spacing, count: PointCount, scatter: u8, from: Hundredths }
+
+fn Readings.curve(self, edit rng: random.Rng) -> List<Knot> {
+  List.filled_by(@count, i => {
+    x = match @spacing {
+      :logarithmic => F64(i) * 3.0 / F64(@count)
+      :linear => F64(i + 1).log10()
+      :ragged => (F64(i) + rng.float() * 0.99) * 3.0 / F64(@count)
+    }
+
+    reduced = x + F64(@from) / 600.0 - 1.5
+    y = match @shape {
+      :plateau => reduced * 0.001
+      :rise => reduced.tanh()
+      :hump => 1.0 / (1.0 + reduced * reduced)
+      :spike => 1.0 / (1.0 + reduced * reduced * 10_000.0)
+    }
+
+    Knot { x, y: y * 0.1 + rng.float() * F64(@scatter) / 1_000.0 }
+  })
+}
+
+// The slow model's test checks the cost. This one tries it at far more shifts than the search does.
+test "no shift agrees better than the one found, whatever the sweeps" (
+  a: Readings,
+  b: Readings,
+  seed: u32,
+) {
+  set_time_limit(120s)
+  var rng = random.new(seed)
+  (fixed, moving) = (a.curve(edit rng), b.curve(edit rng))
+  found = mean_squared_gap(fixed, moving, constant(F64(best_shift(fixed, moving)))).v
+  (low, high) = (-furthest_shift(moving, fixed), furthest_shift(fixed, moving))
+  for step in 0..=2_000 {
+    other = mean_squared_gap(fixed, moving, constant(low + (high - low) * F64(step) / 2_000.0)).v
+    expect found <= other * 1.00001 + 1e-11
+  }
+}
+
 // The generated points reach the ends of their ranges, and come a billionth of a decade apart.
 test "any two sweeps are refused or get a finite residual" (a: [Point; 6], b: [Point; 5]) {
   (fixed, moving) = (Sweep(0, a), Sweep(1, b)) catch _ { return }
