@@ -3,6 +3,10 @@
 ## Open questions
 - **How badly may a pair agree?** SPEC.md gives no limit on a residual. A pair that overlaps is
   shifted however large its residual is, and the technician judges it.
+- **Should a pair be refused if the search runs out of tries?** It gets the best shift of those
+  tried, with no warning. That can happen if a sweep is mostly noise, or has two readings at almost
+  the same frequency. It has only been seen to give a wrong shift where a sweep of 1,000 points had
+  such readings, and nothing to align by but a spike a few points wide.
 - **Must the reference be a measured temperature?** Its shift is exactly zero and the others chain
   to it, so it has to be one of the sweeps' temperatures.
 - **What if the WLF constants can't be fitted?** The curve is still stored, with `wlf` null. The
@@ -30,7 +34,8 @@
 
 ## Other rules
 - A pair's shift is the one with the least mean squared gap in log modulus over the frequencies that
-  they then share, with straight lines between points on log-log axes.
+  they then share, with straight lines between points on log-log axes. Means that differ by under a
+  millionth part, or by under 10⁻¹², may count as equal.
 - A pair whose ranges of modulus don't meet is refused as `no_common_modulus`. One that agrees best
   with under three shared points is refused as `too_few_shared_points`, and is never pulled closer.
 - A point exactly at the end of the other sweep's range is shared. Logarithms and shifts are rounded

@@ -102,13 +102,14 @@ NOTES.md has the other refusals and the limits.
 
 **Only tested**
 - That the search finds the shift that agrees best, and so that a pair which overlaps enough is
-  accepted. It's compared with a slow model, with stretches cut from one curve, and with a made-up
-  polymer whose true shifts are known. It can miss a dip that's narrower than 1/256 of the shifts that
-  it tries, as on a very jagged curve.
+  accepted. It's compared with a slow model, with a far finer scan, with stretches cut from one curve,
+  and with a made-up polymer whose true shifts are known. It goes on until it has ruled out every
+  other shift, or has made 8,192 tries. NOTES.md says when those can run out.
 - A pair's residual, that the WLF constants fit best, and when they're refused as `not_wlf_shaped`.
 - Reading a file and taking its logarithms, downloads, lists, and the wording of a refusal.
 - That lists and writes tell a technician nothing about another's data. How long a request takes is
   neither proved nor tested, and an id shows when it was made.
 - That results and their files outlast crashes, disk faults, races and shutdowns, and that deleting
   an account deletes its files.
-- The largest sample: 100 sweeps of 1,000 points, which takes about a second to build.
+- The largest sample: 100 sweeps of 1,000 points, which takes about a second to build, or up to
+  about eight if its sweeps are mostly noise.

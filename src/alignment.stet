@@ -3,7 +3,7 @@
 // Each sweep is taken as straight lines between its points, on log-log axes. The best shift has the
 // least mean squared gap in log modulus over the frequencies that the two then share. That mean is
 // an integral and not a sum over points, so it doesn't jump as a point enters the shared range.
-import ./minimum { Sloped, constant }
+import ./minimum { Probe, Sloped, constant }
 import ./sweep { Decades, Sweep }
 
 const min_shared_points = 3
@@ -105,10 +105,15 @@ fn curve_of(measured: Sweep) -> List<Knot> {
 // allows. If it stopped at three, curves that agree only further apart would be held at that limit,
 // and accepted with the wrong shift.
 fn best_shift(fixed: [Knot], moving: [Knot]) -> PairShift {
-  found = minimum.find(
-    -furthest_shift(moving, fixed),
-    furthest_shift(fixed, moving),
+  (low, high) = (-furthest_shift(moving, fixed), furthest_shift(fixed, moving))
+  guess = minimum.find(low, high, shift => mean_squared_gap(fixed, moving, shift))
+
+  bend = max_bend(fixed, moving)
+  found = minimum.improve(
+    guess,
+    corners(fixed, moving, low, high),
     shift => mean_squared_gap(fixed, moving, shift),
+    (left, right, level) => may_dip(fixed, moving, bend, left, right, level),
   )
 
   rounded = Decades.from_float(found, :half_even) else panic("the search stays in its range")
@@ -118,6 +123,61 @@ fn best_shift(fixed: [Knot], moving: [Knot]) -> PairShift {
 // How far `moving` can go up before under two points of either curve reach the other's end.
 fn furthest_shift(fixed: [Knot], moving: [Knot]) -> F64 {
   min(fixed[fixed.size - 1].x - moving[1].x, fixed[fixed.size - 2].x - moving[0].x)
+}
+
+// Returns `low`, `high` and the shifts between them at which the curves start or end together, in
+// order. From one of these to the next, the shared range's width changes at a steady rate.
+fn corners(fixed: [Knot], moving: [Knot], low: F64, high: F64) -> List<F64> {
+  starts_together = fixed[0].x - moving[0].x
+  ends_together = fixed[fixed.size - 1].x - moving[moving.size - 1].x
+  [low, starts_together, ends_together, high][..]
+    .filter(shift => low <= shift <= high)
+    .sorted_by(shift => shift)
+}
+
+// Whether the mean squared gap could be under `level` between two probes that have no corner
+// between them. It's under just where (mean - level) * shared width is negative. That product's
+// second derivative is at most `bend`, so it sags at most bend * distance² / 8 below its two ends.
+fn may_dip(
+  fixed: [Knot],
+  moving: [Knot],
+  bend: F64,
+  left: Probe,
+  right: Probe,
+  level: F64,
+) -> Bool {
+  sag = bend * (right.at - left.at).powi(2) / 8.0
+  [left, right].any(end => (end.cost - level) * shared_width(fixed, moving, end.at) < sag)
+}
+
+fn shared_width(fixed: [Knot], moving: [Knot], shift: F64) -> F64 {
+  min(fixed[fixed.size - 1].x, moving[moving.size - 1].x + shift)
+    - max(fixed[0].x, moving[0].x + shift)
+}
+
+// A limit on the second derivative of the squared gap's integral, with respect to the shift. That
+// derivative is twice the integral of the two slopes' product, which Cauchy-Schwarz limits, plus at
+// each end of the shared range twice the gap times one curve's slope.
+fn max_bend(fixed: [Knot], moving: [Knot]) -> F64 {
+  (a, b) = (extremes_of(fixed), extremes_of(moving))
+  widest_gap = max(a.top - b.bottom, b.top - a.bottom)
+  2.0 * (a.roughness * b.roughness).sqrt() + 4.0 * widest_gap * max(a.steepest, b.steepest)
+}
+
+// `roughness` is the integral of a curve's squared slope.
+data Extremes { bottom: F64, top: F64, steepest: F64 = 0.0, roughness: F64 = 0.0 }
+
+fn extremes_of(curve: [Knot]) -> Extremes {
+  var found = Extremes { bottom: curve[0].y, top: curve[0].y }
+  for i in 1..curve.size {
+    (run, rise) = (curve[i].x - curve[i - 1].x, curve[i].y - curve[i - 1].y)
+    found.bottom = min(found.bottom, curve[i].y)
+    found.top = max(found.top, curve[i].y)
+    found.steepest = max(found.steepest, rise.abs() / run)
+    found.roughness += rise * rise / run
+  }
+
+  found
 }
 
 // The ranges have to overlap at this shift. Between one knot of either curve and the next, the gap

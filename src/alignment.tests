@@ -1,3 +1,4 @@
+import arrays
 import random
 import ./sweep { Point }
 import ./polymer { measure, sweep_of, true_shift }
@@ -186,6 +187,15 @@ test "a narrow peak is slid onto itself" {
   expect found.log_shift == 0.3 and found.residual < 1e-6
 }
 
+// The near-vertical step between the two rules out no stretch of shifts, so the probes run out.
+test "a narrow peak is found though two readings have almost the same frequency" {
+  ahead = each(37, 100, 211)
+  var points = copy peaked_plateau(0).points
+  points[1].log_frequency = 0.000000001
+  found = align(Sweep(25, points), peaked_plateau(ahead))
+  expect found.log_shift.units == ahead * 3_000_000
+}
+
 type Stretch = Int where 0 <= it <= 495
 
 // Neighboring points have nothing in common, so the two agree only within a point of the cut.
@@ -244,6 +254,27 @@ test "no shift agrees better than the one found, whatever the sweeps" (
   for step in 0..=2_000 {
     other = mean_squared_gap(fixed, moving, constant(low + (high - low) * F64(step) / 2_000.0)).v
     expect found <= other * 1.00001 + 1e-11
+  }
+}
+
+// The search never looks again at a stretch that `may_dip` has ruled out.
+test "a stretch of shifts that has a dip is never ruled out" (a: Readings, b: Readings, seed: u32) {
+  var rng = random.new(seed)
+  (fixed, moving) = (a.curve(edit rng), b.curve(edit rng))
+  ends = corners(fixed, moving, -furthest_shift(moving, fixed), furthest_shift(fixed, moving))
+  bend = max_bend(fixed, moving)
+  for i in 1..ends.size {
+    for halvings in 0..16 {
+      room = ends[i] - ends[i - 1]
+      width = room / (2.0).powi(halvings)
+      from = ends[i - 1] + (room - width) * rng.float()
+      [left, inner, right] = arrays.map([0.0, rng.float(), 1.0], share => {
+        at = from + width * share
+        Probe { at, cost: mean_squared_gap(fixed, moving, constant(at)).v, slope: 0.0 }
+      })
+
+      expect may_dip(fixed, moving, bend, left, right, inner.cost + 1e-12)
+    }
   }
 }
 

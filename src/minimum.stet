@@ -12,13 +12,20 @@ const trial_halvings = 6
 const fine_steps = 64
 const halvings = 36
 
-data Probe { at: F64, cost: F64, slope: F64 }
+// `improve` doesn't look for a cost that's lower by less than this share, plus this amount.
+const relative_tolerance = 1e-6
+const absolute_tolerance = 1e-12
+
+// This bounds the time that a hostile upload can take. Smooth curves need about a hundred.
+const max_improving_probes = 8_192
+
+pub data Probe { at: F64, cost: F64, slope: F64 }
 
 // Returns where `cost` is least from `low` to `high`. That's exactly `low` or `high` if the cost is
 // still falling there, or if that end ties with a place between them.
 //
 // It scans the whole range first, so it needs no first guess and isn't caught by a shallower dip.
-// It can miss a dip that's narrower than one step of that scan.
+// It can miss a dip that's narrower than one step of that scan, which `improve` would find.
 pub fn find(low: F64, high: F64, cost: fn(Sloped) -> Sloped) -> F64 {
   // A kink in the cost can split one valley into two dips, so the valley is scanned again.
   (valley_low, valley_high) = deepest_valley(low, high, cost)
@@ -30,6 +37,43 @@ pub fn find(low: F64, high: F64, cost: fn(Sloped) -> Sloped) -> F64 {
 
   bottom =
     descend(max(best.at - step, valley_low), min(best.at + step, valley_high), halvings, cost)
+  if bottom.cost > best.cost { best.at } else { bottom.at }
+}
+
+// Returns `guess`, unless `cost` is lower somewhere between the first and the last of `corners`,
+// however narrow the dip. Then it returns where it's least. A cost is never negative.
+//
+// `may_dip(left, right, level)` has to be true if the cost is under `level` anywhere between two
+// probes, which never have a corner between them. Each such stretch is halved until none is left,
+// or the probes run out.
+pub fn improve(
+  guess: F64,
+  corners: [F64],
+  cost: fn(Sloped) -> Sloped,
+  may_dip: fn(Probe, Probe, F64) -> Bool,
+) -> F64 {
+  var stretches = Deque<(Probe, Probe)>()
+  for i in 1..corners.size {
+    stretches.push_back((probe(corners[i - 1], cost), probe(corners[i], cost)))
+  }
+
+  // `reach` is how far `best` is from the probes beside it.
+  var best = probe(guess, cost), reach = 0.0, probes = 0
+  while probes < max_improving_probes {
+    (left, right) = stretches.pop_front() else break
+    level = best.cost * (1.0 - relative_tolerance) - absolute_tolerance
+    if level <= 0.0 or not may_dip(left, right, level) { continue }
+
+    middle = probe((left.at + right.at) / 2.0, cost)
+    probes += 1
+    stretches.push_back((left, middle))
+    stretches.push_back((middle, right))
+    if middle.cost < best.cost { best = middle }
+    if left.at <= best.at <= right.at { reach = middle.at - left.at }
+  }
+
+  if best.at == guess { return guess }
+  bottom = descend(best.at - reach, best.at + reach, halvings, cost)
   if bottom.cost > best.cost { best.at } else { bottom.at }
 }
 
