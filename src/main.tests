@@ -2,7 +2,8 @@
 import server/access_test { Customer }
 import server/request_search
 import server/scenarios {
-  TestClient, anonymous, as_user, becomes_true, count_files_containing, day, kill, start, wait,
+  TestClient, anonymous, as_user, becomes_true, checkpoint, count_files_containing, day, kill,
+  start, wait,
 }
 import server/two_worlds
 import ./lab { add_sample, build, sign_up, upload_file }
@@ -115,6 +116,26 @@ test "deleting an account deletes its files, and nobody else's" with scenarios {
     expect becomes_true(5m, () => count_files_containing("modulus,annabel") == 0)
     expect count_files_containing("modulus,boris") == 1
     expect bo.get("/samples").int_at("items.size") == 1
+  })
+}
+
+// The store logs a change that's large enough to hold up other writers.
+test "deleting a large account doesn't hold up other technicians" with scenarios {
+  set_time_limit(5m)
+  with_server(() => {
+    ann = sign_up("ann")
+    for _ in 0..20 {
+      sample = add_sample(ann)
+      for temperature in 0..100 {
+        expect upload_file(ann, sample, "{temperature}", small_file("ann")).status() == 201
+      }
+    }
+
+    since = checkpoint()
+    expect ann.delete("/me").status() == 204
+    wait(5m)
+    expect count_files_containing("modulus,ann") == 0
+    expect not since.was_logged("can make other changes wait")
   })
 }
 
