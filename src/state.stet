@@ -13,6 +13,9 @@ const max_curves_per_owner = 10_000
 const max_sweeps_per_sample = 100
 const max_points_per_owner = 5_000_000
 
+// Every other writer waits for a change. This is room for a sample and all of its sweeps.
+const max_rows_per_change = 200
+
 pub type SampleName = Text where 1 <= it.char_count() <= 200
 pub data Sample { name: SampleName }
 
@@ -109,8 +112,26 @@ pub State is saved_state.Stored {
     )
     proved require kept_traceable
 
+    rows = count_changes(before.samples, after.samples)
+      + count_changes(before.uploads, after.uploads)
+      + count_changes(before.curves, after.curves)
+    tx.guard_rule("a change is too small to hold up other technicians", rows <= max_rows_per_change)
+
     check_quotas(before, after, edit tx)
   }
+}
+
+fn count_changes<K: store.SavedKey, V: Equal + Copy + Owned, In: store.Place<V>, By: store.Indexes<K, V>>(
+  before: store.Table<K, V, In, By>,
+  after: store.Table<K, V, In, By>,
+) -> Int {
+  var count = 0
+  _ = after.all_changes(before, (_, _, _) => {
+    count += 1
+    true
+  })
+
+  count
 }
 
 fn changes_own_samples(before: State, after: State, user_id: Str) -> Bool {

@@ -159,8 +159,26 @@ test "a technician stores at most 5,000,000 points" {
 }
 
 test "a technician has at most 10,000 samples" {
-  expect is_allowed("ann", state => for i in 1..10_000 { add_sample(edit state, "ann", i) })
-  expect not is_allowed("ann", state => for i in 1..10_001 { add_sample(edit state, "ann", i) })
+  var before = anns_state()
+  for i in 2..10_000 { add_sample(edit before, "ann", i) }
+  expect allows(before, "ann", state => add_sample(edit state, "ann", 1))
+  add_sample(edit before, "ann", 10_000)
+  expect not allows(before, "ann", state => add_sample(edit state, "ann", 1))
+}
+
+test "a change touches at most 200 rows, whichever tables they're in" {
+  var before = anns_state()
+  for i in 1..100 { add_upload(edit before, "ann", i) }
+  for i in 0..60 { add_curve(edit before, "ann", i, first_curve()) }
+
+  new_samples = each(40, 41)
+  is_small = allows(before, "ann", state => {
+    _ = state.uploads.remove_range(:under("ann"))
+    _ = state.curves.remove_range(:under("ann"))
+    for i in 1..=new_samples { add_sample(edit state, "ann", i) }
+  })
+
+  expect is_small == (new_samples == 40)
 }
 
 test "a removed member's rows are deleted, and nobody else's are" {
