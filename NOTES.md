@@ -50,7 +50,8 @@
 - A build gets 409 `sweeps_changed` if a sweep was added or deleted while it ran.
 - A build that repeats an `idempotency-key` isn't stored twice. It gets the first reply, or 409
   `already_done` if that was too large to keep.
-- Deleting an account deletes its samples, sweeps and curves.
+- Deleting an account ends it at once. Its samples, sweeps and curves are then deleted a few at a
+  time, so that nobody else waits, and that goes on after a restart.
 - A file may have 1 MiB, 1,000 points and 1,000 columns, and a sample 100 sweeps and a name of 200
   characters. A technician may keep 10,000 samples, 10,000 curves, 100,000 files of 1 GiB in all, and
   5,000,000 points, counting each curve's own copy.

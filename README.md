@@ -99,6 +99,7 @@ NOTES.md has the other refusals and the limits.
 **Checked at run time, and tested**
 - The quotas on samples, sweeps, curves and points, at every change. Each proved rule about routes is
   checked there too.
+- That no change touches more than 200 samples, sweeps and curves, since other writers wait for it.
 
 **Only tested**
 - That the search finds the shift that agrees best, and so that a pair which overlaps enough is

@@ -62,13 +62,19 @@ pub State is store.Tables
 
 pub const database = saved_state.Database<State>.new()
 
-// Deletes a removed member's rows. The library calls it as that member.
-pub fn State.remove_member(edit self, edit tx: Tx, _member_id: Str) {
+// Deletes some of a removed member's rows, and returns false once there are none. The library calls
+// it as that member until then. Samples go last, so that no row is ever left without its sample.
+pub fn State.remove_some_rows(edit self, edit tx: Tx, _member_id: Str) -> Bool {
+  claim result
+    or (@samples.count_under(tx.user_id) == 0
+      and @uploads.count_under(tx.user_id) == 0
+      and @curves.count_under(tx.user_id) == 0)
+
   // A new table won't compile until it's listed here.
   State { samples: _, uploads: _, curves: _ } = self
-  _ = @curves.remove_range(:under(tx.user_id))
-  _ = @uploads.remove_range(:under(tx.user_id))
-  _ = @samples.remove_range(:under(tx.user_id))
+  if not @curves.remove_range(:under(tx.user_id), max_rows_per_change).is_empty() { return true }
+  if not @uploads.remove_range(:under(tx.user_id), max_rows_per_change).is_empty() { return true }
+  not @samples.remove_range(:under(tx.user_id), max_rows_per_change).is_empty()
 }
 
 pub State is saved_state.Stored {

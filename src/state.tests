@@ -181,12 +181,25 @@ test "a change touches at most 200 rows, whichever tables they're in" {
   expect is_small == (new_samples == 40)
 }
 
-test "a removed member's rows are deleted, and nobody else's are" {
+test "a removed member's rows are deleted within the rules, and nobody else's are" {
   var state = anns_state(), tx = saved_state.fake_tx("ann", Moment.epoch())
+  for i in 1..each(1, 200, 201, 450) {
+    add_sample(edit state, "ann", i)
+    state.uploads.put(("ann", "{i}", "0"), Private("ann", upload_at(0)))
+    state.curves.put(("ann", "{i}", "0"), Private("ann", first_curve()))
+  }
+
   add_sample(edit state, "bo", 0)
   add_upload(edit state, "bo", 0)
   for owner in ["ann", "bo"] { add_curve(edit state, owner, 0, first_curve()) }
-  state.remove_member(edit tx, "ann")
+  loop {
+    before = copy state
+    has_more = state.remove_some_rows(edit tx, "ann")
+    saved_state.run_rules(before, state, edit tx)
+    expect tx.broken_rule is none
+    if not has_more { break }
+  }
+
   expect state.curves.all().keys() == [("bo", "0", "0")]
   expect state.uploads.all().keys() == [("bo", "0", "0")]
   expect state.samples.all().keys() == [("bo", "0")]
