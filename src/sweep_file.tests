@@ -34,6 +34,21 @@ test "a column that isn't used may be in another encoding" {
   expect parse(25, file) == parse(25, five_rows)
 }
 
+test "a blank row is skipped, however many cells it has" {
+  blank = each(" ", "\t", ",", ",,,")
+  expect refusal(each("{blank}\n{five_rows}", "{five_rows}{blank}\n")) == "accepted"
+}
+
+test "columns that aren't used may share a name" {
+  text = five_rows.replace("\n", ",20,25\n").replace("modulus,20,25", "modulus,t,T")
+  expect refusal(text) == "accepted"
+}
+
+test "commas in a column that isn't used aren't taken for the separator" {
+  text = five_rows.replace(",", "\t").replace("\n", "\t25,1\n")
+  expect refusal(text.replace("modulus\t25,1", "modulus\tplate, upper, set, °C")) == "accepted"
+}
+
 test "fewer than five points are refused" {
   count = each(0..5)
   text = five_rows.lines()[..=count].join("\n")
