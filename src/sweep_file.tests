@@ -1,3 +1,5 @@
+import random
+
 const five_rows = "frequency,modulus\n1,10\n10,100\n100,1e3\n1000,1e4\n1e4,2e4\n"
 
 fn refusal(text: Str) -> Text {
@@ -47,6 +49,56 @@ test "columns that aren't used may share a name" {
 test "commas in a column that isn't used aren't taken for the separator" {
   text = five_rows.replace(",", "\t").replace("\n", "\t25,1\n")
   expect refusal(text.replace("modulus\t25,1", "modulus\tplate, upper, set, °C")) == "accepted"
+}
+
+table Separator | mark: Str {
+  comma         | ","
+  semicolon     | ";"
+  tab           | "\t"
+  bar           | "|"
+}
+
+const other_cells: List<Text> = ["", " ", "t", "T", "25,1", "a;b;c", "set, upper, °C", "a|b\tc"]
+
+type Few = Int where 0 <= it <= 4
+
+// Half of the time it returns nothing, and otherwise a line of up to five blank cells.
+fn maybe_blank_row(separator: Separator, edit rng: random.Rng) -> Text {
+  if rng.below(2) == 0 { return "" }
+  List.filled_by(rng.below(6), _ => " ".repeat(rng.below(2))).join(separator.mark) + "\n"
+}
+
+test "no other columns or blank rows change what's read" (
+  separator: Separator,
+  other_columns: Few,
+  seed: u32,
+) {
+  var rng = random.new(seed), order = List.filled_by(2 + other_columns, i => i), text = ""
+  rng.shuffle(edit order)
+  for line in five_rows.lines() {
+    var cells: List<Text> = line.split(',').map(cell => copy cell)
+    for _ in 0..other_columns {
+      cell = other_cells[rng.below(other_cells.size)]
+      cells.push(if cell.contains(separator.mark) { "\"{cell}\"" } else { cell })
+    }
+
+    text += maybe_blank_row(separator, edit rng)
+    text += order.map(at => cells[at]).join(separator.mark) + "\n"
+  }
+
+  expect parse(25, text + maybe_blank_row(separator, edit rng)) == parse(25, five_rows)
+}
+
+test "a column that's used can't be named twice" {
+  text =
+    five_rows.replace("\n", ",7\n").replace("modulus,7", "modulus,{each("Modulus", "frequency")}")
+  expect refusal(text) == "line 1: two columns have the same name"
+}
+
+// A decimal comma would otherwise be read as the end of a cell.
+test "a row that isn't blank has as many cells as the header" {
+  expect refusal(five_rows + each("7", "7,5,30", "7,5,"))
+    == "line 7: a row has a different number of cells than the header"
 }
 
 test "fewer than five points are refused" {
