@@ -45,8 +45,8 @@
 - A duplicate gets 409 `duplicate_temperature`, and so does a retry of an upload that was saved. To
   replace a sweep, delete it first.
 - A sweep of under five points gets 422 `too_few_points`. A file gets 422 `bad_file` if it has a
-  frequency twice, or a value that isn't a positive number. A decimal comma isn't read. Rows may
-  come in any order, and blank ones are skipped.
+  frequency twice, a value that isn't a positive number, or a row with more or fewer cells than the
+  header. A decimal comma isn't read. Rows may come in any order, and blank ones are skipped.
 - A build gets 409 `sweeps_changed` if a sweep was added or deleted while it ran.
 - A build that repeats an `idempotency-key` isn't stored twice. It gets the first reply, or 409
   `already_done` if that was too large to keep.

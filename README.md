@@ -23,9 +23,9 @@ It listens on `HOST` and `PORT` (127.0.0.1 and 8080), and keeps its data in the 
 
     api /samples/$ID/curves --json '{"reference":25}'
 
-A sweep's file is CSV, separated by commas, semicolons or tabs. Its first row names the columns
-`frequency` and `modulus`, and other columns are ignored. Use any units, as long as a sample's sweeps
-all have the same. Temperatures are in °C.
+A sweep's file is CSV, separated by commas, semicolons, tabs or bars. Its first row names the columns
+`frequency` and `modulus` once each, and other columns are ignored. Use any units, as long as a
+sample's sweeps all have the same. Temperatures are in °C.
 
 | Route | What it does |
 |-|-|

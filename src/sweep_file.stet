@@ -5,6 +5,7 @@ import ./sweep { Celsius, Point, Sweep, min_points }
 
 pub const max_points = 1_000
 const max_columns = 1_000
+const separators: List<csv.Separator> = [',', ';', '\t', '|']
 
 // Fails with 422 and a message for the technician if the file isn't a sweep.
 pub fn parse(temperature: Celsius, contents: [u8]) -> Sweep {
@@ -26,16 +27,19 @@ pub fn parse(temperature: Celsius, contents: [u8]) -> Sweep {
 }
 
 fn read_points(text: Str) -> List<Point> {
-  var reader = csv.named_reader(text, csv.guess_separator(text), max_columns)
-  reader.rename_columns(name => name.trim().lower_ascii())
-  (some(frequency_at), some(modulus_at)) = (
-    reader.names.find("frequency"),
-    reader.names.find("modulus"),
-  ) else fail bad_file("the first row has to name the columns frequency and modulus")
+  // If no separator gives the two names, the likeliest one is used to say what's wrong.
+  separator = separators.first_where(each => has_header(text, each)) else csv.guess_separator(text)
+  var reader = open(text, separator)
+  names = read_names(edit reader)
+  (frequency_at, modulus_at) =
+    (column_of("frequency", names, reader.line), column_of("modulus", names, reader.line))
 
   var points = List<Point>()
-  while reader.next() {
-    if reader.row.all(cell => cell.is_blank()) { continue }
+  while next_filled_row(edit reader) {
+    if reader.row.size != names.size {
+      fail csv.ParseError { line: reader.line, kind: :wrong_cell_count }
+    }
+
     if points.size == max_points {
       fail bad_file("a sweep may have at most {max_points} points")
     }
@@ -46,6 +50,38 @@ fn read_points(text: Str) -> List<Point> {
   }
 
   points
+}
+
+fn has_header(text: Str, separator: csv.Separator) -> Bool {
+  var reader = open(text, separator)
+  names = read_names(edit reader) catch _ { return false }
+  names.has("frequency") and names.has("modulus")
+}
+
+// `csv.named_reader` would refuse a blank row of another width, and any name that comes twice.
+fn open(text: Str, separator: csv.Separator) -> csv.Reader {
+  var reader = csv.reader(text, separator)
+  reader.max_cells = max_columns
+  reader
+}
+
+fn read_names(edit reader: csv.Reader) -> List<Text> {
+  if not next_filled_row(edit reader) { return [] }
+  reader.row.map(name => name.trim().lower_ascii())
+}
+
+fn column_of(name: Str, names: [Text], line: Size) -> Size {
+  if names.count(each => each == name) > 1 { fail csv.ParseError { line, kind: :duplicate_column } }
+  names.find(name) else fail bad_file("the first row has to name the columns frequency and modulus")
+}
+
+// Skips blank rows, and returns false if there's no other.
+fn next_filled_row(edit reader: csv.Reader) -> Bool {
+  while reader.next() {
+    if not reader.row.all(cell => cell.is_blank()) { return true }
+  }
+
+  false
 }
 
 fn read_point(frequency: Str, modulus: Str) -> Point? {
