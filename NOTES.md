@@ -1,6 +1,12 @@
 # Notes
 
 ## Open questions
+- **Should a wide overlap be preferred to a narrow one that agrees slightly better?** It isn't. On a
+  noisy plateau, or across a peak, the last few points of two sweeps can agree best by chance. In
+  made-up polymers with 2% of noise whose sweeps overlapped by half or more, about 1 pair in 150 was
+  refused as `too_few_shared_points`. As many were stored over half a decade out, with a small residual
+  and no warning. The search could favor wide overlaps, or refuse a pair that two distant shifts fit
+  almost equally well.
 - **How badly may a pair agree?** SPEC.md gives no limit on a residual. A pair that overlaps is
   shifted however large its residual is, and the technician judges it.
 - **Should a pair be refused if the search runs out of tries?** It gets the best shift of those
@@ -20,6 +26,15 @@
   joint fit of storage and loss moduli, and no vertical correction for temperature or density.
 - **Do technicians share a lab's data?** They don't. Anyone who can reach the service may sign up,
   and sees only their own.
+- **Should strangers be able to sign up?** The quotas are for each account, and not for all of them
+  together. One account can fill about 550 MB of memory and 1 GiB of disk, and when either runs
+  short, everyone's writes are refused. Sign-up could be by invitation.
+- **Is `1.000` ever a thousand?** It's always one. A file from a spreadsheet that groups thousands
+  with a point, and has no decimal comma, is read wrongly with no warning. Such numbers could be
+  refused between semicolons, but that would refuse some good files too.
+- **Which instruments' exports have to be read as they are?** None was at hand. A file gets `bad_file`
+  if it's UTF-16, has a title above its header or units below it, ends its lines with a lone CR, or
+  has a stray quote, as in a column named `G"`.
 
 ## Rules that must always hold
 1. My reference temperature's shift is exactly zero.
@@ -48,8 +63,8 @@
   frequency twice, a value that isn't a positive number, or a row with more or fewer cells than the
   header. A decimal comma isn't read. Rows may come in any order, and blank ones are skipped.
 - A build gets 409 `sweeps_changed` if a sweep was added or deleted while it ran.
-- A build that repeats an `idempotency-key` isn't stored twice. It gets the first reply, or 409
-  `already_done` if that was too large to keep.
+- A build that repeats an `idempotency-key` within a day isn't stored twice. It gets the first reply,
+  or 409 `already_done` if that was too large to keep.
 - Deleting an account ends it at once. Its samples, sweeps and curves are then deleted a few at a
   time, so that nobody else waits, and that goes on after a restart.
 - A file may have 1 MiB, 1,000 points and 1,000 columns, and a sample 100 sweeps and a name of 200
