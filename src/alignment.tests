@@ -1,4 +1,3 @@
-import arrays
 import random
 import ./sweep { Point }
 import ./polymer { measure, sweep_of, true_shift }
@@ -268,12 +267,12 @@ test "a stretch of shifts that has a dip is never ruled out" (a: Readings, b: Re
       room = ends[i] - ends[i - 1]
       width = room / (2.0).powi(halvings)
       from = ends[i - 1] + (room - width) * rng.float()
-      [left, inner, right] = arrays.map([0.0, rng.float(), 1.0], share => {
+      probes = [0.0, rng.float(), 1.0][..].map(share => {
         at = from + width * share
         Probe { at, cost: mean_squared_gap(fixed, moving, constant(at)).v, slope: 0.0 }
       })
 
-      expect may_dip(fixed, moving, bend, left, right, inner.cost + 1e-12)
+      expect may_dip(fixed, moving, bend, probes[0], probes[2], probes[1].cost + 1e-12)
     }
   }
 }
