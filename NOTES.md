@@ -7,34 +7,10 @@
   refused as `too_few_shared_points`. As many were stored over half a decade out, with a small residual
   and no warning. The search could favor wide overlaps, or refuse a pair that two distant shifts fit
   almost equally well.
-- **How badly may a pair agree?** SPEC.md gives no limit on a residual. A pair that overlaps is
-  shifted however large its residual is, and the technician judges it.
 - **Should a pair be refused if the search runs out of tries?** It gets the best shift of those
   tried, with no warning. That can happen if a sweep is mostly noise, or has two readings at almost
   the same frequency. It has only been seen to give a wrong shift where a sweep of 1,000 points had
   such readings, and nothing to align by but a spike a few points wide.
-- **Must the reference be a measured temperature?** Its shift is exactly zero and the others chain
-  to it, so it has to be one of the sweeps' temperatures.
-- **What if the WLF constants can't be fitted?** The curve is still stored, with `wlf` null. The
-  reason is `too_few_temperatures` with under three sweeps. It's `not_wlf_shaped` if the best fit has
-  no positive c1, or its pole isn't from 0.001 to a million degrees below the coldest sweep, as when
-  the shifts lie straight or bend the wrong way.
-- **What about a sweep whose modulus never changes?** Any shift suits it as well as another, so its
-  pairs are refused, with the reason `flat` if their ranges of modulus meet. SPEC.md doesn't list
-  that refusal.
-- **Is stiffness one number?** A sweep has one modulus, and is only shifted sideways. There's no
-  joint fit of storage and loss moduli, and no vertical correction for temperature or density.
-- **Do technicians share a lab's data?** They don't. Anyone who can reach the service may sign up,
-  and sees only their own.
-- **Should strangers be able to sign up?** The quotas are for each account, and not for all of them
-  together. One account can fill about 550 MB of memory and 1 GiB of disk, and when either runs
-  short, everyone's writes are refused. Sign-up could be by invitation.
-- **Is `1.000` ever a thousand?** It's always one. A file from a spreadsheet that groups thousands
-  with a point, and has no decimal comma, is read wrongly with no warning. Such numbers could be
-  refused between semicolons, but that would refuse some good files too.
-- **Which instruments' exports have to be read as they are?** None was at hand. A file gets `bad_file`
-  if it's UTF-16, has a title above its header or units below it, ends its lines with a lone CR, or
-  has a stray quote, as in a column named `G"`.
 
 ## Rules that must always hold
 1. My reference temperature's shift is exactly zero.
@@ -53,6 +29,17 @@
   millionth part, or by under 10⁻¹², may count as equal.
 - A pair whose ranges of modulus don't meet is refused as `no_common_modulus`. One that agrees best
   with under three shared points is refused as `too_few_shared_points`, and is never pulled closer.
+- A sweep whose modulus never changes suits any shift, so its pairs are refused, as `flat` if their
+  ranges of modulus meet.
+- A residual has no limit. A pair that overlaps is shifted however large its residual is.
+- A sweep has one modulus, and is only shifted sideways. There's no joint fit of storage and loss
+  moduli, and no vertical correction for temperature or density.
+- The reference has to be the temperature of one of the sweeps, or the build gets 422
+  `unknown_reference`.
+- If the WLF constants can't be fitted, the curve is still stored, with `wlf` null. The reason is
+  `too_few_temperatures` with under three sweeps. It's `not_wlf_shaped` if the best fit has no
+  positive c1, or its pole isn't from 0.001 to a million degrees below the coldest sweep, as when the
+  shifts lie straight or bend the wrong way.
 - A point exactly at the end of the other sweep's range is shared. Logarithms and shifts are rounded
   to nine places, and the rules apply to those.
 - A temperature is above −273.15 and at most 10,000, with up to three decimal places. Others get

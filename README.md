@@ -12,6 +12,10 @@ and stores the result along with the files that it came from.
 
 It listens on `HOST` and `PORT` (127.0.0.1 and 8080), and keeps its data in the folder `DATA` (data).
 
+The service belongs on a lab's own network. Anyone who can reach it may sign up, and one account can
+fill the machine: its quotas allow about 550 MB of memory and 1 GiB of disk, and when either runs
+short, everyone's writes are refused. Technicians share no data, but can notice each other's load.
+
     TOKEN=$(curl -s 127.0.0.1:8080/join --json '{"name":"ann","password":"a long password"}' |
       sed 's/.*"token":"\([^"]*\)".*/\1/')
     api() { path=$1; shift; curl -s "127.0.0.1:8080$path" -H "Authorization: Bearer $TOKEN" "$@"; }
@@ -26,6 +30,9 @@ It listens on `HOST` and `PORT` (127.0.0.1 and 8080), and keeps its data in the 
 A sweep's file is CSV, separated by commas, semicolons, tabs or bars. Its first row names the columns
 `frequency` and `modulus` once each, and other columns are ignored. Use any units, as long as a
 sample's sweeps all have the same. Temperatures are in °C.
+- A point is always a decimal point, so `1.000` is one. Export without thousands separators.
+- A file is refused as `bad_file` if it's UTF-16, has a title above its header or a row of units below
+  it, or ends its lines with a lone CR.
 
 | Route | What it does |
 |-|-|

@@ -127,6 +127,21 @@ test "a file needs its header and whole rows" {
   expect refusal(five_rows + "7\n").starts_with("line 7: ")
 }
 
+test "1.000 is one, even between semicolons" {
+  expect parse(25, five_rows.replace("\n1,", "\n1.000,").replace(",", ";")) == parse(25, five_rows)
+}
+
+test "UTF-16, a title, a row of units and lone CRs are refused" {
+  file: List<u8> = each(
+    concat([[0xff, 0xfe], five_rows.bytes.flat_map(byte => [byte, 0])]),
+    concat(["Frequency sweep\n", five_rows]),
+    concat([five_rows.replace("modulus\n", "modulus\nHz,Pa\n")]),
+    concat([five_rows.replace("\n", "\r")]),
+  )
+
+  expect parse(25, file) fails error.Error { status: 422, code: "bad_file", .. }
+}
+
 test "a sweep has at most 1,000 points" {
   rows = List.filled_by(1_001, i => "{i + 1},5\n")
   expect refusal("frequency,modulus\n" + rows[..1_000].join("")) == "accepted"
