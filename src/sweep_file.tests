@@ -51,6 +51,18 @@ test "commas in a column that isn't used aren't taken for the separator" {
   expect refusal(text.replace("modulus\t25,1", "modulus\tplate, upper, set, °C")) == "accepted"
 }
 
+const with_quotes =
+  "frequency,modulus,G\",note\n" + List.filled_by(5, i => "{i + 1},{i + 1}0,3,1\" plate\n").join("")
+
+test "a number can't have a quote, and a quoted cell has to end at its closing quote" {
+  expect refusal(with_quotes.replace("1,10,", "1,10\","))
+    == "line 2: frequency and modulus have to be positive numbers"
+  expect refusal(with_quotes.replace("50,3,1\" plate", "50,3,\"plate"))
+    == "line 6: a quote isn't closed"
+  expect refusal(with_quotes.replace("50,3,1\" plate", "50,3,\"1\" plate"))
+    .starts_with("line 6: there's text after a cell's closing quote")
+}
+
 table Separator | mark: Str {
   comma         | ","
   semicolon     | ";"

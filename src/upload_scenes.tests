@@ -27,6 +27,25 @@ test "uploads are listed coldest first, and come back byte for byte after a cras
   })
 }
 
+test "a file with quotes in the columns that aren't used is read, and kept as it was sent" {
+  scenarios.run(main.main, () => {
+    ann = sign_up("ann")
+    rows = List.filled_by(5, i => "{i + 1},{i + 1}0,3,1\" plate\n")
+    for separator in [",", "\t"] {
+      sample = add_sample(ann)
+      file = ("frequency,modulus,G\",note\n" + rows.join("")).replace(",", separator)
+      for bad in [file.replace("10", "10\""), file.trim_suffix("1\" plate\n") + "\"plate\n"] {
+        refused = upload_file(ann, sample, "20", bad)
+        expect refused.status() == 422 and refused.text_at("error") == "bad_file"
+      }
+
+      added = upload_file(ann, sample, "20", file)
+      expect added.status() == 201 and added.int_at("points") == 5
+      expect ann.get("{sample}/sweeps/{added.text_at("id")}").body == file
+    }
+  })
+}
+
 test "a second sweep at a temperature is refused, however that's written" {
   scenarios.run(main.main, () => {
     ann = sign_up("ann")
