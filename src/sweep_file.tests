@@ -71,6 +71,20 @@ table Separator | mark: Str {
 }
 
 const other_cells: List<Text> = ["", " ", "t", "T", "25,1", "a;b;c", "set, upper, °C", "a|b\tc"]
+const fragments: List<Text> = ["\"", "\"", " ", "\t", "G", "°", ",", ";", "|", "\n", "\r\n"]
+
+// Any text, as it's written in a file. It needs quotes around it only if it begins with one, or has
+// the separator or a line break, but it may have them anyway.
+fn other_cell(separator: Separator, edit rng: random.Rng) -> Text {
+  cell = if rng.below(2) == 0 {
+    copy other_cells[rng.below(other_cells.size)]
+  } else {
+    List.filled_by(rng.below(5), _ => copy fragments[rng.below(fragments.size)]).join("")
+  }
+
+  needs_quotes = cell.starts_with("\"") or cell.contains(separator.mark) or cell.contains("\n")
+  if needs_quotes or rng.below(4) == 0 { "\"" + cell.replace("\"", "\"\"") + "\"" } else { cell }
+}
 
 type Few = Int where 0 <= it <= 4
 
@@ -89,16 +103,24 @@ test "no other columns or blank rows change what's read" (
   rng.shuffle(edit order)
   for line in five_rows.lines() {
     var cells: List<Text> = line.split(',').map(cell => copy cell)
-    for _ in 0..other_columns {
-      cell = other_cells[rng.below(other_cells.size)]
-      cells.push(if cell.contains(separator.mark) { "\"{cell}\"" } else { cell })
-    }
+    for _ in 0..other_columns { cells.push(other_cell(separator, edit rng)) }
 
     text += maybe_blank_row(separator, edit rng)
     text += order.map(at => cells[at]).join(separator.mark) + "\n"
   }
 
   expect parse(25, text + maybe_blank_row(separator, edit rng)) == parse(25, five_rows)
+}
+
+test "a quote is ordinary text even if only spaces come before it" {
+  cell = each(` "`, ` "G"`, ` G"`, `G""`)
+  expect parse(25, five_rows.replace("\n", ",{cell}\n")) == parse(25, five_rows)
+}
+
+test "a quoted cell is read as one cell, whatever is in it" {
+  cell = each(`"a,frequency,modulus,b"`, `"a"";b"`, "\"a\n;b\"")
+  text = five_rows.replace(",", ";").lines().map(line => "{cell};{line};{cell}\n").join("")
+  expect parse(25, each("", "\u{feff}") + text) == parse(25, five_rows)
 }
 
 test "a column that's used can't be named twice" {
