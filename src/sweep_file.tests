@@ -51,6 +51,11 @@ test "commas in a column that isn't used aren't taken for the separator" {
   expect refusal(text.replace("modulus\t25,1", "modulus\tplate, upper, set, °C")) == "accepted"
 }
 
+test "a header that two separators could split is read with the one that suits its rows" {
+  text = five_rows.replace(",", "\tx\t").replace("frequency\tx", "frequency\t{each(",", ";")}")
+  expect parse(25, text) == parse(25, five_rows)
+}
+
 const with_quotes =
   "frequency,modulus,G\",note\n" + List.filled_by(5, i => "{i + 1},{i + 1}0,3,1\" plate\n").join("")
 
