@@ -26,9 +26,18 @@ pub fn parse(temperature: Celsius, contents: [u8]) -> Sweep {
   }
 }
 
+// More than one separator may split the header into the two names, so the rows decide.
 fn read_points(text: Str) -> List<Point> {
-  // If no separator gives the two names, the likeliest one is used to say what's wrong.
-  separator = separators.first_where(each => has_header(text, each)) else csv.guess_separator(text)
+  for separator in separators {
+    return read_separated(text, separator) catch _ { continue }
+  }
+
+  // None of them works, so the likeliest is used to say what's wrong.
+  likeliest = separators.first_where(each => has_header(text, each)) else csv.guess_separator(text)
+  read_separated(text, likeliest)
+}
+
+fn read_separated(text: Str, separator: csv.Separator) -> List<Point> {
   var reader = open(text, separator)
   names = read_names(edit reader)
   (frequency_at, modulus_at) =
