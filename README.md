@@ -30,6 +30,8 @@ short, everyone's writes are refused. Technicians share no data, but can notice 
 A sweep's file is CSV, separated by commas, semicolons, tabs or bars. Its first row names the columns
 `frequency` and `modulus` once each, and other columns are ignored. Use any units, as long as a
 sample's sweeps all have the same. Temperatures are in °C.
+- A quote is ordinary text, as in `G"` or `1" plate`, unless it's a cell's very first character. Such
+  a cell has to end with a quote too, and to double any inside it.
 - A point is always a decimal point, so `1.000` is one. Export without thousands separators.
 - A file is refused as `bad_file` if it's UTF-16, has a title above its header or a row of units below
   it, or ends its lines with a lone CR.

@@ -6,6 +6,7 @@ import ./sweep { Celsius, Point, Sweep, min_points }
 pub const max_points = 1_000
 const max_columns = 1_000
 const separators: List<csv.Separator> = [',', ';', '\t', '|']
+const byte_order_mark = "\u{feff}"
 
 // Fails with 422 and a message for the technician if the file isn't a sweep.
 pub fn parse(temperature: Celsius, contents: [u8]) -> Sweep {
@@ -38,7 +39,8 @@ fn read_points(text: Str) -> List<Point> {
 }
 
 fn read_separated(text: Str, separator: csv.Separator) -> List<Point> {
-  var reader = open(text, separator)
+  readable = hide_bare_quotes(text, separator)
+  var reader = open(readable, separator)
   names = read_names(edit reader)
   (frequency_at, modulus_at) =
     (column_of("frequency", names, reader.line), column_of("modulus", names, reader.line))
@@ -62,9 +64,30 @@ fn read_separated(text: Str, separator: csv.Separator) -> List<Point> {
 }
 
 fn has_header(text: Str, separator: csv.Separator) -> Bool {
-  var reader = open(text, separator)
+  readable = hide_bare_quotes(text, separator)
+  var reader = open(readable, separator)
   names = read_names(edit reader) catch _ { return false }
   names.has("frequency") and names.has("modulus")
+}
+
+// A doubled quote leaves a quoted cell and enters it again, so it's an `edge` in between.
+type Place = edge | in_quotes | in_plain_cell
+
+// A quote in a cell that doesn't begin with one is ordinary text, but the reader refuses it, and
+// `csv.repair` leaves one that only spaces come before. Such a cell is neither a column's name nor
+// a number, and still isn't once those quotes are apostrophes.
+fn hide_bare_quotes(text: Str, separator: csv.Separator) -> Text {
+  var bytes = copy text.bytes, place = Place.edge
+  for edit byte in bytes[text.size - text.trim_prefix(byte_order_mark).size..] {
+    if byte == '"' and place is :in_plain_cell { byte = '\'' }
+    place = match place {
+      :in_quotes => if byte == '"' { :edge } else { :in_quotes }
+      :edge if byte == '"' => :in_quotes
+      else => if byte == separator or byte == '\n' { :edge } else { :in_plain_cell }
+    }
+  }
+
+  bytes.into_text() else panic("only ASCII was changed")
 }
 
 // `csv.named_reader` would refuse a blank row of another width, and any name that comes twice.
