@@ -1,0 +1,119 @@
+// Compares a result's `doubtful_pairs` with a slow model, which tries shifts one by one.
+import json
+import random
+import server/attachments
+import ./curve_view
+import ./master_curve
+import ./state { Source, StoredCurve }
+import ./sweep { Celsius, Decades, Point, Sweep }
+
+fn frequencies(measured: Sweep, shift: Decades) -> List<Decades> {
+  measured.points.map(point => point.log_frequency + shift)
+}
+
+fn interpolate(measured: Sweep, x: Decades) -> F64 {
+  at = measured.points[1..].find_where(point => point.log_frequency >= x) else panic("x is inside")
+  (left, right) = (measured.points[at], measured.points[at + 1])
+  share = F64(x - left.log_frequency) / F64(right.log_frequency - left.log_frequency)
+  F64(left.log_modulus) * (1.0 - share) + F64(right.log_modulus) * share
+}
+
+// Returns none unless they share three points of each, once `b` is moved by `shift`.
+fn residual_at(a: Sweep, b: Sweep, shift: Decades) -> F64? {
+  (xs, ys) = (frequencies(a, 0), frequencies(b, shift))
+  (low, high) = (max(xs[0], ys[0]), min(xs[xs.size - 1], ys[ys.size - 1]))
+  if xs.count(x => low <= x <= high) < 3 or ys.count(x => low <= x <= high) < 3 { return none }
+
+  // Simpson's rule is exact for the square of a straight line.
+  knots = (xs + ys).filter(x => low <= x <= high).sorted()
+  gaps = knots.map(x => interpolate(a, x) - interpolate(b, x - shift))
+  var total = 0.0
+  for i in 1..knots.size {
+    squares = gaps[i - 1].powi(2) + (gaps[i - 1] + gaps[i]).powi(2) + gaps[i].powi(2)
+    total += F64(knots[i] - knots[i - 1]) * squares / 6.0
+  }
+
+  (total / F64(high - low)).sqrt()
+}
+
+// The least residual that's `distance` or more from `chosen`. It tries every 200th of a decade,
+// which includes each shift where two points meet, and then looks closely around the best.
+fn least_residual(a: Sweep, b: Sweep, chosen: Decades, distance: Decades) -> F64 {
+  var best = chosen, least = F64.infinity()
+  var shifts = List.filled_by(2_401, i => Decades.units((i - 1_200) * 5_000_000))
+  shifts.extend([chosen - distance, chosen + distance])
+  for step in [100_000, 2_000, 0] {
+    for shift in shifts {
+      if (shift - chosen).abs() < distance { continue }
+      residual = residual_at(a, b, shift) else continue
+      if residual < least { (best, least) = (shift, residual) }
+    }
+
+    shifts = List.filled_by(101, i => best + Decades.units((i - 50) * step))
+  }
+
+  least
+}
+
+type Shape = plateau | rise | knee | hump | wave
+type PointCount = Int where 5 <= it <= 12
+
+// Its frequencies are whole hundredths of a decade, and may have a wide hole among them.
+fn drawn_sweep(
+  temperature: Celsius,
+  shape: Shape,
+  count: PointCount,
+  scatter: F64,
+  edit rng: random.Rng,
+) -> Sweep {
+  (from, stride, hole_at) = (rng.float() * 1.5 - 2.0, 5 + rng.below(20), rng.below(count * 2))
+  var points = List<Point>(), hundredths = 0
+  for i in 0..count {
+    x = F64(hundredths) / 100.0 + from
+    y = match shape {
+      :plateau => x * 0.01
+      :rise => x
+      :knee => min(x, x * 0.02)
+      :hump => 1.0 / (1.0 + x * x)
+      :wave => (x * 8.0).sin()
+    }
+
+    (frequency, modulus) =
+      ((10.0).pow(F64(hundredths) / 100.0), (10.0).pow(y + rng.float() * scatter))
+    points.push(Point.measured(frequency, modulus) else panic("in range"))
+    hundredths += stride + rng.below(10) + if i == hole_at { 150 } else { 0 }
+  }
+
+  Sweep(temperature, points) catch e { panic("a test's sweep is bad: {e}") }
+}
+
+// The reasons that a technician is sent.
+fn reasons_given(curve: master_curve.MasterCurve) -> List<Text> {
+  sources = curve.placed.map(_ => Source { upload_id: "", file: attachments.fake_file("") })
+  view = curve_view.of("", StoredCurve { built_at: Moment.epoch(), curve, sources })
+  reply = json.parse(json.encode(view))
+  reply.at("doubtful_pairs").items().map(pair => pair.at("reason").text())
+}
+
+test "a pair is ambiguous just if it has a rival, and otherwise no shift fits it better" (
+  shape: Shape,
+  counts: (PointCount, PointCount),
+  seed: u32,
+) {
+  set_time_limit(120s)
+  var rng = random.new(seed)
+  scatter = (10.0).pow(rng.float() * 2.0 - 2.5)
+  colder = drawn_sweep(20, shape, counts.0, scatter, edit rng)
+  warmer = drawn_sweep(30, shape, counts.1, scatter, edit rng)
+  curve = master_curve.build([colder, warmer], 20) catch _ { return }
+
+  chosen = curve.placed[1].log_shift
+  residual = residual_at(colder, warmer, chosen) else panic("they share three points")
+  (rival, limit) = (least_residual(colder, warmer, chosen, 0.5), residual * 3.0 + 0.000001)
+  if reasons_given(curve).is_empty() {
+    expect rival > limit
+    expect least_residual(colder, warmer, chosen, 0) >= residual * 0.99999 - 1e-6
+  } else {
+    expect reasons_given(curve) == ["ambiguous"] and rival <= limit * 1.01
+  }
+}
