@@ -3,16 +3,29 @@
 // Each sweep is taken as straight lines between its points, on log-log axes. The best shift has the
 // least mean squared gap in log modulus over the frequencies that the two then share. That mean is
 // an integral and not a sum over points, so it doesn't jump as a point enters the shared range.
-import ./minimum { Probe, Sloped, constant }
+import ./minimum { Finding, Probe, Sloped, constant }
 import ./sweep { Decades, Sweep }
 
 const min_shared_points = 3
 
+// A rival is a shift this far or further from the chosen one, whose residual is at most so many
+// times the chosen one's, plus a little. One that's within the margin above that may count too.
+const rival_distance: Decades = 0.5
+const rival_factor = 3.0
+const rival_allowance = 0.000001
+const rival_margin = 1.005
+
+// The search for a rival gets these probes, and any that the search for the best shift has left.
+const rival_probes = 2_048
+
 // No two log frequencies are further apart than this.
 pub type PairShift = Decades where -800 <= it <= 800
 
+// Why a shift may be wrong: it has a rival, or the search couldn't rule out that and a better one.
+pub type Doubt = ambiguous | search_cut_short
+
 // `residual` is the root mean square of the gap that's left, in decades of modulus.
-pub data Alignment { log_shift: PairShift, residual: F64 }
+pub data Alignment { log_shift: PairShift, residual: F64, doubt: Doubt? }
 
 pub table Mismatch      | explanation: Literal {
   no_common_modulus     | "their curves never overlap"
@@ -58,7 +71,7 @@ pub fn align(fixed: Sweep, moving: Sweep) -> Alignment {
 
   // Any other pair is joined if it shares enough points where the search puts it, and just there.
   claim if not (fails Mismatch.no_common_modulus) and not (fails Mismatch.flat) {
-    best = best_shift(curve_of(fixed), curve_of(moving))
+    best = best_shift(curve_of(fixed), curve_of(moving)).log_shift
     if share_three_points(fixed, moving, best.units) {
       succeeds and result.log_shift == best
     } else {
@@ -70,13 +83,21 @@ pub fn align(fixed: Sweep, moving: Sweep) -> Alignment {
   if is_flat(fixed) or is_flat(moving) { fail Mismatch.flat }
 
   (fixed_curve, moving_curve) = (curve_of(fixed), curve_of(moving))
-  log_shift = best_shift(fixed_curve, moving_curve)
+  Best { log_shift, is_certain, probes_left } = best_shift(fixed_curve, moving_curve)
   fixed_shared = points_within(fixed, moving, log_shift)
   moving_shared = points_within(moving, fixed, -log_shift)
   if min(fixed_shared, moving_shared) < min_shared_points { fail Mismatch.too_few_shared_points }
 
-  misfit = mean_squared_gap(fixed_curve, moving_curve, constant(F64(log_shift)))
-  Alignment { log_shift, residual: misfit.v.sqrt() }
+  residual = mean_squared_gap(fixed_curve, moving_curve, constant(F64(log_shift))).v.sqrt()
+  spans = rival_spans(fixed, moving, log_shift)
+  rival = look_for_rival(fixed_curve, moving_curve, spans, residual, rival_probes + probes_left)
+  Alignment { log_shift, residual, doubt: doubt_of(rival, is_certain) }
+}
+
+table doubt_of(rival: Finding, is_best_certain: Bool) -> Doubt? {
+  :found     | _    => :ambiguous
+  :ruled_out | true => none
+  _          | _    => :search_cut_short
 }
 
 fn stays_below(soft: Sweep, stiff: Sweep) -> Bool {
@@ -94,6 +115,50 @@ fn points_within(own: Sweep, other: Sweep, shift: Decades) -> Size {
   own.points.count(point => low <= point.log_frequency <= high)
 }
 
+// The shifts from `low` to `high`, including both.
+data Span { low: Decades, high: Decades }
+
+// The shifts that are far enough from `chosen` to be rivals, and share three points of each sweep.
+fn rival_spans(fixed: Sweep, moving: Sweep, chosen: PairShift) -> List<Span> {
+  distant = [
+    Span { low: -800, high: chosen - rival_distance },
+    Span { low: chosen + rival_distance, high: 800 },
+  ]
+
+  mirrored = spans_covering(moving, fixed).map(span => Span { low: -span.high, high: -span.low })
+  in_both(in_both(spans_covering(fixed, moving), mirrored), distant)
+}
+
+// The shifts of `other` at which its range has three points of `own`. They needn't be one span,
+// since `other` may fit in a hole among those points.
+fn spans_covering(own: Sweep, other: Sweep) -> List<Span> {
+  var spans = List<Span>()
+  for first in 0..=own.points.size - min_shared_points {
+    low = own.points[first + min_shared_points - 1].log_frequency - other.highest_frequency()
+    high = own.points[first].log_frequency - other.lowest_frequency()
+    if low > high { continue }
+    if spans.is_empty() or spans[spans.size - 1].high < low {
+      spans.push(Span { low, high })
+    } else {
+      spans[spans.size - 1].high = high
+    }
+  }
+
+  spans
+}
+
+fn in_both(these: [Span], those: [Span]) -> List<Span> {
+  var common = List<Span>()
+  for a in these {
+    for b in those {
+      (low, high) = (max(a.low, b.low), min(a.high, b.high))
+      if low <= high { common.push(Span { low, high }) }
+    }
+  }
+
+  common
+}
+
 // A point as floats: x is its log frequency, and y its log modulus.
 data Knot { x: F64, y: F64 }
 
@@ -101,10 +166,12 @@ fn curve_of(measured: Sweep) -> List<Knot> {
   measured.points.map(point => Knot { x: F64(point.log_frequency), y: F64(point.log_modulus) })
 }
 
+data Best { log_shift: PairShift, is_certain: Bool, probes_left: Int }
+
 // The search goes on until only two points of a curve reach the other, which is past what the rule
 // allows. If it stopped at three, curves that agree only further apart would be held at that limit,
 // and accepted with the wrong shift.
-fn best_shift(fixed: [Knot], moving: [Knot]) -> PairShift {
+fn best_shift(fixed: [Knot], moving: [Knot]) -> Best {
   (low, high) = (-furthest_shift(moving, fixed), furthest_shift(fixed, moving))
   guess = minimum.find(low, high, shift => mean_squared_gap(fixed, moving, shift))
 
@@ -116,8 +183,34 @@ fn best_shift(fixed: [Knot], moving: [Knot]) -> PairShift {
     (left, right, level) => may_dip(fixed, moving, bend, left, right, level),
   )
 
-  rounded = Decades.from_float(found, :half_even) else panic("the search stays in its range")
-  PairShift.of(rounded) else panic("the search stays in its range")
+  rounded = Decades.from_float(found.at, :half_even) else panic("the search stays in its range")
+  log_shift = PairShift.of(rounded) else panic("the search stays in its range")
+  Best { log_shift, is_certain: found.is_certain, probes_left: found.probes_left }
+}
+
+// Looks in `spans` for a shift that fits nearly as well as the one that left this residual.
+fn look_for_rival(
+  fixed: [Knot],
+  moving: [Knot],
+  spans: [Span],
+  residual: F64,
+  max_probes: Int,
+) -> Finding {
+  var ranges = List<(F64, F64)>()
+  for span in spans {
+    ends = corners(fixed, moving, F64(span.low), F64(span.high))
+    for i in 1..ends.size { ranges.push((ends[i - 1], ends[i])) }
+  }
+
+  (limit, bend) = (residual * rival_factor + rival_allowance, max_bend(fixed, moving))
+  minimum.look_under(
+    limit.powi(2),
+    (limit * rival_margin).powi(2),
+    ranges,
+    max_probes,
+    shift => mean_squared_gap(fixed, moving, shift),
+    (left, right, level) => may_dip(fixed, moving, bend, left, right, level),
+  )
 }
 
 // How far `moving` can go up before under two points of either curve reach the other's end.

@@ -183,16 +183,21 @@ fn peaked_plateau(first: Int) -> Sweep {
 
 test "a narrow peak is slid onto itself" {
   found = align(peaked_plateau(0), peaked_plateau(100))
-  expect found.log_shift == 0.3 and found.residual < 1e-6
+  expect found.log_shift == 0.3 and found.residual < 1e-6 and found.doubt is none
 }
 
-// The near-vertical step between the two rules out no stretch of shifts, so the probes run out.
+// Moves the second reading almost onto the first. The near-vertical step between the two rules out
+// no stretch of shifts, so the probes run out.
+fn with_near_repeat(measured: Sweep) -> Sweep {
+  var points = copy measured.points
+  points[1].log_frequency = points[0].log_frequency + 0.000000001
+  Sweep(measured.temperature, points) catch e { panic("a test's sweep is bad: {e}") }
+}
+
 test "a narrow peak is found though two readings have almost the same frequency" {
   ahead = each(37, 100, 211)
-  var points = copy peaked_plateau(0).points
-  points[1].log_frequency = 0.000000001
-  found = align(Sweep(25, points), peaked_plateau(ahead))
-  expect found.log_shift.units == ahead * 3_000_000
+  found = align(with_near_repeat(peaked_plateau(0)), peaked_plateau(ahead))
+  expect found.log_shift.units == ahead * 3_000_000 and found.doubt == some(:search_cut_short)
 }
 
 type Stretch = Int where 0 <= it <= 495
@@ -248,7 +253,8 @@ test "no shift agrees better than the one found, whatever the sweeps" (
   set_time_limit(120s)
   var rng = random.new(seed)
   (fixed, moving) = (a.curve(edit rng), b.curve(edit rng))
-  found = mean_squared_gap(fixed, moving, constant(F64(best_shift(fixed, moving)))).v
+  best = best_shift(fixed, moving).log_shift
+  found = mean_squared_gap(fixed, moving, constant(F64(best))).v
   (low, high) = (-furthest_shift(moving, fixed), furthest_shift(fixed, moving))
   for step in 0..=2_000 {
     other = mean_squared_gap(fixed, moving, constant(low + (high - low) * F64(step) / 2_000.0)).v
@@ -275,6 +281,83 @@ test "a stretch of shifts that has a dip is never ruled out" (a: Readings, b: Re
       expect may_dip(fixed, moving, bend, probes[0], probes[2], probes[1].cost + 1e-12)
     }
   }
+}
+
+fn Readings.sweep(self, edit rng: random.Rng) -> Sweep {
+  sweep_of(25, @curve(edit rng).map(knot => (knot.x, knot.y)))
+}
+
+// src/doubt_model.tests has a model of its own for short sweeps. These are long, with narrow dips.
+test "a pair with no doubt has no rival, whatever the sweeps" (a: Readings, seed: u32) {
+  set_time_limit(120s)
+  var rng = random.new(seed)
+  quiet = Readings { ..a, scatter: a.scatter / 16 }
+  (fixed, moving) = (quiet.sweep(edit rng), Readings { ..quiet, from: 0 }.sweep(edit rng))
+  found = align(fixed, moving) catch _ { return }
+  if found.doubt is not none { return }
+
+  (fixed_curve, moving_curve) = (curve_of(fixed), curve_of(moving))
+  for step in -1_000..=1_000 {
+    shift = Decades.units(step * 3_000_000)
+    if (shift - found.log_shift).abs() < 0.5 or not shares_three(fixed, moving, shift) { continue }
+    other = mean_squared_gap(fixed_curve, moving_curve, constant(F64(shift))).v.sqrt()
+    expect other > found.residual * 3.0 + 0.000001
+  }
+}
+
+fn shares_three(fixed: Sweep, moving: Sweep, shift: Decades) -> Bool {
+  points_within(fixed, moving, shift) >= 3 and points_within(moving, fixed, -shift) >= 3
+}
+
+fn sweep_with_runs(runs: [Run]) -> Sweep {
+  sweep_along(List.filled_by(runs.size + 1, i => (runs[..i].sum(run => run * run / 25), 0)), 0)
+}
+
+// Every span ends on a hundredth of a decade, so each end is tried, and the shifts just beside it.
+test "rivals are sought at just the distant shifts that share three points of each" (
+  a: [Run; 7],
+  b: [Run; 4],
+  chosen: Hundredths,
+) {
+  (long, short) = (sweep_with_runs(a), sweep_with_runs(b))
+  (fixed, moving) = if chosen % 2 == 0 { (long, short) } else { (short, long) }
+  chosen_shift = PairShift(Decades.units(chosen * 10_000_000))
+  spans = rival_spans(fixed, moving, chosen_shift)
+  for hundredths in -710..=710 {
+    for nudge in -1..=1 {
+      shift = Decades.units(hundredths * 10_000_000 + nudge)
+      expect spans.any(span => span.low <= shift <= span.high)
+        == ((shift - chosen_shift).abs() >= 0.5 and shares_three(fixed, moving, shift))
+    }
+  }
+}
+
+// Half a decade from where two of these ramps agree, the residual is 0.5.
+test "a rival's residual is up to three times the chosen one's" {
+  (line, spans) = (curve_of(ramp(0.0)), rival_spans(ramp(0.0), ramp(0.0), 0))
+  expect look_for_rival(line, line, spans, 0.5 / 3.0, 1_000) == :found
+  expect look_for_rival(line, line, spans, 0.5 / 3.03, 1_000) == :ruled_out
+}
+
+test "a perfect fit has a rival if half a decade changes the modulus by under a millionth" {
+  for (slope, doubt) in [(1.98e-6, some(Doubt.ambiguous)), (2.03e-6, none)] {
+    gentle = stepped(List.filled_by(5, i => F64(i) * slope))
+    expect align(gentle, gentle).doubt == doubt
+  }
+}
+
+// They agree exactly at 0 and at ±4, where they share three points and no more.
+test "a rival counts if it's the very last shift that's allowed" {
+  repeating = stepped([0.0, 1.0, 3.0, 2.0, 0.0, 1.0, 3.0])
+  spans = rival_spans(repeating, repeating, 0)
+  expect look_for_rival(curve_of(repeating), curve_of(repeating), spans, 0.0, 0) == :found
+}
+
+test "a rival is reported even if the search for the best shift ran out of tries" {
+  fixed = with_near_repeat(stepped([1.3, 1.0, 2.0, 3.0, 4.0, 5.0]))
+  moving = stepped([1.0, 1.5, 2.0, 3.9, 4.0, 5.0])
+  expect not best_shift(curve_of(fixed), curve_of(moving)).is_certain
+  expect align(fixed, moving).doubt == some(:ambiguous)
 }
 
 // The generated points reach the ends of their ranges, and come a billionth of a decade apart.

@@ -2,7 +2,7 @@
 import error
 import json { Json }
 import server/http { Created, Reply, Response }
-import ./master_curve { Gap, Link, ReducedPoint, Refusal }
+import ./master_curve { DoubtfulPair, Gap, Link, ReducedPoint, Refusal }
 import ./state { StoredCurve }
 import ./sweep { Celsius, Decades }
 import ./wlf { NoFit, Observed, Wlf }
@@ -24,6 +24,7 @@ pub data CurveView {
   reference: Celsius,
   wlf: Wlf?,
   no_wlf_reason: NoFit?,
+  doubtful_pairs: List<DoubtfulPair>?,
   shifts: List<ShiftView>,
   points: List<ReducedPoint>,
 }
@@ -35,6 +36,7 @@ spec fn shows(view: CurveView, id: Str, stored: StoredCurve) -> Bool {
   view.id == id
     and view.built_at == stored.built_at
     and view.reference == stored.curve.reference
+    and view.doubtful_pairs == stored.curve.doubtful_pairs
     and view.shifts.size == stored.curve.placed.size
     and (every i, placed in stored.curve.placed {
       view.shifts[i].temperature == placed.sweep.temperature
@@ -108,6 +110,7 @@ pub fn of(id: Str, stored: StoredCurve) -> CurveView {
     reference: curve.reference,
     wlf: if curve.wlf is :fitted(constants) { constants } else { none },
     no_wlf_reason: if curve.wlf is :unfitted(reason) { reason } else { none },
+    doubtful_pairs: curve.doubtful_pairs,
     shifts,
     points: curve.points(),
   }

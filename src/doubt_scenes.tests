@@ -1,6 +1,7 @@
 import server/scenarios { Reply, TestClient, kill, start }
 import ./lab { add_sample, build, sign_up, upload_file }
 import ./main
+import ./sweep
 
 with scenarios
 
@@ -82,5 +83,25 @@ test "one sweep has no pair to doubt" {
     ann = sign_up("ann")
     sample = add_sample_of(ann, [file_of(decades, decades)])
     expect build(ann, sample, 20).json_at("doubtful_pairs") == "[]"
+  })
+}
+
+test "doubted pairs are listed coldest first, each with its own reason" {
+  scenarios.run(main.main, () => {
+    ann = sign_up("ann")
+    sample = add_sample_of(ann, [
+      file_of(decades, "1 10 400 1000 10000"),
+      file_of(decades, decades),
+      file_of(decades, decades),
+
+      // Two readings are at almost the same frequency.
+      file_of("1 1.00000001 10 100 1000 10000", "2 1 10 100 1000 10000"),
+    ])
+
+    for reference in [20, 40, 50] {
+      expect build(ann, sample, sweep.Celsius(reference)).json_at("doubtful_pairs")
+        == `[{"colder":20.000,"warmer":30.000,"reason":"ambiguous"},`
+          + `{"colder":40.000,"warmer":50.000,"reason":"search_cut_short"}]`
+    }
   })
 }

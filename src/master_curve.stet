@@ -1,7 +1,7 @@
 // Builds a master curve: aligns each pair of adjacent temperatures, chains those shifts to the
 // reference, and fits the WLF constants.
 import server/store
-import ./alignment { Alignment, Mismatch, PairShift }
+import ./alignment { Alignment, Doubt, Mismatch, PairShift }
 import ./sweep { Celsius, Decades, Logarithm, Sweep }
 import ./wlf { NoFit, Observed, Wlf }
 
@@ -12,6 +12,9 @@ pub data Link { neighbor: Celsius, log_shift: PairShift, residual: F64 }
 // reference has no `link`.
 pub data Placed { sweep: Sweep, log_shift: Decades, link: Link? }
 
+// Two adjacent temperatures that were joined, at a shift that may be wrong.
+pub data DoubtfulPair { colder: Celsius, warmer: Celsius, reason: Doubt }
+
 pub type WlfOutcome = fitted(Wlf) | unfitted(NoFit)
 
 // Its claims are also tested whenever one is read from the disk, so they hold of a stored curve.
@@ -19,6 +22,9 @@ pub type MasterCurve {
   pub readonly reference: Celsius,
   pub readonly placed: List<Placed>,  // coldest first
   pub readonly wlf: WlfOutcome,
+
+  // Coldest first. It's none in a curve that was stored before pairs were checked.
+  pub readonly doubtful_pairs: List<DoubtfulPair>? = none,
 }
   // No two sweeps have one temperature.
   // allow(slow-guard): a sample has at most 100 sweeps
@@ -143,7 +149,12 @@ pub fn build(sweeps: [Sweep], reference: Celsius) -> MasterCurve {
     link: link_of(sweeps, pairs, reference_at, at),
   })
 
-  MasterCurve { reference, placed, wlf: fit_wlf(placed, reference) }
+  MasterCurve {
+    reference,
+    placed,
+    wlf: fit_wlf(placed, reference),
+    doubtful_pairs: doubts_among(sweeps, pairs),
+  }
 }
 
 // Item i is the shift of sweep i + 1 against sweep i. A pair is always aligned that way round, so
@@ -208,14 +219,25 @@ spec fn total_units(pairs: [Alignment]) -> Int { pairs.sum(pair => pair.log_shif
 
 fn link_of(sweeps: [Sweep], pairs: [Alignment], reference_at: Size, at: Size) -> Link? {
   if at > reference_at {
-    Alignment { log_shift, residual } = pairs[at - 1]
+    Alignment { log_shift, residual, .. } = pairs[at - 1]
     Link { neighbor: sweeps[at - 1].temperature, log_shift, residual }
   } else if at < reference_at {
-    Alignment { log_shift, residual } = pairs[at]
+    Alignment { log_shift, residual, .. } = pairs[at]
     Link { neighbor: sweeps[at + 1].temperature, log_shift: -log_shift, residual }
   } else {
     none
   }
+}
+
+fn doubts_among(sweeps: [Sweep], pairs: [Alignment]) -> List<DoubtfulPair> {
+  var doubts = List<DoubtfulPair>()
+  for i in 1..sweeps.size {
+    reason = pairs[i - 1].doubt else continue
+    (colder, warmer) = (sweeps[i - 1].temperature, sweeps[i].temperature)
+    doubts.push(DoubtfulPair { colder, warmer, reason })
+  }
+
+  doubts
 }
 
 fn fit_wlf(placed: [Placed], reference: Celsius) -> WlfOutcome {

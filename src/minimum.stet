@@ -21,6 +21,11 @@ const max_improving_probes = 8_192
 
 pub data Probe { at: F64, cost: F64, slope: F64 }
 
+// `is_certain` is false if the probes ran out before a lower cost had been ruled out.
+pub data Least { at: F64, is_certain: Bool, probes_left: Int }
+
+pub type Finding = found | ruled_out | cut_short
+
 // Returns where `cost` is least from `low` to `high`. That's exactly `low` or `high` if the cost is
 // still falling there, or if that end ties with a place between them.
 //
@@ -51,7 +56,7 @@ pub fn improve(
   corners: [F64],
   cost: fn(Sloped) -> Sloped,
   may_dip: fn(Probe, Probe, F64) -> Bool,
-) -> F64 {
+) -> Least {
   var stretches = Deque<(Probe, Probe)>()
   for i in 1..corners.size {
     stretches.push_back((probe(corners[i - 1], cost), probe(corners[i], cost)))
@@ -61,8 +66,7 @@ pub fn improve(
   var best = probe(guess, cost), reach = 0.0, probes = 0
   while probes < max_improving_probes {
     (left, right) = stretches.pop_front() else break
-    level = best.cost * (1.0 - relative_tolerance) - absolute_tolerance
-    if level <= 0.0 or not may_dip(left, right, level) { continue }
+    if not may_beat(best, left, right, may_dip) { continue }
 
     middle = probe((left.at + right.at) / 2.0, cost)
     probes += 1
@@ -72,9 +76,56 @@ pub fn improve(
     if left.at <= best.at <= right.at { reach = middle.at - left.at }
   }
 
-  if best.at == guess { return guess }
-  bottom = descend(best.at - reach, best.at + reach, halvings, cost)
-  if bottom.cost > best.cost { best.at } else { bottom.at }
+  if best.at != guess {
+    bottom = descend(best.at - reach, best.at + reach, halvings, cost)
+    if bottom.cost <= best.cost { best = bottom }
+  }
+
+  is_certain = not stretches.any(((left, right)) => may_beat(best, left, right, may_dip))
+  Least { at: best.at, is_certain, probes_left: max_improving_probes - probes }
+}
+
+fn may_beat(
+  best: Probe,
+  left: Probe,
+  right: Probe,
+  may_dip: fn(Probe, Probe, F64) -> Bool,
+) -> Bool {
+  level = best.cost * (1.0 - relative_tolerance) - absolute_tolerance
+  level > 0.0 and may_dip(left, right, level)
+}
+
+// Finds a place in `ranges` whose cost is at most `near_enough`, or rules out any that's under
+// `level`, which has to be lower. Without that margin, a dip that just touched the level could be
+// halved forever. `may_dip` is as for `improve`, and no range has a corner inside it.
+pub fn look_under(
+  level: F64,
+  near_enough: F64,
+  ranges: [(F64, F64)],
+  max_probes: Int,
+  cost: fn(Sloped) -> Sloped,
+  may_dip: fn(Probe, Probe, F64) -> Bool,
+) -> Finding {
+  var stretches = Deque<(Probe, Probe)>(), probes = 0
+  for (low, high) in ranges { stretches.push_back((probe(low, cost), probe(high, cost))) }
+
+  var is_cut_short = false
+  loop {
+    (left, right) = stretches.pop_front() else break
+    if left.cost <= near_enough or right.cost <= near_enough { return :found }
+    if not may_dip(left, right, level) { continue }
+    if probes == max_probes {
+      is_cut_short = true
+      continue
+    }
+
+    middle = probe((left.at + right.at) / 2.0, cost)
+    probes += 1
+    stretches.push_back((left, middle))
+    stretches.push_back((middle, right))
+  }
+
+  if is_cut_short { :cut_short } else { :ruled_out }
 }
 
 // Returns the range within one coarse step of the deepest valley's floor. The probes may only meet
