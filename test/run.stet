@@ -11,7 +11,8 @@ data Joined is Json { token: Text }
 data Created is Json { id: Text }
 data Wlf { c1: F64, c2: F64 }
 data Point { log_frequency: F64 }
-data Curve is Json { id: Text, wlf: Wlf, points: List<Point> }
+data Pair { reason: Text }
+data Curve is Json { id: Text, wlf: Wlf, doubtful_pairs: List<Pair>, points: List<Point> }
 
 const most_sweeps = 100
 const most_points = 1_000
@@ -56,6 +57,7 @@ fn main() {
 
   curve = api.post_json<Curve>("/samples/{sample}/curves", `{"reference":25}`)
   if curve.points.size != most_sweeps * most_points { panic("points are missing") }
+  if not curve.doubtful_pairs.is_empty() { panic("a smooth pair is doubted") }
   if (curve.wlf.c1 - 8.86).abs() > 1e-4 or (curve.wlf.c2 - 101.6).abs() > 1e-3 {
     panic("the constants are wrong: {curve.wlf}")
   }
