@@ -79,6 +79,17 @@ pub fn align(fixed: Sweep, moving: Sweep) -> Alignment {
     }
   }
 
+  // A pair goes undoubted just if neither search left anything open, and a rival always comes
+  // first.
+  claim if succeeds {
+    (a, b) = (curve_of(fixed), curve_of(moving))
+    best = best_shift(a, b)
+    spans = rival_spans(fixed, moving, result.log_shift)
+    rival = look_for_rival(a, b, spans, result.residual, rival_probes + best.probes_left)
+    (result.doubt is none) == (best.is_certain and rival is :ruled_out)
+      and (result.doubt is some(:ambiguous)) == (rival is :found)
+  }
+
   if stays_below(fixed, moving) or stays_below(moving, fixed) { fail Mismatch.no_common_modulus }
   if is_flat(fixed) or is_flat(moving) { fail Mismatch.flat }
 
@@ -118,8 +129,17 @@ fn points_within(own: Sweep, other: Sweep, shift: Decades) -> Size {
 // The shifts from `low` to `high`, including both.
 data Span { low: Decades, high: Decades }
 
+spec fn has_shift(spans: [Span], shift: Int) -> Bool {
+  any span in spans { span.low.units <= shift <= span.high.units }
+}
+
 // The shifts that are far enough from `chosen` to be rivals, and share three points of each sweep.
 fn rival_spans(fixed: Sweep, moving: Sweep, chosen: PairShift) -> List<Span> {
+  claim every shift: Int {
+    has_shift(result, shift)
+      == (share_three_points(fixed, moving, shift) and (shift - chosen.units).abs() >= 500_000_000)
+  }
+
   distant = [
     Span { low: -800, high: chosen - rival_distance },
     Span { low: chosen + rival_distance, high: 800 },
@@ -132,10 +152,24 @@ fn rival_spans(fixed: Sweep, moving: Sweep, chosen: PairShift) -> List<Span> {
 // The shifts of `other` at which its range has three points of `own`. They needn't be one span,
 // since `other` may fit in a hole among those points.
 fn spans_covering(own: Sweep, other: Sweep) -> List<Span> {
+  claim every shift: Int {
+    has_shift(result, shift) == (count_within(own, other, shift) >= 3)
+  }
+
   var spans = List<Span>()
-  for first in 0..=own.points.size - min_shared_points {
-    low = own.points[first + min_shared_points - 1].log_frequency - other.highest_frequency()
-    high = own.points[first].log_frequency - other.lowest_frequency()
+  for last in 2..own.points.size {
+    invariant every shift: Int {
+      has_shift(spans, shift) == any i in 2..last { covers_three(own, other, shift, i) }
+    }
+
+    invariant if spans.last() is some(latest) {
+      latest.low.units <= own.points[last - 1].log_frequency.units - other.highest_frequency().units
+        and latest.high.units
+          <= own.points[last - 2].log_frequency.units - other.lowest_frequency().units
+    }
+
+    low = own.points[last].log_frequency - other.highest_frequency()
+    high = own.points[last - 2].log_frequency - other.lowest_frequency()
     if low > high { continue }
     if spans.is_empty() or spans[spans.size - 1].high < low {
       spans.push(Span { low, high })
@@ -144,10 +178,45 @@ fn spans_covering(own: Sweep, other: Sweep) -> List<Span> {
     }
   }
 
+  prove every shift: Int {
+    has_shift(spans, shift) == (count_within(own, other, shift) >= 3)
+  } by {
+    three_are_adjacent(own, other, shift, own.points.size)
+  }
+
   spans
 }
 
+// Whether `other`'s range has point `last` of `own` and the two before it, once it's moved.
+spec fn covers_three(own: Sweep, other: Sweep, shift: Int, last: Int) -> Bool {
+  2 <= last < own.points.size
+    and other.points[0].log_frequency.units + shift <= own.points[last - 2].log_frequency.units
+    and own.points[last].log_frequency.units
+      <= other.points[other.points.size - 1].log_frequency.units + shift
+}
+
+// A range has three of a sweep's first `n` points just if it has three in a row.
+proof fn three_are_adjacent(own: Sweep, other: Sweep, shift: Int, n: Int) {
+  require 2 <= n <= own.points.size
+  claim {
+    first = other.points[0].log_frequency.units + shift
+    last = other.points[other.points.size - 1].log_frequency.units + shift
+    within = own.points[..n].count(point => first <= point.log_frequency.units <= last)
+    (within >= 3) == (any i in 2..n { covers_three(own, other, shift, i) })
+      and if own.points[n - 1].log_frequency.units <= last {
+        (within >= 1) == (first <= own.points[n - 1].log_frequency.units)
+          and (within >= 2) == (first <= own.points[n - 2].log_frequency.units)
+      }
+  }
+
+  if n > 2 { three_are_adjacent(own, other, shift, n - 1) }
+}
+
 fn in_both(these: [Span], those: [Span]) -> List<Span> {
+  claim every shift: Int {
+    has_shift(result, shift) == (has_shift(these, shift) and has_shift(those, shift))
+  }
+
   var common = List<Span>()
   for a in these {
     for b in those {

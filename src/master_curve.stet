@@ -91,6 +91,26 @@ spec fn names_every_gap(gaps: [Gap], sweeps: [Sweep]) -> Bool {
     }
 }
 
+// Whether `pair` has these two temperatures, and the doubt that aligning them gave.
+spec fn is_doubt_of(pair: DoubtfulPair, colder: Sweep, warmer: Sweep) -> Bool {
+  pair.colder == colder.temperature
+    and pair.warmer == warmer.temperature
+    and alignment.align(colder, warmer) returns found
+    and found.doubt == some(pair.reason)
+}
+
+// Whether `doubts` has each adjacent pair that's doubted and no other, once and coldest first.
+spec fn names_every_doubt(doubts: [DoubtfulPair], sweeps: [Sweep]) -> Bool {
+  (every i in 1..sweeps.size {
+    (alignment.align(sweeps[i - 1], sweeps[i]) returns found and found.doubt is none)
+      or any pair in doubts { is_doubt_of(pair, sweeps[i - 1], sweeps[i]) }
+  })
+    and (every pair in doubts {
+      any i in 1..sweeps.size { is_doubt_of(pair, sweeps[i - 1], sweeps[i]) }
+    })
+    and every k in 1..doubts.size { doubts[k - 1].colder < doubts[k].colder }
+}
+
 // A sweep's shift, and how far its temperature is above the reference.
 pub spec fn observation(placed: Placed, reference: Celsius) -> Observed {
   Observed { offset: F64(placed.sweep.temperature - reference), log_shift: F64(placed.log_shift) }
@@ -135,6 +155,11 @@ pub fn build(sweeps: [Sweep], reference: Celsius) -> MasterCurve {
 
   // The WLF constants and their residual are those of every shift but the reference's.
   claim if succeeds { is_fit_of(result.wlf, result.placed, reference) }
+
+  // The doubts are those of aligning each pair, so they don't depend on the reference.
+  claim if succeeds {
+    result.doubtful_pairs is some(doubts) and names_every_doubt(doubts, sweeps)
+  }
 
   claim (fails Refusal.unknown_reference) == not sweeps.any(each => each.temperature == reference)
   claim if fails Refusal.gaps(gaps) { not gaps.is_empty() and names_every_gap(gaps, sweeps) }
@@ -230,8 +255,31 @@ fn link_of(sweeps: [Sweep], pairs: [Alignment], reference_at: Size, at: Size) ->
 }
 
 fn doubts_among(sweeps: [Sweep], pairs: [Alignment]) -> List<DoubtfulPair> {
+  proved require every j in 0..sweeps.size {
+    every i in 0..j { sweeps[i].temperature < sweeps[j].temperature }
+  }
+
+  proved require every i in 1..sweeps.size {
+    i <= pairs.size
+      and alignment.align(sweeps[i - 1], sweeps[i]) returns found
+      and found.doubt == pairs[i - 1].doubt
+  }
+
+  claim names_every_doubt(result, sweeps)
+
   var doubts = List<DoubtfulPair>()
   for i in 1..sweeps.size {
+    invariant every k in 1..i {
+      pairs[k - 1].doubt is none
+        or any pair in doubts { is_doubt_of(pair, sweeps[k - 1], sweeps[k]) }
+    }
+
+    invariant every pair in doubts {
+      any k in 1..i { is_doubt_of(pair, sweeps[k - 1], sweeps[k]) }
+    }
+
+    invariant every k in 1..doubts.size { doubts[k - 1].colder < doubts[k].colder }
+
     reason = pairs[i - 1].doubt else continue
     (colder, warmer) = (sweeps[i - 1].temperature, sweeps[i].temperature)
     doubts.push(DoubtfulPair { colder, warmer, reason })
