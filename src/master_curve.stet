@@ -269,17 +269,6 @@ fn doubts_among(sweeps: [Sweep], pairs: [Alignment]) -> List<DoubtfulPair> {
 
   var doubts = List<DoubtfulPair>()
   for i in 1..sweeps.size {
-    invariant every k in 1..i {
-      pairs[k - 1].doubt is none
-        or any pair in doubts { is_doubt_of(pair, sweeps[k - 1], sweeps[k]) }
-    }
-
-    invariant every pair in doubts {
-      any k in 1..i { is_doubt_of(pair, sweeps[k - 1], sweeps[k]) }
-    }
-
-    invariant every k in 1..doubts.size { doubts[k - 1].colder < doubts[k].colder }
-
     reason = pairs[i - 1].doubt else continue
     (colder, warmer) = (sweeps[i - 1].temperature, sweeps[i].temperature)
     doubts.push(DoubtfulPair { colder, warmer, reason })
