@@ -1,16 +1,7 @@
 # Notes
 
 ## Open questions
-- **Should a wide overlap be preferred to a narrow one that agrees slightly better?** It isn't. On a
-  noisy plateau, or across a peak, the last few points of two sweeps can agree best by chance. In
-  made-up polymers with 2% of noise whose sweeps overlapped by half or more, about 1 pair in 150 was
-  refused as `too_few_shared_points`. As many were stored over half a decade out, with a small residual
-  and no warning. The search could favor wide overlaps, or refuse a pair that two distant shifts fit
-  almost equally well.
-- **Should a pair be refused if the search runs out of tries?** It gets the best shift of those
-  tried, with no warning. That can happen if a sweep is mostly noise, or has two readings at almost
-  the same frequency. It has only been seen to give a wrong shift where a sweep of 1,000 points had
-  such readings, and nothing to align by but a spike a few points wide.
+None.
 
 ## Rules that must always hold
 1. My reference temperature's shift is exactly zero.
@@ -22,11 +13,21 @@
 5. A stored result names the exact uploads that it was built from. It never changes, and I can get
    those files back for as long as I keep it.
 6. Nobody else can see or change my data.
+7. If a pair isn't in my result's `doubtful_pairs`, it has no rival, and no other shift fits it
+   better.
+8. A doubt never changes a shift, a residual, the WLF constants or a refusal.
+9. A stored result's doubts never change, and results stored earlier can still be fetched, with their
+   files.
 
 ## Other rules
 - A pair's shift is the one with the least mean squared gap in log modulus over the frequencies that
   they then share, with straight lines between points on log-log axes. Means that differ by under a
-  millionth part, or by under 10⁻¹², may count as equal.
+  millionth part, or by under 10⁻¹², may count as equal. A wide overlap isn't favored.
+- A pair's search has 10,240 tries, of which up to 8,192 may go to finding the best shift, and the
+  rest to finding a rival. If they run out, the pair gets the best shift of those tried, and is
+  `search_cut_short` unless a rival had been found.
+- A shift whose residual is up to 0.5% over a rival's limit may count as a rival. One that's under
+  the limit is never ruled out.
 - A pair whose ranges of modulus don't meet is refused as `no_common_modulus`. One that agrees best
   with under three shared points is refused as `too_few_shared_points`, and is never pulled closer.
 - A sweep whose modulus never changes suits any shift, so its pairs are refused, as `flat` if their
@@ -49,6 +50,7 @@
 - A sweep of under five points gets 422 `too_few_points`. A file gets 422 `bad_file` if it has a
   frequency twice, a value that isn't a positive number, or a row with more or fewer cells than the
   header. A decimal comma isn't read. Rows may come in any order, and blank ones are skipped.
+- A file's separator is the first of comma, semicolon, tab and bar with which all of it can be read.
 - A build gets 409 `sweeps_changed` if a sweep was added or deleted while it ran.
 - A build that repeats an `idempotency-key` within a day isn't stored twice. It gets the first reply,
   or 409 `already_done` if that was too large to keep.

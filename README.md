@@ -61,6 +61,7 @@ Every logarithm is to base 10.
 | `shifts[].pair` | Its `log_shift` against its `neighbor` toward the reference, and the `residual`: the root mean square gap in log modulus where the two overlap. It's null for the reference |
 | `shifts[].wlf_residual` | Its shift less the WLF equation's |
 | `wlf` | `c1` and `c2` in log a<sub>T</sub> = −c1 (T − T<sub>ref</sub>) / (c2 + T − T<sub>ref</sub>), and the root mean square `residual` of the other temperatures. If it's null, `no_wlf_reason` says why |
+| `doubtful_pairs[]` | The adjacent pairs whose shift may be wrong, coldest first. It's empty if there are none, and null in a curve that was stored before pairs were checked. Build that again to check it |
 | `points[]` | The master curve: each point's reduced `log_frequency`, its `log_modulus` and its sweep's `temperature` |
 
 If any adjacent pair can't be joined, nothing is stored, and the reply is a 422 that lists them all:
@@ -70,6 +71,24 @@ If any adjacent pair can't be joined, nothing is stored, and the reply is a 422 
      "pairs":[{"colder":-5.000,"warmer":25.000,"reason":"no_common_modulus"}]}
 
 NOTES.md has the other refusals and the limits.
+
+## Doubtful pairs
+A small residual doesn't show that a shift is right. On a noisy plateau, shifts a decade apart can
+fit almost equally well. Such a curve is still stored, with the shift that fits best, and says which
+pairs to doubt. The list doesn't depend on the reference.
+
+    "doubtful_pairs":[{"colder":20.000,"warmer":30.000,"reason":"ambiguous"}]
+
+| Reason | Meaning | What to do |
+|-|-|-|
+| `ambiguous` | The pair has a *rival*: a shift half a decade or more from the chosen one, at which they also share at least three points of each, and whose residual is at most three times the chosen one's, plus 0.000001 | Measure both over more frequencies, so that they share a stretch where the modulus clearly changes. Less noise or a sweep between them can help too |
+| `search_cut_short` | No rival was found, but the search ran out of tries before it had ruled out both a rival and a better shift | Look for two readings at almost the same frequency, and remove one. Or measure again with less noise |
+
+Then replace those sweeps and build again. Until then, don't rely on the WLF constants, or on any
+shift that's on the far side of that pair from the reference, since they inherit its error.
+
+This is a rule of thumb. It can miss a wrong shift, and it can doubt a right one, so look at the
+master curve either way.
 
 ## How it's checked
 **Proved**
@@ -81,14 +100,19 @@ NOTES.md has the other refusals and the limits.
   plus their pairwise shift, and each two adjacent sweeps share at least three points of each.
 - Each pairwise shift comes with the residual that was found for that same pair. Working out that
   residual is only tested.
+- Rivals are sought among just the shifts that are half a decade or more from the chosen one and
+  share three points of each. A pair is `ambiguous` just if that search reports a rival, and is
+  undoubted just if both searches report that they finished and there's none. Those reports are only
+  tested.
+- A new curve lists each doubted pair once, with its reason, coldest first, and no other.
 - The WLF fit is given every shift but the reference's. Each `wlf_residual` is that sweep's shift less
   the equation's, and `wlf.residual` is their root mean square. Finding the constants is only tested.
 - The master curve's points are all of the sweeps' points, each moved by its sweep's shift, in order
   of frequency.
 - A build whose sweeps haven't changed, at one of their temperatures, gives the store its curve and
-  replies with that curve's own shifts, residuals, uploads and points. Or else it stores nothing, and
-  its `pairs` have every adjacent pair that couldn't be joined, each with its own reason, and no
-  other. Getting a curve later gives the stored values too.
+  replies with that curve's own shifts, residuals, doubts, uploads and points. Or else it stores
+  nothing, and its `pairs` have every adjacent pair that couldn't be joined, each with its own
+  reason, and no other. Getting a curve later gives the stored values too.
 - No route gives a sample two sweeps at one temperature, and a sweep at a new one isn't refused as a
   duplicate.
 - No route stores a curve unless it names each of its sample's uploads and no other, and holds that
@@ -114,12 +138,16 @@ NOTES.md has the other refusals and the limits.
 - That the search finds the shift that agrees best, and so that a pair which overlaps enough is
   accepted. It's compared with a slow model, with a far finer scan, with stretches cut from one curve,
   and with a made-up polymer whose true shifts are known. It goes on until it has ruled out every
-  other shift, or has made 8,192 tries. NOTES.md says when those can run out.
+  other shift, or has run out of tries.
+- That a pair with no doubt has no rival and no better shift, and that an `ambiguous` one has a rival.
+  It's compared with a slow model, and with a fine scan of long sweeps.
+- That a curve from before pairs were checked is returned as it was, with its files. The test opens
+  a data folder that the earlier release wrote.
 - A pair's residual, that the WLF constants fit best, and when they're refused as `not_wlf_shaped`.
 - Reading a file and taking its logarithms, downloads, lists, and the wording of a refusal.
 - That lists and writes tell a technician nothing about another's data. How long a request takes is
   neither proved nor tested, and an id shows when it was made.
 - That results and their files outlast crashes, disk faults, races and shutdowns, and that deleting
   an account deletes its files.
-- The largest sample: 100 sweeps of 1,000 points, which takes about a second to build, or up to
-  about eight if its sweeps are mostly noise.
+- The largest sample: 100 sweeps of 1,000 points, which takes about a second to build. Timed by hand,
+  it takes several if its sweeps are mostly noise, and about twelve if every search runs out of tries.
