@@ -18,6 +18,13 @@ None.
 8. A doubt never changes a shift, a residual, the WLF constants or a refusal.
 9. A stored result's doubts never change, and results stored earlier can still be fetched, with their
    files.
+10. A sample's sweeps all have one modulus, or all have storage and loss moduli.
+11. A reading's two moduli move together, so their ratio in my master curve is exactly as I measured
+    it.
+12. My reference sweep appears exactly as measured. Another reference only moves the whole curve: no
+    pair's distance, residuals, doubt or refusal changes at all, even with the correction.
+13. Curves stored earlier keep every value, and an uncorrected build from one modulus gives the
+    answers that it gave before there were two.
 
 ## Other rules
 - A pair's shift is the one with the least mean squared gap in log modulus over the frequencies that
@@ -33,8 +40,16 @@ None.
 - A sweep whose modulus never changes suits any shift, so its pairs are refused, as `flat` if their
   ranges of modulus meet.
 - A residual has no limit. A pair that overlaps is shifted however large its residual is.
-- A sweep has one modulus, and is only shifted sideways. There's no joint fit of storage and loss
-  moduli, and no vertical correction for temperature or density.
+- A `fit` of `storage` or `loss` gives the shifts, residuals, doubts and refusals that this modulus
+  alone would.
+- With `both`, a pair's one shift has the least average of the two moduli's mean squared gaps.
+  `residual` is that average's square root, and rivals are judged by it. The pair is
+  `no_common_modulus` only if neither modulus's ranges meet, and otherwise `flat` only if both moduli
+  of one sweep never change.
+- Any other `fit` gets 400, and so does null. Any `fit` for sweeps with one modulus gets 422
+  `no_loss_modulus`, unless the build is an `unknown_reference`.
+- The correction for temperature is added to a sweep's log moduli before any rule about pairs applies.
+  The logarithm of each temperature in kelvin is rounded before one is taken from the other.
 - The reference has to be the temperature of one of the sweeps, or the build gets 422
   `unknown_reference`.
 - If the WLF constants can't be fitted, the curve is still stored, with `wlf` null. The reason is
@@ -47,10 +62,14 @@ None.
   400. Two are duplicates only if they're equal and in the same sample.
 - A duplicate gets 409 `duplicate_temperature`, and so does a retry of an upload that was saved. To
   replace a sweep, delete it first.
+- A sweep of the other kind than its sample's gets 409 `mixed_sweeps`, unless it's a duplicate. A
+  sample with no sweeps left takes either kind.
+- A row is one point in every rule and limit, whether it has one modulus or two.
 - A sweep of under five points gets 422 `too_few_points`. A file gets 422 `bad_file` if it has a
   frequency twice, a value that isn't a positive number, or a row with more or fewer cells than the
   header. A decimal comma isn't read. Rows may come in any order, and blank ones are skipped.
 - A file's separator is the first of comma, semicolon, tab and bar with which all of it can be read.
+  One that gives it a `modulus` column comes before any that gives it two moduli.
 - A build gets 409 `sweeps_changed` if a sweep was added or deleted while it ran.
 - A build that repeats an `idempotency-key` within a day isn't stored twice. It gets the first reply,
   or 409 `already_done` if that was too large to keep.
