@@ -360,9 +360,27 @@ test "a rival is reported even if the search for the best shift ran out of tries
   expect align(fixed, moving).doubt == some(:ambiguous)
 }
 
+// Gives every point a loss, or none of them.
+fn of_one_kind(points: [Point], has_loss: Bool) -> List<Point> {
+  points.map(point => Point {
+    ..point,
+    log_loss: if has_loss { point.log_loss else point.log_modulus } else { none },
+  })
+}
+
 // The generated points reach the ends of their ranges, and come a billionth of a decade apart.
-test "any two sweeps are refused or get a finite residual" (a: [Point; 6], b: [Point; 5]) {
-  (fixed, moving) = (Sweep(0, a), Sweep(1, b)) catch _ { return }
+test "any two sweeps are refused or get a finite residual" (
+  a: [Point; 6],
+  b: [Point; 5],
+  has_loss: Bool,
+) {
+  (fixed, moving) = (
+    Sweep(0, of_one_kind(a, has_loss)),
+    Sweep(1, of_one_kind(b, has_loss)),
+  ) catch _ {
+    return
+  }
+
   found = align(fixed, moving) catch _ { return }
   expect found.residual.is_finite()
 }

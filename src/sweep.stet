@@ -13,11 +13,17 @@ pub type Logarithm = Decades where -400 <= it <= 400
 pub type Degrees = Decimal(3)
 pub type Celsius = Degrees where -273.15 < it <= 10_000
 
-pub data Point { log_frequency: Logarithm, log_modulus: Logarithm }
+// If there's a loss modulus, `log_modulus` is the storage modulus.
+pub data Point { log_frequency: Logarithm, log_modulus: Logarithm, log_loss: Logarithm? = none }
 
 // Returns none unless both numbers are positive and finite.
 pub fn Point.measured(frequency: F64, modulus: F64) -> Point? {
   Point { log_frequency: try logarithm(frequency), log_modulus: try logarithm(modulus) }
+}
+
+// Returns none unless `loss` is positive and finite.
+pub fn Point.with_loss(self, loss: F64) -> Point? {
+  Point { ..self, log_loss: try logarithm(loss) }
 }
 
 fn logarithm(value: F64) -> Logarithm? {
@@ -27,6 +33,7 @@ fn logarithm(value: F64) -> Logarithm? {
 pub type Sweep { pub readonly temperature: Celsius, pub readonly points: List<Point> }
   claim @points.size >= 5
   claim every i in 1..@points.size { @points[i - 1].log_frequency < @points[i].log_frequency }
+  claim every point in @points { (point.log_loss is none) == (@points[0].log_loss is none) }
 
 pub Sweep is store.Row
 
@@ -34,6 +41,7 @@ pub type BadPoints = too_few | repeated_frequency
 
 // The points may come in any order, since many instruments sweep downward.
 pub fn Sweep.new(temperature: Celsius, points: [Point]) -> Sweep {
+  require every point in points { (point.log_loss is none) == (points[0].log_loss is none) }
   claim (fails BadPoints.too_few) == (points.size < 5)
   claim succeeds == (points.size >= 5 and points.all_distinct(point => point.log_frequency))
   claim if succeeds {
@@ -48,6 +56,8 @@ pub fn Sweep.new(temperature: Celsius, points: [Point]) -> Sweep {
 
   Sweep { temperature, points: sorted }
 }
+
+pub fn Sweep.has_loss(self) -> Bool { @points[0].log_loss is not none }
 
 pub fn Sweep.lowest_frequency(self) -> Logarithm { @points[0].log_frequency }
 

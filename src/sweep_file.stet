@@ -10,7 +10,8 @@ const byte_order_mark = "\u{feff}"
 
 // Fails with 422 and a message for the technician if the file isn't a sweep.
 pub fn parse(temperature: Celsius, contents: [u8]) -> Sweep {
-  // Only the two columns have to be ASCII. Instruments often write a "°C" in another encoding.
+  // Only the columns that are used have to be ASCII. Instruments often write a "°C" in another
+  // encoding.
   points = read_points(contents.utf8_lossy()) catch csv.ParseError(e) {
     fail bad_file("line {e.line}: {e.kind.message()}")
   }
@@ -27,11 +28,17 @@ pub fn parse(temperature: Celsius, contents: [u8]) -> Sweep {
   }
 }
 
-// More than one separator may split the header into the two names, so the rows decide.
+// More than one separator may split the header into the names, so the rows decide. A file that can
+// be read with a `modulus` column always is, whatever another separator would make of it.
 fn read_points(text: Str) -> List<Point> {
+  var with_loss: List<Point>? = none
   for separator in separators {
-    return read_separated(text, separator) catch _ { continue }
+    points = read_separated(text, separator) catch _ { continue }
+    if points.all(point => point.log_loss is none) { return points }
+    if with_loss is none { with_loss = points }
   }
+
+  if with_loss is some(points) { return points }
 
   // None of them works, so the likeliest is used to say what's wrong.
   likeliest = separators.first_where(each => has_header(text, each)) else csv.guess_separator(text)
@@ -42,8 +49,10 @@ fn read_separated(text: Str, separator: csv.Separator) -> List<Point> {
   readable = hide_bare_quotes(text, separator)
   var reader = open(readable, separator)
   names = read_names(edit reader)
-  (frequency_at, modulus_at) =
-    (column_of("frequency", names, reader.line), column_of("modulus", names, reader.line))
+  has_loss = not names.has("modulus")
+  frequency_at = column_of("frequency", names, reader.line)
+  modulus_at = column_of(if has_loss { "storage" } else { "modulus" }, names, reader.line)
+  loss_at = if has_loss { column_of("loss", names, reader.line) } else { none }
 
   var points = List<Point>()
   while next_filled_row(edit reader) {
@@ -56,8 +65,11 @@ fn read_separated(text: Str, separator: csv.Separator) -> List<Point> {
     }
 
     point = read_point(reader.row[frequency_at], reader.row[modulus_at])
-      else fail bad_file("line {reader.line}: frequency and modulus have to be positive numbers")
-    points.push(point)
+      else fail not_positive(reader.line, has_loss)
+    points.push(match loss_at {
+      some(at) => add_loss(point, reader.row[at]) else fail not_positive(reader.line, has_loss)
+      none => point
+    })
   }
 
   points
@@ -67,7 +79,7 @@ fn has_header(text: Str, separator: csv.Separator) -> Bool {
   readable = hide_bare_quotes(text, separator)
   var reader = open(readable, separator)
   names = read_names(edit reader) catch _ { return false }
-  names.has("frequency") and names.has("modulus")
+  names.has("frequency") and (names.has("modulus") or (names.has("storage") and names.has("loss")))
 }
 
 // A doubled quote leaves a quoted cell and enters it again, so it's an `edge` in between.
@@ -104,7 +116,9 @@ fn read_names(edit reader: csv.Reader) -> List<Text> {
 
 fn column_of(name: Str, names: [Text], line: Size) -> Size {
   if names.count(each => each == name) > 1 { fail csv.ParseError { line, kind: :duplicate_column } }
-  names.find(name) else fail bad_file("the first row has to name the columns frequency and modulus")
+  names.find(name) else fail bad_file(
+    "the first row has to name the columns frequency and modulus, or frequency, storage and loss"
+  )
 }
 
 // Skips blank rows, and returns false if there's no other.
@@ -118,6 +132,13 @@ fn next_filled_row(edit reader: csv.Reader) -> Bool {
 
 fn read_point(frequency: Str, modulus: Str) -> Point? {
   Point.measured(try frequency.trim().to_float(), try modulus.trim().to_float())
+}
+
+fn add_loss(point: Point, loss: Str) -> Point? { point.with_loss(try loss.trim().to_float()) }
+
+fn not_positive(line: Size, has_loss: Bool) -> error.Error {
+  columns: Literal = if has_loss { "frequency, storage and loss" } else { "frequency and modulus" }
+  bad_file("line {line}: {columns} have to be positive numbers")
 }
 
 fn bad_file(take reason: error.Sentence) -> error.Error { error.new(422, reason, code: "bad_file") }

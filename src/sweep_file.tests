@@ -1,6 +1,7 @@
 import random
 
 const five_rows = "frequency,modulus\n1,10\n10,100\n100,1e3\n1000,1e4\n1e4,2e4\n"
+const with_loss = "frequency,storage,loss\n1,10,1\n10,100,2\n100,1e3,3\n1000,1e4,4\n1e4,2e4,100\n"
 
 fn refusal(text: Str) -> Text {
   _ = parse(25, text) catch e { return e.public_message() }
@@ -102,11 +103,15 @@ fn maybe_blank_row(separator: Separator, edit rng: random.Rng) -> Text {
 test "no other columns or blank rows change what's read" (
   separator: Separator,
   other_columns: Few,
+  has_loss: Bool,
   seed: u32,
 ) {
-  var rng = random.new(seed), order = List.filled_by(2 + other_columns, i => i), text = ""
+  (plain, used_columns) = if has_loss { (with_loss, 3) } else { (five_rows, 2) }
+  var rng = random.new(seed)
+  var order = List.filled_by(used_columns + other_columns, i => i)
+  var text = ""
   rng.shuffle(edit order)
-  for line in five_rows.lines() {
+  for line in plain.lines() {
     var cells: List<Text> = line.split(',').map(cell => copy cell)
     for _ in 0..other_columns { cells.push(other_cell(separator, edit rng)) }
 
@@ -114,7 +119,7 @@ test "no other columns or blank rows change what's read" (
     text += order.map(at => cells[at]).join(separator.mark) + "\n"
   }
 
-  expect parse(25, text + maybe_blank_row(separator, edit rng)) == parse(25, five_rows)
+  expect parse(25, text + maybe_blank_row(separator, edit rng)) == parse(25, plain)
 }
 
 test "a quote is ordinary text even if only spaces come before it" {
@@ -161,8 +166,16 @@ test "the smallest and largest floats are read" {
 }
 
 test "a file needs its header and whole rows" {
-  text = each("", "1,10\n2,20\n3,30\n4,40\n5,50\n6,60\n", "frequency,stiffness\n")
-  expect refusal(text) == "the first row has to name the columns frequency and modulus"
+  text = each(
+    "",
+    "1,10\n2,20\n3,30\n4,40\n5,50\n6,60\n",
+    "frequency,stiffness\n",
+    "frequency,storage\n",
+    "frequency,loss\n",
+    "storage,loss\n",
+  )
+  expect refusal(text)
+    == "the first row has to name the columns frequency and modulus, or frequency, storage and loss"
   expect refusal(five_rows + "7\n").starts_with("line 7: ")
 }
 
@@ -190,4 +203,59 @@ test "a sweep has at most 1,000 points" {
 test "a file has at most 1,000 columns" {
   expect refusal(five_rows.replace("\n", ",".repeat(998) + "\n")) == "accepted"
   expect refusal(five_rows.replace("\n", ",".repeat(999) + "\n")).starts_with("line 1: ")
+}
+
+test "each loss stays with its own row" {
+  lines = with_loss.lines()
+  parsed = parse(25, "{lines[0]}\n" + lines[1..].reversed().join("\n"))
+  expect parsed.has_loss() and parsed == parse(25, with_loss)
+  expect parsed.points[4] == Point { log_frequency: 4, log_modulus: 4.301029996, log_loss: 2 }
+}
+
+test "both moduli have to be positive in every row" {
+  bad = each("0", "-1", "nan", "inf", "1e999", "1e-999", "", "n/a")
+  row = each("{bad},5,5", "5,{bad},5", "5,5,{bad}")
+  expect refusal((with_loss + row).replace(",", each(",", ";")))
+    == "line 7: frequency, storage and loss have to be positive numbers"
+}
+
+test "storage and loss are each named once" {
+  name = each("frequency", "Storage", "loss")
+  text = with_loss.replace("\n", ",7\n").replace("loss,7", "loss,{name}")
+  expect refusal(text) == "line 1: two columns have the same name"
+}
+
+test "beside a modulus column, storage and loss are ignored like any other" {
+  (names, cells) =
+    each(("storage,loss", "7,n/a"), ("storage,loss", "7,8"), ("storage,loss,loss", "7,8,9"))
+  text = five_rows.replace("\n", ",{cells}\n").replace("modulus,{cells}", "modulus,{names}")
+  expect parse(25, text) == parse(25, five_rows)
+}
+
+test "storage and loss don't stand in for a modulus column that can't be read" {
+  text = with_loss.replace("\n", ",n/a\n").replace("loss,n/a", "loss,modulus")
+  expect refusal(text) == "line 2: frequency and modulus have to be positive numbers"
+}
+
+test "a modulus column is read even if an earlier separator would give two moduli" {
+  others = with_loss.lines()
+  var text = ""
+  for i, line in five_rows.replace(",", ";").lines() { text.add("{line};,{others[i]}\n") }
+  expect parse(25, text) == parse(25, five_rows)
+}
+
+test "a modulus that's only named inside another column's heading isn't a column" {
+  text = with_loss.replace(",", "\t").replace("\n", "\tx\n")
+  expect parse(25, text.replace("loss\tx", "loss\tx,frequency,modulus")) == parse(25, with_loss)
+}
+
+test "a row with two moduli is one point" {
+  for (count, expected) in [
+    (4, "a sweep needs at least 5 points, and this has 4"),
+    (1_000, "accepted"),
+    (1_001, "a sweep may have at most 1000 points"),
+  ] {
+    rows = List.filled_by(count, i => "{i + 1},5,6\n")
+    expect refusal("frequency,storage,loss\n" + rows.join("")) == expected
+  }
 }

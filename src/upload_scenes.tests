@@ -22,7 +22,8 @@ test "uploads are listed coldest first, and come back byte for byte after a cras
     hash = codec.hex(sha256.sha256(file))
     expect listed.int_at("items.size") == 2 and listed.json_at("items.0.temperature") == "-5.500"
     expect listed.json_at("items.1")
-      == "\{\"id\":\"{id}\",\"temperature\":25.000,\"points\":16,\"sha256\":\"{hash}\"}"
+      == "\{\"id\":\"{id}\",\"temperature\":25.000,\"points\":16,\"has_loss\":false,"
+        + "\"sha256\":\"{hash}\"}"
     expect ann.get("{sample}/sweeps/{id}").body == file
   })
 }
@@ -42,6 +43,30 @@ test "a file with quotes in the columns that aren't used is read, and kept as it
       added = upload_file(ann, sample, "20", file)
       expect added.status() == 201 and added.int_at("points") == 5
       expect ann.get("{sample}/sweeps/{added.text_at("id")}").body == file
+    }
+  })
+}
+
+test "a sweep has a loss modulus if its file names storage and loss, and no modulus" {
+  scenarios.run(main.main, () => {
+    ann = sign_up("ann")
+    for (header, row, has_loss) in [
+      ("Loss;frequency;Storage", "3;F;7", some("true")),
+      ("frequency,modulus,storage,loss", "F,5,7,n/a", some("false")),
+      ("frequency,storage", "F,7", none),
+      ("frequency,storage,loss", "F,7,0", none),
+      ("frequency,storage,loss", "F,7,", none),
+    ] {
+      sample = add_sample(ann)
+      rows = List.filled_by(5, i => row.replace("F", "1e{i}"))
+      reply = upload_file(ann, sample, "20", "{header}\n{rows.join("\n")}")
+      if has_loss is some(expected) {
+        expect reply.status() == 201 and reply.int_at("points") == 5
+        expect reply.json_at("has_loss") == expected
+        expect ann.get("{sample}/sweeps").json_at("items.0") == reply.body
+      } else {
+        expect reply.status() == 422 and reply.text_at("error") == "bad_file"
+      }
     }
   })
 }

@@ -23,7 +23,13 @@ pub fn add_routes(edit router: http.Router<Text>) {
   router.write("DELETE /samples/:sample_id/sweeps/:sweep_id", delete)
 }
 
-pub data UploadView is Json { id: Text, temperature: Celsius, points: Int, sha256: Text }
+pub data UploadView is Json {
+  id: Text,
+  temperature: Celsius,
+  points: Int,
+  has_loss: Bool,
+  sha256: Text,
+}
 
 fn view(id: Str, upload: Upload) -> UploadView {
   Upload { sweep: measured, file } = upload
@@ -31,6 +37,7 @@ fn view(id: Str, upload: Upload) -> UploadView {
     id,
     temperature: measured.temperature,
     points: measured.points.size,
+    has_loss: measured.has_loss(),
     sha256: file.sha256,
   }
 }
