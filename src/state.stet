@@ -112,6 +112,12 @@ pub State is saved_state.Stored {
     )
     proved require kept_distinct
 
+    kept_one_kind = tx.keeps_rule(
+      "a sample's sweeps are all of one kind",
+      adds_no_other_kind(before, after, viewer),
+    )
+    proved require kept_one_kind
+
     kept_traceable = tx.keeps_rule(
       "a curve names the exact uploads that it was built from",
       adds_only_traceable_curves(before, after, viewer),
@@ -202,6 +208,36 @@ fn is_alone_at(state: State, viewer: Viewer, key: PartKey, temperature: Celsius)
   }
 
   true
+}
+
+fn adds_no_other_kind(before: State, after: State, viewer: Viewer) -> Bool {
+  after.uploads.all_changes(before.uploads, ((_, sample_id, _), _, row) => {
+    stored = row else return true
+    viewer.read(stored) is some(added)
+      and not after.has_other_kind(viewer, sample_id, added.sweep.has_loss())
+  })
+}
+
+// Whether every sweep in the viewer's sample has a loss modulus, or every one lacks it.
+pub spec fn State.has_only_kind(self, viewer: Viewer, sample_id: Str, has_loss: Bool) -> Bool {
+  every id: Text {
+    if @uploads.row(viewer.part_key(sample_id, id)) is some(stored)
+        and viewer.read(stored) is some(upload) {
+      upload.sweep.has_loss() == has_loss
+    }
+  }
+}
+
+pub fn State.has_other_kind(self, viewer: Viewer, sample_id: Str, has_loss: Bool) -> Bool {
+  claim result == not @has_only_kind(viewer, sample_id, has_loss)
+
+  for key in @uploads.keys_in(:under(viewer.key(sample_id))) {
+    stored = @uploads.get(key) else continue
+    other = viewer.read(stored) else continue
+    if other.sweep.has_loss() != has_loss { return true }
+  }
+
+  false
 }
 
 fn adds_only_traceable_curves(before: State, after: State, viewer: Viewer) -> Bool {

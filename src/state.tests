@@ -103,6 +103,27 @@ test "a sample never has two sweeps at one temperature" {
   })
 }
 
+test "a sample's sweeps are all of one kind" {
+  plain = upload_at(1)
+  points = plain.sweep.points.map(point => Point { ..point, log_loss: 5 })
+  with_loss = Private("ann", Upload { ..plain, sweep: Sweep(1, points) })
+  expect not is_allowed("ann", state => state.uploads.insert(("ann", "0", "1"), with_loss))
+  expect is_allowed("ann", state => {
+    add_sample(edit state, "ann", 1)
+    state.uploads.insert(("ann", "1", "1"), with_loss)
+  })
+
+  for adds_plain in [false, true] {
+    is_kept = is_allowed("ann", state => {
+      state.uploads.remove(("ann", "0", "0"))
+      state.uploads.insert(("ann", "0", "1"), with_loss)
+      if adds_plain { add_upload(edit state, "ann", 2) }
+    })
+
+    expect is_kept == not adds_plain
+  }
+}
+
 test "an upload belongs to a sample" {
   expect not is_allowed("bo", state => add_upload(edit state, "bo", 0))
 }

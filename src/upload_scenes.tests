@@ -132,6 +132,47 @@ test "of three uploads at one temperature at once, one is kept" {
   })
 }
 
+const with_loss = "frequency,storage,loss\n1,1,1\n2,2,2\n3,3,3\n4,4,4\n5,5,5\n"
+
+test "a sweep of the other kind is refused until its sample has none left" {
+  scenarios.run(main.main, () => {
+    ann = sign_up("ann")
+    plain = polymer.file_at(25)
+    for (first, other) in [(with_loss, plain[..]), (plain[..], with_loss)] {
+      sample = add_sample(ann)
+      ids = ["20", "30"][..].map(at => upload_file(ann, sample, at, first).text_at("id"))
+      for id in ids {
+        for (temperature, code) in [("40", "mixed_sweeps"), ("30", "duplicate_temperature")] {
+          refused = upload_file(ann, sample, temperature, other)
+          expect refused.status() == 409 and refused.text_at("error") == code
+        }
+
+        expect ann.delete("{sample}/sweeps/{id}").status() == 204
+      }
+
+      expect upload_file(ann, sample, "40", other).status() == 201
+    }
+  })
+}
+
+test "of two kinds that are uploaded at once, one is kept" {
+  scenarios.run(main.main, () => {
+    ann = sign_up("ann")
+    sample = add_sample(ann)
+    (a, b) = simulate(
+      only: [],
+      () => tasks.all(
+        () => upload(ann, sample, 25),
+        () => upload_file(ann, sample, "35", with_loss),
+      ),
+    )
+
+    (kept, refused) = if a.status() == 201 { (a, b) } else { (b, a) }
+    expect refused.status() == 409 and refused.text_at("error") == "mixed_sweeps"
+    expect ann.get("{sample}/sweeps").json_at("items") == "[{kept.body}]"
+  })
+}
+
 test "whatever fails, an acknowledged upload is kept and a retry doesn't save it twice" {
   scenarios.run(main.main, () => {
     ann = sign_up("ann")

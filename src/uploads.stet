@@ -79,10 +79,10 @@ spec fn is_new_temperature(state: State, viewer: Viewer, sample_id: Str, at: Cel
 }
 
 fn add(edit state: State, viewer: Viewer, sample_id: Str, id: Str, upload: Upload) {
-  // A sweep at a new temperature is accepted, and no other is.
+  // A sweep at a new temperature is accepted just if it's of its sample's kind, and no other is.
   claim if access.sample(old state, viewer, sample_id) succeeds
       and is_new_temperature(old state, viewer, sample_id, upload.sweep.temperature) {
-    succeeds
+    succeeds == (old state).has_only_kind(viewer, sample_id, upload.sweep.has_loss())
   }
 
   claim if succeeds {
@@ -103,6 +103,13 @@ fn add(edit state: State, viewer: Viewer, sample_id: Str, id: Str, upload: Uploa
     fail error.conflict(
       "this sample already has a sweep at {temperature} °C",
       code: "duplicate_temperature",
+    )
+  }
+
+  if state.has_other_kind(viewer, sample_id, upload.sweep.has_loss()) {
+    fail error.conflict(
+      "a sample's sweeps all have to have one modulus, or all storage and loss",
+      code: "mixed_sweeps",
     )
   }
 
