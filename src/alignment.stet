@@ -2,9 +2,11 @@
 //
 // Each sweep is taken as straight lines between its points, on log-log axes. The best shift has the
 // least mean squared gap in log modulus over the frequencies that the two then share. That mean is
-// an integral and not a sum over points, so it doesn't jump as a point enters the shared range.
+// an integral and not a sum over points, so it doesn't jump as a point enters the shared range. If
+// two moduli are fitted, the best shift has the least average of their two means.
+import ./method { Method }
 import ./minimum { Finding, Probe, Sloped, constant }
-import ./sweep { Decades, Sweep }
+import ./sweep { Decades, Modulus, Point, Sweep }
 
 const min_shared_points = 3
 
@@ -24,8 +26,15 @@ pub type PairShift = Decades where -800 <= it <= 800
 // Why a shift may be wrong: it has a rival, or the search couldn't rule out that and a better one.
 pub type Doubt = ambiguous | search_cut_short
 
-// `residual` is the root mean square of the gap that's left, in decades of modulus.
-pub data Alignment { log_shift: PairShift, residual: F64, doubt: Doubt? }
+// `residual` is the root mean square of the gap that's left, in decades of modulus. If there are
+// two moduli, each also has its own, whether or not it was fitted.
+pub data Alignment {
+  log_shift: PairShift,
+  residual: F64,
+  storage_residual: F64?,
+  loss_residual: F64?,
+  doubt: Doubt?,
+}
 
 pub table Mismatch      | explanation: Literal {
   no_common_modulus     | "their curves never overlap"
@@ -44,34 +53,58 @@ spec fn count_within(counted: Sweep, other: Sweep, shift: Int) -> Int {
   counted.points.count(point => first <= point.log_frequency.units <= last)
 }
 
-// Whether every modulus of `a` is below every modulus of `b`.
-pub spec fn is_wholly_softer(a: Sweep, b: Sweep) -> Bool {
-  every soft in a.points {
-    every stiff in b.points { soft.log_modulus < stiff.log_modulus }
+spec fn reading(point: Point, modulus: Modulus) -> Int {
+  if modulus is :loss and point.log_loss is some(loss) {
+    loss.units
+  } else {
+    point.log_modulus.units
   }
 }
 
-spec fn have_common_modulus(a: Sweep, b: Sweep) -> Bool {
-  not is_wholly_softer(a, b) and not is_wholly_softer(b, a)
+// Whether this modulus is lower at every point of `a` than at any of `b`.
+pub spec fn is_wholly_softer(a: Sweep, b: Sweep, modulus: Modulus) -> Bool {
+  every soft in a.points {
+    every stiff in b.points { reading(soft, modulus) < reading(stiff, modulus) }
+  }
 }
 
-spec fn has_one_modulus(measured: Sweep) -> Bool {
+spec fn ranges_meet(a: Sweep, b: Sweep, modulus: Modulus) -> Bool {
+  not is_wholly_softer(a, b, modulus) and not is_wholly_softer(b, a, modulus)
+}
+
+spec fn have_common_modulus(a: Sweep, b: Sweep, how: Method) -> Bool {
+  match how.fit {
+    none | some(:storage) => ranges_meet(a, b, :storage)
+    some(:loss) => ranges_meet(a, b, :loss)
+    some(:both) => ranges_meet(a, b, :storage) or ranges_meet(a, b, :loss)
+  }
+}
+
+spec fn never_changes(measured: Sweep, modulus: Modulus) -> Bool {
   every a in measured.points {
-    every b in measured.points { a.log_modulus == b.log_modulus }
+    every b in measured.points { reading(a, modulus) == reading(b, modulus) }
+  }
+}
+
+spec fn suits_any_shift(measured: Sweep, how: Method) -> Bool {
+  match how.fit {
+    none | some(:storage) => never_changes(measured, :storage)
+    some(:loss) => never_changes(measured, :loss)
+    some(:both) => never_changes(measured, :storage) and never_changes(measured, :loss)
   }
 }
 
 // Returns what to add to `moving`'s log frequencies, or fails with a Mismatch.
-pub fn align(fixed: Sweep, moving: Sweep) -> Alignment {
+pub fn align(fixed: Sweep, moving: Sweep, how: Method = Method {}) -> Alignment {
   claim if succeeds { share_three_points(fixed, moving, result.log_shift.units) }
-  claim (fails Mismatch.no_common_modulus)
-    == (is_wholly_softer(fixed, moving) or is_wholly_softer(moving, fixed))
+  claim (fails Mismatch.no_common_modulus) == not have_common_modulus(fixed, moving, how)
   claim (fails Mismatch.flat)
-    == (have_common_modulus(fixed, moving) and (has_one_modulus(fixed) or has_one_modulus(moving)))
+    == (have_common_modulus(fixed, moving, how)
+      and (suits_any_shift(fixed, how) or suits_any_shift(moving, how)))
 
   // Any other pair is joined if it shares enough points where the search puts it, and just there.
   claim if not (fails Mismatch.no_common_modulus) and not (fails Mismatch.flat) {
-    best = best_shift(curve_of(fixed), curve_of(moving)).log_shift
+    best = best_shift(overlays_of(fixed, moving, how)).log_shift
     if share_three_points(fixed, moving, best.units) {
       succeeds and result.log_shift == best
     } else {
@@ -82,27 +115,50 @@ pub fn align(fixed: Sweep, moving: Sweep) -> Alignment {
   // A pair goes undoubted just if neither search left anything open, and a rival always comes
   // first.
   claim if succeeds {
-    (a, b) = (curve_of(fixed), curve_of(moving))
-    best = best_shift(a, b)
+    compared = overlays_of(fixed, moving, how)
+    best = best_shift(compared)
     spans = rival_spans(fixed, moving, result.log_shift)
-    rival = look_for_rival(a, b, spans, result.residual, rival_probes + best.probes_left)
+    rival = look_for_rival(compared, spans, result.residual, rival_probes + best.probes_left)
     (result.doubt is none) == (best.is_certain and rival is :ruled_out)
       and (result.doubt is some(:ambiguous)) == (rival is :found)
   }
 
-  if stays_below(fixed, moving) or stays_below(moving, fixed) { fail Mismatch.no_common_modulus }
-  if is_flat(fixed) or is_flat(moving) { fail Mismatch.flat }
+  fitted = how.fitted()
+  if fitted.all(each => stays_below(fixed, moving, each) or stays_below(moving, fixed, each)) {
+    fail Mismatch.no_common_modulus
+  }
 
-  (fixed_curve, moving_curve) = (curve_of(fixed), curve_of(moving))
-  Best { log_shift, is_certain, probes_left } = best_shift(fixed_curve, moving_curve)
+  if fitted.all(each => is_flat(fixed, each)) or fitted.all(each => is_flat(moving, each)) {
+    fail Mismatch.flat
+  }
+
+  overlays = overlays_of(fixed, moving, how)
+  Best { log_shift, is_certain, probes_left } = best_shift(overlays)
   fixed_shared = points_within(fixed, moving, log_shift)
   moving_shared = points_within(moving, fixed, -log_shift)
   if min(fixed_shared, moving_shared) < min_shared_points { fail Mismatch.too_few_shared_points }
 
-  residual = mean_squared_gap(fixed_curve, moving_curve, constant(F64(log_shift))).v.sqrt()
+  residual = residual_at(overlays, log_shift)
   spans = rival_spans(fixed, moving, log_shift)
-  rival = look_for_rival(fixed_curve, moving_curve, spans, residual, rival_probes + probes_left)
-  Alignment { log_shift, residual, doubt: doubt_of(rival, is_certain) }
+  rival = look_for_rival(overlays, spans, residual, rival_probes + probes_left)
+  Alignment {
+    log_shift,
+    residual,
+    storage_residual: own_residual(fixed, moving, how, :storage, log_shift),
+    loss_residual: own_residual(fixed, moving, how, :loss, log_shift),
+    doubt: doubt_of(rival, is_certain),
+  }
+}
+
+fn own_residual(
+  fixed: Sweep,
+  moving: Sweep,
+  how: Method,
+  modulus: Modulus,
+  shift: PairShift,
+) -> F64? {
+  if how.fit is none { return none }
+  residual_at([overlay_of(fixed, moving, modulus)], shift)
 }
 
 table doubt_of(rival: Finding, is_best_certain: Bool) -> Doubt? {
@@ -111,13 +167,13 @@ table doubt_of(rival: Finding, is_best_certain: Bool) -> Doubt? {
   _          | _    => :search_cut_short
 }
 
-fn stays_below(soft: Sweep, stiff: Sweep) -> Bool {
-  top = soft.points.map(point => point.log_modulus).max() else panic("a sweep has points")
-  stiff.points.all(point => top < point.log_modulus)
+fn stays_below(soft: Sweep, stiff: Sweep, modulus: Modulus) -> Bool {
+  top = soft.points.map(point => point.log_of(modulus)).max() else panic("a sweep has points")
+  stiff.points.all(point => top < point.log_of(modulus))
 }
 
-fn is_flat(measured: Sweep) -> Bool {
-  measured.points.all(point => point.log_modulus == measured.points[0].log_modulus)
+fn is_flat(measured: Sweep, modulus: Modulus) -> Bool {
+  measured.points.all(point => point.log_of(modulus) == measured.points[0].log_of(modulus))
 }
 
 // How many points of `own` lie in `other`'s range, once `other` is moved by `shift`.
@@ -231,8 +287,36 @@ fn in_both(these: [Span], those: [Span]) -> List<Span> {
 // A point as floats: x is its log frequency, and y its log modulus.
 data Knot { x: F64, y: F64 }
 
-fn curve_of(measured: Sweep) -> List<Knot> {
-  measured.points.map(point => Knot { x: F64(point.log_frequency), y: F64(point.log_modulus) })
+fn curve_of(measured: Sweep, modulus: Modulus) -> List<Knot> {
+  measured.points.map(point => Knot { x: F64(point.log_frequency), y: F64(point.log_of(modulus)) })
+}
+
+// The two sweeps' curves of one modulus.
+data Overlay { fixed: List<Knot>, moving: List<Knot> }
+
+fn overlay_of(fixed: Sweep, moving: Sweep, modulus: Modulus) -> Overlay {
+  Overlay { fixed: curve_of(fixed, modulus), moving: curve_of(moving, modulus) }
+}
+
+// Returns one for each modulus that's fitted. They all have the same frequencies.
+fn overlays_of(fixed: Sweep, moving: Sweep, how: Method) -> List<Overlay> {
+  how.fitted().map(modulus => overlay_of(fixed, moving, modulus))
+}
+
+// What the searches minimize: the average of the overlays' mean squared gaps.
+fn cost_at(overlays: [Overlay], shift: Sloped) -> Sloped {
+  var total = constant(0.0)
+  for each in overlays { total += mean_squared_gap(each.fixed, each.moving, shift) }
+  total / F64(overlays.size)
+}
+
+fn residual_at(overlays: [Overlay], shift: Decades) -> F64 {
+  cost_at(overlays, constant(F64(shift))).v.sqrt()
+}
+
+// An average bends no more than the average of its parts' limits.
+fn average_bend(overlays: [Overlay]) -> F64 {
+  overlays.sum(each => max_bend(each.fixed, each.moving)) / F64(overlays.size)
 }
 
 data Best { log_shift: PairShift, is_certain: Bool, probes_left: Int }
@@ -240,15 +324,16 @@ data Best { log_shift: PairShift, is_certain: Bool, probes_left: Int }
 // The search goes on until only two points of a curve reach the other, which is past what the rule
 // allows. If it stopped at three, curves that agree only further apart would be held at that limit,
 // and accepted with the wrong shift.
-fn best_shift(fixed: [Knot], moving: [Knot]) -> Best {
+fn best_shift(overlays: [Overlay]) -> Best {
+  Overlay { fixed, moving } = overlays[0]
   (low, high) = (-furthest_shift(moving, fixed), furthest_shift(fixed, moving))
-  guess = minimum.find(low, high, shift => mean_squared_gap(fixed, moving, shift))
+  guess = minimum.find(low, high, shift => cost_at(overlays, shift))
 
-  bend = max_bend(fixed, moving)
+  bend = average_bend(overlays)
   found = minimum.improve(
     guess,
     corners(fixed, moving, low, high),
-    shift => mean_squared_gap(fixed, moving, shift),
+    shift => cost_at(overlays, shift),
     (left, right, level) => may_dip(fixed, moving, bend, left, right, level),
   )
 
@@ -258,26 +343,21 @@ fn best_shift(fixed: [Knot], moving: [Knot]) -> Best {
 }
 
 // Looks in `spans` for a shift that fits nearly as well as the one that left this residual.
-fn look_for_rival(
-  fixed: [Knot],
-  moving: [Knot],
-  spans: [Span],
-  residual: F64,
-  max_probes: Int,
-) -> Finding {
+fn look_for_rival(overlays: [Overlay], spans: [Span], residual: F64, max_probes: Int) -> Finding {
+  Overlay { fixed, moving } = overlays[0]
   var ranges = List<(F64, F64)>()
   for span in spans {
     ends = corners(fixed, moving, F64(span.low), F64(span.high))
     for i in 1..ends.size { ranges.push((ends[i - 1], ends[i])) }
   }
 
-  (limit, bend) = (residual * rival_factor + rival_allowance, max_bend(fixed, moving))
+  (limit, bend) = (residual * rival_factor + rival_allowance, average_bend(overlays))
   minimum.look_under(
     limit.powi(2),
     (limit * rival_margin).powi(2),
     ranges,
     max_probes,
-    shift => mean_squared_gap(fixed, moving, shift),
+    shift => cost_at(overlays, shift),
     (left, right, level) => may_dip(fixed, moving, bend, left, right, level),
   )
 }

@@ -1,6 +1,6 @@
 import random
-import ./sweep { Point }
-import ./polymer { measure, sweep_of, true_shift }
+import ./method { FittedModuli }
+import ./polymer { measure, sweep_of, true_shift, with_loss }
 
 // A sweep with these log moduli, a decade apart from 1 Hz.
 fn stepped(moduli: [F64]) -> Sweep {
@@ -244,30 +244,53 @@ fn Readings.curve(self, edit rng: random.Rng) -> List<Knot> {
   })
 }
 
+// If there's a `loss`, it has that shape and scatter, at the same frequencies as the first.
+fn drawn_overlays(
+  a: Readings,
+  b: Readings,
+  loss: (Shape, u8)?,
+  edit rng: random.Rng,
+) -> List<Overlay> {
+  var start = copy rng
+  first = Overlay { fixed: a.curve(edit rng), moving: b.curve(edit rng) }
+  (shape, scatter) = loss else return [first]
+  fixed = Readings { ..a, shape, scatter }.curve(edit start)
+  moving = Readings { ..b, shape, scatter }.curve(edit start)
+  [first, Overlay { fixed, moving }]
+}
+
 // The slow model's test checks the cost. This one tries it at far more shifts than the search does.
 test "no shift agrees better than the one found, whatever the sweeps" (
   a: Readings,
   b: Readings,
+  loss: (Shape, u8)?,
   seed: u32,
 ) {
   set_time_limit(120s)
   var rng = random.new(seed)
-  (fixed, moving) = (a.curve(edit rng), b.curve(edit rng))
-  best = best_shift(fixed, moving).log_shift
-  found = mean_squared_gap(fixed, moving, constant(F64(best))).v
+  overlays = drawn_overlays(a, b, loss, edit rng)
+  Overlay { fixed, moving } = overlays[0]
+  best = best_shift(overlays).log_shift
+  found = cost_at(overlays, constant(F64(best))).v
   (low, high) = (-furthest_shift(moving, fixed), furthest_shift(fixed, moving))
   for step in 0..=2_000 {
-    other = mean_squared_gap(fixed, moving, constant(low + (high - low) * F64(step) / 2_000.0)).v
+    other = cost_at(overlays, constant(low + (high - low) * F64(step) / 2_000.0)).v
     expect found <= other * 1.00001 + 1e-11
   }
 }
 
 // The search never looks again at a stretch that `may_dip` has ruled out.
-test "a stretch of shifts that has a dip is never ruled out" (a: Readings, b: Readings, seed: u32) {
+test "a stretch of shifts that has a dip is never ruled out" (
+  a: Readings,
+  b: Readings,
+  loss: (Shape, u8)?,
+  seed: u32,
+) {
   var rng = random.new(seed)
-  (fixed, moving) = (a.curve(edit rng), b.curve(edit rng))
+  overlays = drawn_overlays(a, b, loss, edit rng)
+  Overlay { fixed, moving } = overlays[0]
   ends = corners(fixed, moving, -furthest_shift(moving, fixed), furthest_shift(fixed, moving))
-  bend = max_bend(fixed, moving)
+  bend = average_bend(overlays)
   for i in 1..ends.size {
     for halvings in 0..16 {
       room = ends[i] - ends[i - 1]
@@ -275,7 +298,7 @@ test "a stretch of shifts that has a dip is never ruled out" (a: Readings, b: Re
       from = ends[i - 1] + (room - width) * rng.float()
       probes = [0.0, rng.float(), 1.0][..].map(share => {
         at = from + width * share
-        Probe { at, cost: mean_squared_gap(fixed, moving, constant(at)).v, slope: 0.0 }
+        Probe { at, cost: cost_at(overlays, constant(at)).v, slope: 0.0 }
       })
 
       expect may_dip(fixed, moving, bend, probes[0], probes[2], probes[1].cost + 1e-12)
@@ -296,12 +319,11 @@ test "a pair with no doubt has no rival, whatever the sweeps" (a: Readings, seed
   found = align(fixed, moving) catch _ { return }
   if found.doubt is not none { return }
 
-  (fixed_curve, moving_curve) = (curve_of(fixed), curve_of(moving))
+  overlays = overlays_of(fixed, moving, Method {})
   for step in -1_000..=1_000 {
     shift = Decades.units(step * 3_000_000)
     if (shift - found.log_shift).abs() < 0.5 or not shares_three(fixed, moving, shift) { continue }
-    other = mean_squared_gap(fixed_curve, moving_curve, constant(F64(shift))).v.sqrt()
-    expect other > found.residual * 3.0 + 0.000001
+    expect residual_at(overlays, shift) > found.residual * 3.0 + 0.000001
   }
 }
 
@@ -334,9 +356,10 @@ test "rivals are sought at just the distant shifts that share three points of ea
 
 // Half a decade from where two of these ramps agree, the residual is 0.5.
 test "a rival's residual is up to three times the chosen one's" {
-  (line, spans) = (curve_of(ramp(0.0)), rival_spans(ramp(0.0), ramp(0.0), 0))
-  expect look_for_rival(line, line, spans, 0.5 / 3.0, 1_000) == :found
-  expect look_for_rival(line, line, spans, 0.5 / 3.03, 1_000) == :ruled_out
+  (lines, spans) =
+    (overlay_of(ramp(0.0), ramp(0.0), :storage), rival_spans(ramp(0.0), ramp(0.0), 0))
+  expect look_for_rival([lines], spans, 0.5 / 3.0, 1_000) == :found
+  expect look_for_rival([lines], spans, 0.5 / 3.03, 1_000) == :ruled_out
 }
 
 test "a perfect fit has a rival if half a decade changes the modulus by under a millionth" {
@@ -350,13 +373,13 @@ test "a perfect fit has a rival if half a decade changes the modulus by under a 
 test "a rival counts if it's the very last shift that's allowed" {
   repeating = stepped([0.0, 1.0, 3.0, 2.0, 0.0, 1.0, 3.0])
   spans = rival_spans(repeating, repeating, 0)
-  expect look_for_rival(curve_of(repeating), curve_of(repeating), spans, 0.0, 0) == :found
+  expect look_for_rival([overlay_of(repeating, repeating, :storage)], spans, 0.0, 0) == :found
 }
 
 test "a rival is reported even if the search for the best shift ran out of tries" {
   fixed = with_near_repeat(stepped([1.3, 1.0, 2.0, 3.0, 4.0, 5.0]))
   moving = stepped([1.0, 1.5, 2.0, 3.9, 4.0, 5.0])
-  expect not best_shift(curve_of(fixed), curve_of(moving)).is_certain
+  expect not best_shift([overlay_of(fixed, moving, :storage)]).is_certain
   expect align(fixed, moving).doubt == some(:ambiguous)
 }
 
@@ -372,8 +395,9 @@ fn of_one_kind(points: [Point], has_loss: Bool) -> List<Point> {
 test "any two sweeps are refused or get a finite residual" (
   a: [Point; 6],
   b: [Point; 5],
-  has_loss: Bool,
+  fit: FittedModuli?,
 ) {
+  has_loss = fit is not none
   (fixed, moving) = (
     Sweep(0, of_one_kind(a, has_loss)),
     Sweep(1, of_one_kind(b, has_loss)),
@@ -381,6 +405,77 @@ test "any two sweeps are refused or get a finite residual" (
     return
   }
 
-  found = align(fixed, moving) catch _ { return }
+  found = align(fixed, moving, Method { fit }) catch _ { return }
   expect found.residual.is_finite()
+  for own in [found.storage_residual, found.loss_residual] {
+    expect own.map(residual => residual.is_finite()) == if has_loss { some(true) } else { none }
+  }
+}
+
+const both = Method { fit: :both }
+
+fn level(at: F64) -> Sweep { stepped([at; 5]) }
+
+test "with both moduli, it's enough that either one's ranges meet" {
+  (plateau, drifted) = (level(2.0), level(2.01))
+  expect align(with_loss(plateau, ramp(1.0)), with_loss(drifted, ramp(0.0)), both).log_shift == -1
+  expect align(with_loss(ramp(1.0), plateau), with_loss(ramp(0.0), drifted), both).log_shift == -1
+  expect align(
+    with_loss(plateau, ramp(5.0)),
+    with_loss(drifted, ramp(0.0)),
+    both,
+  ) fails :no_common_modulus
+}
+
+test "with both moduli, a pair is flat only if both of one sweep's never change" {
+  (flat, rising) = (with_loss(level(2.0), level(2.0)), with_loss(ramp(0.0), ramp(0.0)))
+  expect align(flat, rising, both) fails :flat
+  expect align(rising, flat, both) fails :flat
+
+  // Each has one flat modulus, and they agree best a decade apart, either way.
+  crossed = align(with_loss(level(2.0), ramp(0.0)), with_loss(ramp(0.0), level(2.0)), both)
+  expect crossed.log_shift.abs() == 1 and crossed.doubt == some(:ambiguous)
+}
+
+test "with both moduli, a pair still needs three shared points" {
+  expect align(
+    with_loss(level(2.0), ramp(0.0)),
+    with_loss(level(2.0), ramp(2.5)),
+    both,
+  ) fails :too_few_shared_points
+}
+
+type Outcome = joined(PairShift, F64, Doubt?) | refused(Mismatch)
+
+fn outcome(fixed: Sweep, moving: Sweep, how: Method) -> Outcome {
+  found = align(fixed, moving, how) catch reason { return :refused(reason) }
+  :joined(found.log_shift, found.residual, found.doubt)
+}
+
+test "fitting one modulus gives just what that modulus alone would" (
+  a: Readings,
+  from: Hundredths,
+  seed: u32,
+) {
+  set_time_limit(120s)
+  var rng = random.new(seed)
+  quiet = Readings { ..a, scatter: a.scatter / 16 }
+  (fixed, moving) = (quiet.sweep(edit rng), Readings { ..quiet, from }.sweep(edit rng))
+  alone = outcome(fixed, moving, Method {})
+
+  (fixed_other, moving_other) = (scrambled(fixed, edit rng), scrambled(moving, edit rng))
+  expect outcome(with_loss(fixed, fixed_other), with_loss(moving, moving_other), Method {
+    fit: :storage,
+  }) == alone
+
+  expect outcome(with_loss(fixed_other, fixed), with_loss(moving_other, moving), Method {
+    fit: :loss,
+  }) == alone
+}
+
+// The same frequencies, with moduli that mean nothing.
+fn scrambled(measured: Sweep, edit rng: random.Rng) -> Sweep {
+  var points = copy measured.points
+  for edit point in points { point.log_modulus = sweep.Logarithm(rng.below(9)) }
+  Sweep(measured.temperature, points) catch e { panic("a test's sweep is bad: {e}") }
 }

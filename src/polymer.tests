@@ -20,6 +20,16 @@ pub fn sweep_of(temperature: Celsius, logs: [(F64, F64)]) -> Sweep {
   Sweep(temperature, points) catch e { panic("a test's sweep is bad: {e}") }
 }
 
+// Makes a sweep with two moduli, from two that have one each at the same frequencies.
+pub fn with_loss(storage: Sweep, loss: Sweep) -> Sweep {
+  points = List.filled_by(storage.points.size, i => Point {
+    ..storage.points[i],
+    log_loss: loss.points[i].log_modulus,
+  })
+
+  Sweep(storage.temperature, points) catch e { panic("a test's sweep is bad: {e}") }
+}
+
 // What an instrument reads from 0.1 to 100 Hz, at five points a decade.
 pub fn readings(temperature: Celsius) -> List<(F64, F64)> {
   List.filled_by(16, i => {

@@ -26,6 +26,16 @@ pub fn Point.with_loss(self, loss: F64) -> Point? {
   Point { ..self, log_loss: try logarithm(loss) }
 }
 
+// A sweep that has only one modulus has it as `storage`.
+pub type Modulus = storage | loss
+
+pub fn Point.log_of(self, modulus: Modulus) -> Logarithm {
+  match modulus {
+    :storage => @log_modulus
+    :loss => @log_loss else panic("loss is only asked of a sweep that has it")
+  }
+}
+
 fn logarithm(value: F64) -> Logarithm? {
   Logarithm.of(try Decades.from_float(value.log10(), :half_even))
 }
