@@ -32,14 +32,16 @@ test "a build returns each shift with its upload and residual, and every point" 
 
     expect built.json_at("shifts.0.log_shift") == "1.000000000"
     expect built.json_at("shifts.0.pair")
-      == `{"neighbor":30.000,"log_shift":1.000000000,"residual":0}`
+      == `{"neighbor":30.000,"log_shift":1.000000000,"residual":0,`
+        + `"storage_residual":null,"loss_residual":null}`
     expect built.json_at("shifts.1.log_shift") == "0.000000000"
     expect built.json_at("shifts.1.pair") == "null"
+    expect built.json_at("fit") == "null"
     expect built.json_at("wlf") == "null"
       and built.text_at("no_wlf_reason") == "too_few_temperatures"
     expect built.int_at("points.size") == 10
     expect built.json_at("points.9")
-      == `{"log_frequency":5.000000000,"log_modulus":5.000000000,"temperature":20.000}`
+      == `{"log_frequency":5.000000000,"log_modulus":5.000000000,"log_loss":null,"temperature":20.000}`
   })
 }
 

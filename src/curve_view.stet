@@ -3,6 +3,7 @@ import error
 import json { Json }
 import server/http { Created, Reply, Response }
 import ./master_curve { DoubtfulPair, Gap, Link, ReducedPoint, Refusal }
+import ./method { FittedModuli }
 import ./state { StoredCurve }
 import ./sweep { Celsius, Decades }
 import ./wlf { NoFit, Observed, Wlf }
@@ -22,6 +23,7 @@ pub data CurveView {
   id: Text,
   built_at: Moment,
   reference: Celsius,
+  fit: FittedModuli?,
   wlf: Wlf?,
   no_wlf_reason: NoFit?,
   doubtful_pairs: List<DoubtfulPair>?,
@@ -36,6 +38,7 @@ spec fn shows(view: CurveView, id: Str, stored: StoredCurve) -> Bool {
   view.id == id
     and view.built_at == stored.built_at
     and view.reference == stored.curve.reference
+    and view.fit == stored.curve.method.fit
     and view.doubtful_pairs == stored.curve.doubtful_pairs
     and view.shifts.size == stored.curve.placed.size
     and (every i, placed in stored.curve.placed {
@@ -108,6 +111,7 @@ pub fn of(id: Str, stored: StoredCurve) -> CurveView {
     id,
     built_at,
     reference: curve.reference,
+    fit: curve.method.fit,
     wlf: if curve.wlf is :fitted(constants) { constants } else { none },
     no_wlf_reason: if curve.wlf is :unfitted(reason) { reason } else { none },
     doubtful_pairs: curve.doubtful_pairs,
@@ -148,6 +152,11 @@ pub fn refusal(reason: Refusal) -> Response {
       422,
       "the reference has to be the temperature of one of this sample's sweeps",
       code: "unknown_reference",
+    )
+    :no_loss_modulus => fail error.new(
+      422,
+      "this sample's sweeps have only one modulus, so leave out fit",
+      code: "no_loss_modulus",
     )
     :gaps(pairs) => {
       message = pairs.map(advice).join(" ")

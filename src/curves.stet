@@ -7,6 +7,7 @@ import server/verbs { Verbs }
 import ./access { Viewer }
 import ./curve_view { CurveView }
 import ./master_curve { MasterCurve, Refusal }
+import ./method { FittedModuli, Method }
 import ./paging { Page, PageQuery }
 import ./state { database, Source, State, StoredCurve, Upload }
 import ./sweep { Celsius }
@@ -20,7 +21,9 @@ pub fn add_routes(edit router: http.Router<Text>) {
   router.write("DELETE /samples/:sample_id/curves/:curve_id", delete)
 }
 
-data NewCurve is Json { reference: Celsius }
+data NewCurve { reference: Celsius, fit: FittedModuli? }
+
+NewCurve is Json { null_is_none = false }
 
 type Outcome = built(MasterCurve) | refused(Refusal)
 
@@ -31,20 +34,20 @@ type Fit { uploads: List<(Text, Upload)>, outcome: Outcome }
       and every i, (_, upload) in @uploads { curve.placed[i].sweep == upload.sweep }
   }
 
-fn Fit.new(uploads: [(Text, Upload)], reference: Celsius) -> Fit {
+fn Fit.new(uploads: [(Text, Upload)], reference: Celsius, asked: Method) -> Fit {
   claim result.uploads == uploads
   claim {
     measured = uploads.map(((_, upload)) => upload.sweep)
     match result.outcome {
       :built(curve) =>
-        master_curve.build(measured, reference) returns built and identical(curve, built)
+        master_curve.build(measured, reference, asked) returns built and identical(curve, built)
       :refused(reason) =>
-        master_curve.build(measured, reference) fails failure and reason == failure
+        master_curve.build(measured, reference, asked) fails failure and reason == failure
     }
   }
 
   sweeps = uploads.map(((_, upload)) => upload.sweep)
-  curve = master_curve.build(sweeps, reference) catch reason {
+  curve = master_curve.build(sweeps, reference, asked) catch reason {
     return Fit { uploads, outcome: :refused(reason) }
   }
 
@@ -57,7 +60,8 @@ fn create(caller: SignedIn<Text>, request: Request, sample_id: Str, new: NewCurv
     access.uploads_of(state, access.viewer_for(caller), sample_id)
   })
 
-  fit = request.compute(() => Fit(uploads, new.reference))
+  asked = Method { fit: new.fit }
+  fit = request.compute(() => Fit(uploads, new.reference, asked))
 
   // A refusal is also sent from inside the change. A retry of a build that was saved then gets its
   // first response, even if the sweeps no longer fit.
@@ -94,7 +98,7 @@ fn save(
   // If the uploads haven't changed, the curve is stored or its gaps are sent.
   claim if access.uploads_of(old state, viewer, sample_id) returns current
       and current == fit.uploads {
-    succeeds or fit.outcome is :refused(:unknown_reference)
+    succeeds or fit.outcome is :refused(:unknown_reference | :no_loss_modulus)
   }
 
   if access.uploads_of(state, viewer, sample_id) != fit.uploads {

@@ -41,6 +41,12 @@ fn set_up_customer(name: Str) -> Customer {
   // this request.
   expect upload_file(owner, sample, "25.000", small_file(name)).status() == 201
   expect build(owner, sample, 25).status() == 201
+
+  melt = add_sample(owner, "{name}'s melt")
+  with_loss = "frequency,storage,loss,{name}\n1,1,5,\n2,2,4,\n3,3,3,\n4,4,2,\n5,5,1,\n"
+  expect upload_file(owner, melt, "25.000", with_loss).status() == 201
+  expect owner.post("{melt}/curves", `{"reference":25,"fit":"loss"}`).status() == 201
+  expect owner.delete(add_sample(owner, "{name}'s glass")).status() == 204
   Customer { people: [owner], leavers: [(spare, spare.new_request("POST", "/logout", ""))] }
 }
 
@@ -115,7 +121,7 @@ test "deleting an account deletes its files, and nobody else's" with scenarios {
     expect ann.delete("/me").status() == 204
     expect becomes_true(5m, () => count_files_containing("modulus,annabel") == 0)
     expect count_files_containing("modulus,boris") == 1
-    expect bo.get("/samples").int_at("items.size") == 1
+    expect bo.get("/samples").int_at("items.size") == 2
   })
 }
 

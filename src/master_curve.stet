@@ -1,12 +1,23 @@
 // Builds a master curve: aligns each pair of adjacent temperatures, chains those shifts to the
 // reference, and fits the WLF constants.
+import json { Json }
 import server/store
 import ./alignment { Alignment, Doubt, Mismatch, PairShift }
+import ./method { Method }
 import ./sweep { Celsius, Decades, Logarithm, Sweep }
 import ./wlf { NoFit, Observed, Wlf }
 
-// A sweep's shift against its neighbor, which is the adjacent temperature toward the reference.
-pub data Link { neighbor: Celsius, log_shift: PairShift, residual: F64 }
+// A sweep's shift against its neighbor, which is the adjacent temperature toward the reference. The
+// last two residuals are none for sweeps with one modulus.
+pub data Link {
+  neighbor: Celsius,
+  log_shift: PairShift,
+  residual: F64,
+  storage_residual: F64? = none,
+  loss_residual: F64? = none,
+}
+
+pub Link is Json { writes_null = true }
 
 // `log_shift` is log10 of the shift factor, and is added to the sweep's log frequencies. Only the
 // reference has no `link`.
@@ -25,6 +36,7 @@ pub type MasterCurve {
 
   // Coldest first. It's none in a curve that was stored before pairs were checked.
   pub readonly doubtful_pairs: List<DoubtfulPair>? = none,
+  pub readonly method: Method = Method {},
 }
   // No two sweeps have one temperature.
   // allow(slow-guard): a sample has at most 100 sweeps
@@ -61,7 +73,7 @@ pub MasterCurve is store.Row
 // Two adjacent temperatures that couldn't be joined.
 pub data Gap { colder: Celsius, warmer: Celsius, reason: Mismatch }
 
-pub type Refusal = unknown_reference | gaps(List<Gap>)
+pub type Refusal = unknown_reference | no_loss_modulus | gaps(List<Gap>)
 
 // Whether `placed` is shifted by its own link plus its neighbor's shift.
 spec fn hangs_from(placed: Placed, neighbor: Placed) -> Bool {
@@ -70,43 +82,51 @@ spec fn hangs_from(placed: Placed, neighbor: Placed) -> Bool {
     and placed.log_shift.units == neighbor.log_shift.units + link.log_shift.units
 }
 
-spec fn can_join(colder: Sweep, warmer: Sweep) -> Bool { alignment.align(colder, warmer) succeeds }
+spec fn has_residuals_of(link: Link, pair: Alignment) -> Bool {
+  identical(link.residual, pair.residual)
+    and identical(link.storage_residual, pair.storage_residual)
+    and identical(link.loss_residual, pair.loss_residual)
+}
+
+spec fn can_join(colder: Sweep, warmer: Sweep, how: Method) -> Bool {
+  alignment.align(colder, warmer, how) succeeds
+}
 
 // Whether these two can't be joined, and `gap` has their temperatures and the reason.
-spec fn is_between(gap: Gap, colder: Sweep, warmer: Sweep) -> Bool {
+spec fn is_between(gap: Gap, colder: Sweep, warmer: Sweep, how: Method) -> Bool {
   gap.colder == colder.temperature
     and gap.warmer == warmer.temperature
-    and alignment.align(colder, warmer) fails reason
+    and alignment.align(colder, warmer, how) fails reason
     and gap.reason == reason
 }
 
 // Whether `gaps` has each adjacent pair that can't be joined, and no other.
-spec fn names_every_gap(gaps: [Gap], sweeps: [Sweep]) -> Bool {
+spec fn names_every_gap(gaps: [Gap], sweeps: [Sweep], how: Method) -> Bool {
   (every i in 1..sweeps.size {
-    can_join(sweeps[i - 1], sweeps[i])
-      or any gap in gaps { is_between(gap, sweeps[i - 1], sweeps[i]) }
+    can_join(sweeps[i - 1], sweeps[i], how)
+      or any gap in gaps { is_between(gap, sweeps[i - 1], sweeps[i], how) }
   })
     and every gap in gaps {
-      any i in 1..sweeps.size { is_between(gap, sweeps[i - 1], sweeps[i]) }
+      any i in 1..sweeps.size { is_between(gap, sweeps[i - 1], sweeps[i], how) }
     }
 }
 
 // Whether `pair` has these two temperatures, and the doubt that aligning them gave.
-spec fn is_doubt_of(pair: DoubtfulPair, colder: Sweep, warmer: Sweep) -> Bool {
+spec fn is_doubt_of(pair: DoubtfulPair, colder: Sweep, warmer: Sweep, how: Method) -> Bool {
   pair.colder == colder.temperature
     and pair.warmer == warmer.temperature
-    and alignment.align(colder, warmer) returns found
+    and alignment.align(colder, warmer, how) returns found
     and found.doubt == some(pair.reason)
 }
 
 // Whether `doubts` has each adjacent pair that's doubted and no other, once and coldest first.
-spec fn names_every_doubt(doubts: [DoubtfulPair], sweeps: [Sweep]) -> Bool {
+spec fn names_every_doubt(doubts: [DoubtfulPair], sweeps: [Sweep], how: Method) -> Bool {
   (every i in 1..sweeps.size {
-    (alignment.align(sweeps[i - 1], sweeps[i]) returns found and found.doubt is none)
-      or any pair in doubts { is_doubt_of(pair, sweeps[i - 1], sweeps[i]) }
+    (alignment.align(sweeps[i - 1], sweeps[i], how) returns found and found.doubt is none)
+      or any pair in doubts { is_doubt_of(pair, sweeps[i - 1], sweeps[i], how) }
   })
     and (every pair in doubts {
-      any i in 1..sweeps.size { is_doubt_of(pair, sweeps[i - 1], sweeps[i]) }
+      any i in 1..sweeps.size { is_doubt_of(pair, sweeps[i - 1], sweeps[i], how) }
     })
     and every k in 1..doubts.size { doubts[k - 1].colder < doubts[k].colder }
 }
@@ -127,29 +147,41 @@ spec fn is_fit_of(outcome: WlfOutcome, placed: [Placed], reference: Celsius) -> 
 }
 
 // Fails with a Refusal. It lists every gap, so that one more round of measurements can fill them.
-pub fn build(sweeps: [Sweep], reference: Celsius) -> MasterCurve {
+pub fn build(sweeps: [Sweep], reference: Celsius, asked: Method = Method {}) -> MasterCurve {
   require every j in 0..sweeps.size {
     every i in 0..j { sweeps[i].temperature < sweeps[j].temperature }
   }
 
+  require every each in sweeps { each.has_loss() == sweeps[0].has_loss() }
+
   claim if succeeds {
     result.reference == reference and result.placed.map(each => each.sweep) == sweeps
+  }
+
+  // Both moduli are fitted if there are two, unless the technician chose otherwise.
+  claim if succeeds {
+    result.method == asked.for_sweeps(sweeps)
+      and if sweeps[0].has_loss() {
+        result.method.fit == some(asked.fit else :both)
+      } else {
+        result.method.fit is none
+      }
   }
 
   // Adjacent sweeps end up exactly as far apart as aligning them said.
   claim if succeeds {
     every i in 1..sweeps.size {
       result.placed[i].log_shift.units - result.placed[i - 1].log_shift.units
-        == alignment.align(sweeps[i - 1], sweeps[i]).log_shift.units
+        == alignment.align(sweeps[i - 1], sweeps[i], result.method).log_shift.units
     }
   }
 
-  // Each pairwise shift comes with the residual of that same pair.
+  // Each pairwise shift comes with the residuals of that same pair.
   claim if succeeds {
     every i in 1..sweeps.size {
       outer = if sweeps[i].temperature > reference { i } else { i - 1 }
       result.placed[outer].link is some(link)
-        and identical(link.residual, alignment.align(sweeps[i - 1], sweeps[i]).residual)
+        and has_residuals_of(link, alignment.align(sweeps[i - 1], sweeps[i], result.method))
     }
   }
 
@@ -158,15 +190,24 @@ pub fn build(sweeps: [Sweep], reference: Celsius) -> MasterCurve {
 
   // The doubts are those of aligning each pair, so they don't depend on the reference.
   claim if succeeds {
-    result.doubtful_pairs is some(doubts) and names_every_doubt(doubts, sweeps)
+    result.doubtful_pairs is some(doubts) and names_every_doubt(doubts, sweeps, result.method)
   }
 
   claim (fails Refusal.unknown_reference) == not sweeps.any(each => each.temperature == reference)
-  claim if fails Refusal.gaps(gaps) { not gaps.is_empty() and names_every_gap(gaps, sweeps) }
+  claim (fails Refusal.no_loss_modulus)
+    == (sweeps.any(each => each.temperature == reference)
+      and asked.fit is not none
+      and not sweeps[0].has_loss())
+  claim if fails Refusal.gaps(gaps) {
+    not gaps.is_empty() and names_every_gap(gaps, sweeps, asked.for_sweeps(sweeps))
+  }
 
   reference_at =
     sweeps.find_where(each => each.temperature == reference) else fail Refusal.unknown_reference
-  pairs = align_neighbors(sweeps)
+  if asked.fit is not none and not sweeps[0].has_loss() { fail Refusal.no_loss_modulus }
+
+  how = asked.for_sweeps(sweeps)
+  pairs = align_neighbors(sweeps, how)
   shifts = chain(pairs, reference_at)
   placed = List.filled_by(sweeps.size, at => Placed {
     sweep: sweeps[at],
@@ -178,21 +219,22 @@ pub fn build(sweeps: [Sweep], reference: Celsius) -> MasterCurve {
     reference,
     placed,
     wlf: fit_wlf(placed, reference),
-    doubtful_pairs: doubts_among(sweeps, pairs),
+    doubtful_pairs: doubts_among(sweeps, pairs, how),
+    method: how,
   }
 }
 
 // Item i is the shift of sweep i + 1 against sweep i. A pair is always aligned that way round, so
 // that another reference moves the master curve without changing its shape.
-fn align_neighbors(sweeps: [Sweep]) -> List<Alignment> {
+fn align_neighbors(sweeps: [Sweep], how: Method) -> List<Alignment> {
   claim if fails {
-    fails Refusal.gaps(gaps) and not gaps.is_empty() and names_every_gap(gaps, sweeps)
+    fails Refusal.gaps(gaps) and not gaps.is_empty() and names_every_gap(gaps, sweeps, how)
   }
 
   claim if succeeds {
     every i in 1..sweeps.size {
       i <= result.size
-        and identical(result[i - 1], alignment.align(sweeps[i - 1], sweeps[i]))
+        and identical(result[i - 1], alignment.align(sweeps[i - 1], sweeps[i], how))
         and alignment.share_three_points(sweeps[i - 1], sweeps[i], result[i - 1].log_shift.units)
     }
   }
@@ -201,13 +243,13 @@ fn align_neighbors(sweeps: [Sweep]) -> List<Alignment> {
   for i in 1..sweeps.size {
     invariant if gaps.is_empty() {
       every k in 1..i {
-        identical(pairs[k - 1], alignment.align(sweeps[k - 1], sweeps[k]))
+        identical(pairs[k - 1], alignment.align(sweeps[k - 1], sweeps[k], how))
           and alignment.share_three_points(sweeps[k - 1], sweeps[k], pairs[k - 1].log_shift.units)
       }
     }
 
     (colder, warmer) = (sweeps[i - 1], sweeps[i])
-    pair = alignment.align(colder, warmer) catch reason {
+    pair = alignment.align(colder, warmer, how) catch reason {
       gaps.push(Gap { colder: colder.temperature, warmer: warmer.temperature, reason })
       continue
     }
@@ -244,28 +286,31 @@ spec fn total_units(pairs: [Alignment]) -> Int { pairs.sum(pair => pair.log_shif
 
 fn link_of(sweeps: [Sweep], pairs: [Alignment], reference_at: Size, at: Size) -> Link? {
   if at > reference_at {
-    Alignment { log_shift, residual, .. } = pairs[at - 1]
-    Link { neighbor: sweeps[at - 1].temperature, log_shift, residual }
+    link_to(sweeps[at - 1], pairs[at - 1].log_shift, pairs[at - 1])
   } else if at < reference_at {
-    Alignment { log_shift, residual, .. } = pairs[at]
-    Link { neighbor: sweeps[at + 1].temperature, log_shift: -log_shift, residual }
+    link_to(sweeps[at + 1], -pairs[at].log_shift, pairs[at])
   } else {
     none
   }
 }
 
-fn doubts_among(sweeps: [Sweep], pairs: [Alignment]) -> List<DoubtfulPair> {
+fn link_to(neighbor: Sweep, log_shift: PairShift, pair: Alignment) -> Link {
+  Alignment { residual, storage_residual, loss_residual, .. } = pair
+  Link { neighbor: neighbor.temperature, log_shift, residual, storage_residual, loss_residual }
+}
+
+fn doubts_among(sweeps: [Sweep], pairs: [Alignment], how: Method) -> List<DoubtfulPair> {
   proved require every j in 0..sweeps.size {
     every i in 0..j { sweeps[i].temperature < sweeps[j].temperature }
   }
 
   proved require every i in 1..sweeps.size {
     i <= pairs.size
-      and alignment.align(sweeps[i - 1], sweeps[i]) returns found
+      and alignment.align(sweeps[i - 1], sweeps[i], how) returns found
       and found.doubt == pairs[i - 1].doubt
   }
 
-  claim names_every_doubt(result, sweeps)
+  claim names_every_doubt(result, sweeps, how)
 
   var doubts = List<DoubtfulPair>()
   for i in 1..sweeps.size {
@@ -302,7 +347,14 @@ pub fn MasterCurve.wlf_residual(self, placed: Placed) -> F64? {
 }
 
 // A measured point, moved to its reduced frequency. `temperature` says which sweep it's from.
-pub data ReducedPoint { log_frequency: Decades, log_modulus: Logarithm, temperature: Celsius }
+pub data ReducedPoint {
+  log_frequency: Decades,
+  log_modulus: Logarithm,
+  log_loss: Logarithm?,
+  temperature: Celsius,
+}
+
+pub ReducedPoint is Json { writes_null = true }
 
 // Whether these are every point of every sweep, from the lowest reduced frequency to the highest.
 pub spec fn MasterCurve.has_just_these_points(self, points: [ReducedPoint]) -> Bool {
@@ -313,6 +365,7 @@ pub spec fn MasterCurve.has_just_these_points(self, points: [ReducedPoint]) -> B
         any reduced in points {
           reduced.log_frequency.units == point.log_frequency.units + each.log_shift.units
             and reduced.log_modulus == point.log_modulus
+            and reduced.log_loss == point.log_loss
             and reduced.temperature == each.sweep.temperature
         }
       }
@@ -328,6 +381,7 @@ pub fn MasterCurve.points(self) -> List<ReducedPoint> {
       points.push(ReducedPoint {
         log_frequency: point.log_frequency + each.log_shift,
         log_modulus: point.log_modulus,
+        log_loss: point.log_loss,
         temperature: each.sweep.temperature,
       })
     }

@@ -22,10 +22,18 @@ fn start() -> exec.Child {
   server
 }
 
+// Adds the fields that came with loss moduli, as they are for one modulus.
+fn with_one_modulus(reply: Str) -> Text {
+  reply
+    .replace(`"wlf":`, `"fit":null,"wlf":`)
+    .replace(`},"wlf_residual":`, `,"storage_residual":null,"loss_residual":null},"wlf_residual":`)
+    .replace(`,"temperature":`, `,"log_loss":null,"temperature":`)
+}
+
 fn expect_old_curve(api: web.Client, sample: Str) {
   was = json.parse(old_reply)
   curve = was.at("id").text()
-  expected = old_reply.replace(`"shifts":`, `"doubtful_pairs":null,"shifts":`)
+  expected = with_one_modulus(old_reply).replace(`"shifts":`, `"doubtful_pairs":null,"shifts":`)
   fetched = api.get("/samples/{sample}/curves/{curve}")
   if fetched.body.utf8_lossy() != expected { panic("the old curve has changed") }
 
@@ -56,7 +64,8 @@ fn main() {
   // A new build has all of the same values, and lists the pair.
   rebuilt = api.post("/samples/{sample}/curves", :bytes("application/json", `{"reference":20}`))
   doubts = `"doubtful_pairs":[{"colder":20.000,"warmer":30.000,"reason":"ambiguous"}],`
-  values = old_reply.cut_text(`"reference":`).1 else panic("the old reply has a reference")
+  updated = with_one_modulus(old_reply)
+  values = updated.cut_text(`"reference":`).1 else panic("the old reply has a reference")
   if not rebuilt.body.ends_with(values.replace(`"shifts":`, doubts + `"shifts":`)) {
     panic("the new curve is wrong")
   }

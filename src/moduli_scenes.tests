@@ -1,0 +1,151 @@
+// Builds from storage and loss moduli.
+import server/scenarios { Reply, TestClient }
+import ./lab { add_sample, sign_up, upload_file }
+import ./main
+
+with scenarios
+
+// Each column is five readings with spaces between them, a decade apart from 1 Hz.
+fn file_of(header: Str, columns: [Str]) -> Text {
+  rows = List.filled_by(5, i => {
+    cells = columns.map(column => copy (column.words().get(i) else panic("there are five")))
+    "1e{i},{cells.join(",")}\n"
+  })
+
+  "{header}\n{rows.join("")}"
+}
+
+fn one_modulus(modulus: Str) -> Text { file_of("frequency,modulus", [modulus]) }
+
+fn two_moduli(storage: Str, loss: Str) -> Text {
+  file_of("frequency,storage,loss", [storage, loss])
+}
+
+// Returns the path of a new sample that has these two files.
+fn add_pair(client: TestClient, colder: Str, warmer: Str, at: [Str; 2] = ["20", "30"]) -> Text {
+  sample = add_sample(client)
+  for (temperature, file) in [(at[0], colder), (at[1], warmer)] {
+    added = upload_file(client, sample, temperature, file)
+    expect added.status() == 201 and added.int_at("points") == 5
+    expect added.json_at("has_loss") == "{file.contains("loss")}"
+  }
+
+  sample
+}
+
+fn build_by(client: TestClient, sample: Str, fit: Str) -> Reply {
+  client.post("{sample}/curves", "\{\"reference\":20,\"fit\":\"{fit}\"}")
+}
+
+// The numbers under `path` with these names, to four places.
+fn numbers(reply: Reply, path: Str, names: Str) -> Text {
+  names.words()
+    .map(name => {
+      value = reply.json_at("{path}.{name}").to_float() else panic("{path}.{name} isn't a number")
+      value.to_fixed(4)
+    })
+    .join(" ")
+}
+
+fn pair_of(reply: Reply) -> Text {
+  numbers(reply, "shifts.1.pair", "log_shift residual storage_residual loss_residual")
+}
+
+fn gap_reason(reply: Reply) -> Text {
+  expect reply.status() == 422 and reply.text_at("error") == "no_overlap"
+  reply.text_at("pairs.0.reason")
+}
+
+const plateau = "100 100 100 100 100"
+const from_1 = "1 10 100 1000 1e4"
+const from_10 = "10 100 1000 1e4 1e5"
+
+test "the loss modulus places a sweep on a plateau" {
+  scenarios.run(main.main, () => {
+    ann = sign_up("ann")
+    sample = add_pair(ann, two_moduli(plateau, from_10), two_moduli(plateau, from_1))
+    built = lab.build(ann, sample, 20)
+    expect built.status() == 201 and built.text_at("fit") == "both"
+    expect pair_of(built) == "-1.0000 0.0000 0.0000 0.0000"
+    expect built.json_at("doubtful_pairs") == "[]" and built.int_at("points.size") == 10
+    expect numbers(built, "points.0", "log_frequency log_modulus log_loss")
+      == "-1.0000 2.0000 0.0000"
+
+    by_loss = build_by(ann, sample, "loss")
+    expect pair_of(by_loss) == pair_of(built)
+      and by_loss.json_at("points") == built.json_at("points")
+    expect gap_reason(build_by(ann, sample, "storage")) == "flat"
+  })
+}
+
+test "a little drift between two plateaus doesn't part a pair whose losses meet" {
+  scenarios.run(main.main, () => {
+    ann = sign_up("ann")
+    (colder, drifted) = (two_moduli(plateau, from_10), "102 102 102 102 102")
+    sample = add_pair(ann, colder, two_moduli(drifted, from_1))
+    expect pair_of(build_by(ann, sample, "both")) == "-1.0000 0.0061 0.0086 0.0000"
+    expect gap_reason(build_by(ann, sample, "storage")) == "no_common_modulus"
+
+    apart = add_pair(ann, colder, two_moduli(drifted, "1 2 3 4 5"))
+    expect gap_reason(build_by(ann, apart, "both")) == "no_common_modulus"
+  })
+}
+
+test "each modulus's own residual shows when one shift can't suit both" {
+  scenarios.run(main.main, () => {
+    ann = sign_up("ann")
+    sample = add_pair(
+      ann,
+      two_moduli(from_10, "1e4 1e6 1e8 1e10 1e12"),
+      two_moduli(from_1, "1 100 1e4 1e6 1e8"),
+    )
+
+    for (fit, pair, doubts) in [
+      (
+        "both",
+        "-1.8000 0.6325 0.8000 0.4000",
+        `[{"colder":20.000,"warmer":30.000,"reason":"ambiguous"}]`,
+      ),
+      ("storage", "-1.0000 0.0000 0.0000 2.0000", "[]"),
+      ("loss", "-2.0000 0.0000 1.0000 0.0000", "[]"),
+    ] {
+      built = build_by(ann, sample, fit)
+      expect built.text_at("fit") == fit and pair_of(built) == pair
+      expect built.json_at("doubtful_pairs") == doubts
+      expect ann.get("{sample}/curves/{built.text_at("id")}").body == built.body
+    }
+  })
+}
+
+test "a sample can change its kind, which keeps its curves and decides whether it takes a fit" {
+  scenarios.run(main.main, () => {
+    ann = sign_up("ann")
+    sample = add_pair(ann, two_moduli(plateau, from_10), two_moduli(plateau, from_1))
+    built = lab.build(ann, sample, 20)
+    for (temperature, code) in [("40", "mixed_sweeps"), ("30", "duplicate_temperature")] {
+      refused = upload_file(ann, sample, temperature, one_modulus(from_1))
+      expect refused.status() == 409 and refused.text_at("error") == code
+    }
+
+    for i in 0..2 {
+      expect ann.delete("{sample}/sweeps/{built.text_at("shifts.{i}.sweep_id")}").status() == 204
+    }
+
+    expect build_by(ann, sample, "both").text_at("error") == "unknown_reference"
+    expect upload_file(ann, sample, "40", one_modulus(from_1)).status() == 201
+    expect ann.get("{sample}/curves/{built.text_at("id")}").body == built.body
+
+    for fit in ["storage", "loss", "both"] {
+      refused = ann.post("{sample}/curves", "\{\"reference\":40,\"fit\":\"{fit}\"}")
+      expect refused.status() == 422 and refused.text_at("error") == "no_loss_modulus"
+      expect build_by(ann, sample, fit).text_at("error") == "unknown_reference"
+    }
+
+    for fit in [`"tan"`, `"Both"`, `""`, "null", "0", `["both"]`, `{"both":null}`, `{"both":[]}`] {
+      expect ann.post("{sample}/curves", "\{\"reference\":40,\"fit\":{fit}}").status() == 400
+    }
+
+    expect lab.build(ann, sample, 40).status() == 201
+    expect ann.get("{sample}/curves").int_at("items.size") == 2
+  })
+}
