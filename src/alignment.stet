@@ -4,7 +4,7 @@
 // least mean squared gap in log modulus over the frequencies that the two then share. That mean is
 // an integral and not a sum over points, so it doesn't jump as a point enters the shared range. If
 // two moduli are fitted, the best shift has the least average of their two means.
-import ./method { Method }
+import ./method { Method, VerticalShift }
 import ./minimum { Finding, Probe, Sloped, constant }
 import ./sweep { Decades, Modulus, Point, Sweep }
 
@@ -61,22 +61,23 @@ spec fn reading(point: Point, modulus: Modulus) -> Int {
   }
 }
 
-// Whether this modulus is lower at every point of `a` than at any of `b`.
-pub spec fn is_wholly_softer(a: Sweep, b: Sweep, modulus: Modulus) -> Bool {
+// Whether this modulus is lower at every point of `a` than at any of `b`, once corrected.
+pub spec fn is_wholly_softer(a: Sweep, b: Sweep, modulus: Modulus, how: Method) -> Bool {
+  lift = how.vertical_shift(b.temperature, a.temperature).units
   every soft in a.points {
-    every stiff in b.points { reading(soft, modulus) < reading(stiff, modulus) }
+    every stiff in b.points { reading(soft, modulus) < reading(stiff, modulus) + lift }
   }
 }
 
-spec fn ranges_meet(a: Sweep, b: Sweep, modulus: Modulus) -> Bool {
-  not is_wholly_softer(a, b, modulus) and not is_wholly_softer(b, a, modulus)
+spec fn ranges_meet(a: Sweep, b: Sweep, modulus: Modulus, how: Method) -> Bool {
+  not is_wholly_softer(a, b, modulus, how) and not is_wholly_softer(b, a, modulus, how)
 }
 
 spec fn have_common_modulus(a: Sweep, b: Sweep, how: Method) -> Bool {
   match how.fit {
-    none | some(:storage) => ranges_meet(a, b, :storage)
-    some(:loss) => ranges_meet(a, b, :loss)
-    some(:both) => ranges_meet(a, b, :storage) or ranges_meet(a, b, :loss)
+    none | some(:storage) => ranges_meet(a, b, :storage, how)
+    some(:loss) => ranges_meet(a, b, :loss, how)
+    some(:both) => ranges_meet(a, b, :storage, how) or ranges_meet(a, b, :loss, how)
   }
 }
 
@@ -94,7 +95,8 @@ spec fn suits_any_shift(measured: Sweep, how: Method) -> Bool {
   }
 }
 
-// Returns what to add to `moving`'s log frequencies, or fails with a Mismatch.
+// Returns what to add to `moving`'s log frequencies, or fails with a Mismatch. Any correction
+// brings `moving` to `fixed`'s temperature, so the answer can't depend on a curve's reference.
 pub fn align(fixed: Sweep, moving: Sweep, how: Method = Method {}) -> Alignment {
   claim if succeeds { share_three_points(fixed, moving, result.log_shift.units) }
   claim (fails Mismatch.no_common_modulus) == not have_common_modulus(fixed, moving, how)
@@ -124,7 +126,9 @@ pub fn align(fixed: Sweep, moving: Sweep, how: Method = Method {}) -> Alignment 
   }
 
   fitted = how.fitted()
-  if fitted.all(each => stays_below(fixed, moving, each) or stays_below(moving, fixed, each)) {
+  if fitted.all(
+    each => stays_below(fixed, moving, each, how) or stays_below(moving, fixed, each, how)
+  ) {
     fail Mismatch.no_common_modulus
   }
 
@@ -158,7 +162,7 @@ fn own_residual(
   shift: PairShift,
 ) -> F64? {
   if how.fit is none { return none }
-  residual_at([overlay_of(fixed, moving, modulus)], shift)
+  residual_at([overlay_of(fixed, moving, modulus, how)], shift)
 }
 
 table doubt_of(rival: Finding, is_best_certain: Bool) -> Doubt? {
@@ -167,9 +171,10 @@ table doubt_of(rival: Finding, is_best_certain: Bool) -> Doubt? {
   _          | _    => :search_cut_short
 }
 
-fn stays_below(soft: Sweep, stiff: Sweep, modulus: Modulus) -> Bool {
+fn stays_below(soft: Sweep, stiff: Sweep, modulus: Modulus, how: Method) -> Bool {
+  lift = how.vertical_shift(stiff.temperature, soft.temperature)
   top = soft.points.map(point => point.log_of(modulus)).max() else panic("a sweep has points")
-  stiff.points.all(point => top < point.log_of(modulus))
+  stiff.points.all(point => top < point.log_of(modulus) + lift)
 }
 
 fn is_flat(measured: Sweep, modulus: Modulus) -> Bool {
@@ -287,20 +292,24 @@ fn in_both(these: [Span], those: [Span]) -> List<Span> {
 // A point as floats: x is its log frequency, and y its log modulus.
 data Knot { x: F64, y: F64 }
 
-fn curve_of(measured: Sweep, modulus: Modulus) -> List<Knot> {
-  measured.points.map(point => Knot { x: F64(point.log_frequency), y: F64(point.log_of(modulus)) })
+fn curve_of(measured: Sweep, modulus: Modulus, lift: VerticalShift) -> List<Knot> {
+  measured.points.map(point => Knot {
+    x: F64(point.log_frequency),
+    y: F64(point.log_of(modulus) + lift),
+  })
 }
 
 // The two sweeps' curves of one modulus.
 data Overlay { fixed: List<Knot>, moving: List<Knot> }
 
-fn overlay_of(fixed: Sweep, moving: Sweep, modulus: Modulus) -> Overlay {
-  Overlay { fixed: curve_of(fixed, modulus), moving: curve_of(moving, modulus) }
+fn overlay_of(fixed: Sweep, moving: Sweep, modulus: Modulus, how: Method) -> Overlay {
+  lift = how.vertical_shift(moving.temperature, fixed.temperature)
+  Overlay { fixed: curve_of(fixed, modulus, 0), moving: curve_of(moving, modulus, lift) }
 }
 
 // Returns one for each modulus that's fitted. They all have the same frequencies.
 fn overlays_of(fixed: Sweep, moving: Sweep, how: Method) -> List<Overlay> {
-  how.fitted().map(modulus => overlay_of(fixed, moving, modulus))
+  how.fitted().map(modulus => overlay_of(fixed, moving, modulus, how))
 }
 
 // What the searches minimize: the average of the overlays' mean squared gaps.

@@ -1,5 +1,4 @@
 import random
-import ./method { FittedModuli }
 import ./polymer { measure, sweep_of, true_shift, with_loss }
 
 // A sweep with these log moduli, a decade apart from 1 Hz.
@@ -357,9 +356,9 @@ test "rivals are sought at just the distant shifts that share three points of ea
 // Half a decade from where two of these ramps agree, the residual is 0.5.
 test "a rival's residual is up to three times the chosen one's" {
   (lines, spans) =
-    (overlay_of(ramp(0.0), ramp(0.0), :storage), rival_spans(ramp(0.0), ramp(0.0), 0))
-  expect look_for_rival([lines], spans, 0.5 / 3.0, 1_000) == :found
-  expect look_for_rival([lines], spans, 0.5 / 3.03, 1_000) == :ruled_out
+    (overlays_of(ramp(0.0), ramp(0.0), Method {}), rival_spans(ramp(0.0), ramp(0.0), 0))
+  expect look_for_rival(lines, spans, 0.5 / 3.0, 1_000) == :found
+  expect look_for_rival(lines, spans, 0.5 / 3.03, 1_000) == :ruled_out
 }
 
 test "a perfect fit has a rival if half a decade changes the modulus by under a millionth" {
@@ -373,13 +372,13 @@ test "a perfect fit has a rival if half a decade changes the modulus by under a 
 test "a rival counts if it's the very last shift that's allowed" {
   repeating = stepped([0.0, 1.0, 3.0, 2.0, 0.0, 1.0, 3.0])
   spans = rival_spans(repeating, repeating, 0)
-  expect look_for_rival([overlay_of(repeating, repeating, :storage)], spans, 0.0, 0) == :found
+  expect look_for_rival(overlays_of(repeating, repeating, Method {}), spans, 0.0, 0) == :found
 }
 
 test "a rival is reported even if the search for the best shift ran out of tries" {
   fixed = with_near_repeat(stepped([1.3, 1.0, 2.0, 3.0, 4.0, 5.0]))
   moving = stepped([1.0, 1.5, 2.0, 3.9, 4.0, 5.0])
-  expect not best_shift([overlay_of(fixed, moving, :storage)]).is_certain
+  expect not best_shift(overlays_of(fixed, moving, Method {})).is_certain
   expect align(fixed, moving).doubt == some(:ambiguous)
 }
 
@@ -395,17 +394,18 @@ fn of_one_kind(points: [Point], has_loss: Bool) -> List<Point> {
 test "any two sweeps are refused or get a finite residual" (
   a: [Point; 6],
   b: [Point; 5],
-  fit: FittedModuli?,
+  how: Method,
+  temperatures: (sweep.Celsius, sweep.Celsius),
 ) {
-  has_loss = fit is not none
+  has_loss = how.fit is not none
   (fixed, moving) = (
-    Sweep(0, of_one_kind(a, has_loss)),
-    Sweep(1, of_one_kind(b, has_loss)),
+    Sweep(temperatures.0, of_one_kind(a, has_loss)),
+    Sweep(temperatures.1, of_one_kind(b, has_loss)),
   ) catch _ {
     return
   }
 
-  found = align(fixed, moving, Method { fit }) catch _ { return }
+  found = align(fixed, moving, how) catch _ { return }
   expect found.residual.is_finite()
   for own in [found.storage_residual, found.loss_residual] {
     expect own.map(residual => residual.is_finite()) == if has_loss { some(true) } else { none }

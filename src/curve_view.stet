@@ -13,6 +13,7 @@ pub data ShiftView {
   sweep_id: Text,
   sha256: Text,
   log_shift: Decades,
+  log_vertical_shift: Decades,
   pair: Link?,
   wlf_residual: F64?,
 }
@@ -24,6 +25,7 @@ pub data CurveView {
   built_at: Moment,
   reference: Celsius,
   fit: FittedModuli?,
+  correct_for_temperature: Bool,
   wlf: Wlf?,
   no_wlf_reason: NoFit?,
   doubtful_pairs: List<DoubtfulPair>?,
@@ -39,11 +41,13 @@ spec fn shows(view: CurveView, id: Str, stored: StoredCurve) -> Bool {
     and view.built_at == stored.built_at
     and view.reference == stored.curve.reference
     and view.fit == stored.curve.method.fit
+    and view.correct_for_temperature == stored.curve.method.correct_for_temperature
     and view.doubtful_pairs == stored.curve.doubtful_pairs
     and view.shifts.size == stored.curve.placed.size
     and (every i, placed in stored.curve.placed {
       view.shifts[i].temperature == placed.sweep.temperature
         and view.shifts[i].log_shift == placed.log_shift
+        and view.shifts[i].log_vertical_shift == placed.log_vertical_shift
         and identical(view.shifts[i].pair, placed.link)
         and view.shifts[i].sweep_id == stored.sources[i].upload_id
         and view.shifts[i].sha256 == stored.sources[i].file.sha256
@@ -103,6 +107,7 @@ pub fn of(id: Str, stored: StoredCurve) -> CurveView {
     sweep_id: sources[i].upload_id,
     sha256: sources[i].file.sha256,
     log_shift: curve.placed[i].log_shift,
+    log_vertical_shift: curve.placed[i].log_vertical_shift,
     pair: curve.placed[i].link,
     wlf_residual: curve.wlf_residual(curve.placed[i]),
   })
@@ -112,6 +117,7 @@ pub fn of(id: Str, stored: StoredCurve) -> CurveView {
     built_at,
     reference: curve.reference,
     fit: curve.method.fit,
+    correct_for_temperature: curve.method.correct_for_temperature,
     wlf: if curve.wlf is :fitted(constants) { constants } else { none },
     no_wlf_reason: if curve.wlf is :unfitted(reason) { reason } else { none },
     doubtful_pairs: curve.doubtful_pairs,

@@ -21,7 +21,7 @@ pub fn add_routes(edit router: http.Router<Text>) {
   router.write("DELETE /samples/:sample_id/curves/:curve_id", delete)
 }
 
-data NewCurve { reference: Celsius, fit: FittedModuli? }
+data NewCurve { reference: Celsius, fit: FittedModuli?, correct_for_temperature: Bool = false }
 
 NewCurve is Json { null_is_none = false }
 
@@ -60,7 +60,7 @@ fn create(caller: SignedIn<Text>, request: Request, sample_id: Str, new: NewCurv
     access.uploads_of(state, access.viewer_for(caller), sample_id)
   })
 
-  asked = Method { fit: new.fit }
+  asked = Method { fit: new.fit, correct_for_temperature: new.correct_for_temperature }
   fit = request.compute(() => Fit(uploads, new.reference, asked))
 
   // A refusal is also sent from inside the change. A retry of a build that was saved then gets its

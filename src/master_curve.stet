@@ -3,8 +3,8 @@
 import json { Json }
 import server/store
 import ./alignment { Alignment, Doubt, Mismatch, PairShift }
-import ./method { Method }
-import ./sweep { Celsius, Decades, Logarithm, Sweep }
+import ./method { Method, VerticalShift }
+import ./sweep { Celsius, Decades, Point, Sweep }
 import ./wlf { NoFit, Observed, Wlf }
 
 // A sweep's shift against its neighbor, which is the adjacent temperature toward the reference. The
@@ -19,9 +19,15 @@ pub data Link {
 
 pub Link is Json { writes_null = true }
 
-// `log_shift` is log10 of the shift factor, and is added to the sweep's log frequencies. Only the
-// reference has no `link`.
-pub data Placed { sweep: Sweep, log_shift: Decades, link: Link? }
+// `log_shift` is log10 of the shift factor, and is added to the sweep's log frequencies.
+// `log_vertical_shift` is added to its log moduli, which `sweep` has as they were measured. Only
+// the reference has no `link`.
+pub data Placed {
+  sweep: Sweep,
+  log_shift: Decades,
+  link: Link?,
+  log_vertical_shift: VerticalShift = 0,
+}
 
 // Two adjacent temperatures that were joined, at a shift that may be wrong.
 pub data DoubtfulPair { colder: Celsius, warmer: Celsius, reason: Doubt }
@@ -47,6 +53,11 @@ pub type MasterCurve {
   // The reference's shift is exactly zero.
   claim any each in @placed {
     each.sweep.temperature == @reference and each.log_shift == 0 and each.link is none
+  }
+
+  // The reference appears as it was measured.
+  claim every each in @placed {
+    if each.sweep.temperature == @reference { each.log_vertical_shift == 0 }
   }
 
   // Every other shift is its neighbor's plus their pairwise shift, so it's the sum of the pairwise
@@ -168,6 +179,17 @@ pub fn build(sweeps: [Sweep], reference: Celsius, asked: Method = Method {}) -> 
       }
   }
 
+  claim if succeeds {
+    every each in result.placed {
+      each.log_vertical_shift.units
+        == if asked.correct_for_temperature {
+          sweep.log_kelvin(reference).units - sweep.log_kelvin(each.sweep.temperature).units
+        } else {
+          0
+        }
+    }
+  }
+
   // Adjacent sweeps end up exactly as far apart as aligning them said.
   claim if succeeds {
     every i in 1..sweeps.size {
@@ -213,6 +235,7 @@ pub fn build(sweeps: [Sweep], reference: Celsius, asked: Method = Method {}) -> 
     sweep: sweeps[at],
     log_shift: shifts[at],
     link: link_of(sweeps, pairs, reference_at, at),
+    log_vertical_shift: how.vertical_shift(sweeps[at].temperature, reference),
   })
 
   MasterCurve {
@@ -346,15 +369,24 @@ pub fn MasterCurve.wlf_residual(self, placed: Placed) -> F64? {
   constants.residual_of(placed.observed(@reference))
 }
 
-// A measured point, moved to its reduced frequency. `temperature` says which sweep it's from.
+// A measured point, moved by its sweep's two shifts. `temperature` says which sweep it's from.
 pub data ReducedPoint {
   log_frequency: Decades,
-  log_modulus: Logarithm,
-  log_loss: Logarithm?,
+  log_modulus: Decades,
+  log_loss: Decades?,
   temperature: Celsius,
 }
 
 pub ReducedPoint is Json { writes_null = true }
+
+// Whether its loss is exactly as far from its storage as was measured, or neither has a loss.
+spec fn has_ratio_of(reduced: ReducedPoint, measured: Point) -> Bool {
+  match measured.log_loss {
+    some(loss) => reduced.log_loss is some(moved)
+      and moved.units - reduced.log_modulus.units == loss.units - measured.log_modulus.units
+    none => reduced.log_loss is none
+  }
+}
 
 // Whether these are every point of every sweep, from the lowest reduced frequency to the highest.
 pub spec fn MasterCurve.has_just_these_points(self, points: [ReducedPoint]) -> Bool {
@@ -364,8 +396,8 @@ pub spec fn MasterCurve.has_just_these_points(self, points: [ReducedPoint]) -> B
       every point in each.sweep.points {
         any reduced in points {
           reduced.log_frequency.units == point.log_frequency.units + each.log_shift.units
-            and reduced.log_modulus == point.log_modulus
-            and reduced.log_loss == point.log_loss
+            and reduced.log_modulus.units == point.log_modulus.units + each.log_vertical_shift.units
+            and has_ratio_of(reduced, point)
             and reduced.temperature == each.sweep.temperature
         }
       }
@@ -380,8 +412,8 @@ pub fn MasterCurve.points(self) -> List<ReducedPoint> {
     for point in each.sweep.points {
       points.push(ReducedPoint {
         log_frequency: point.log_frequency + each.log_shift,
-        log_modulus: point.log_modulus,
-        log_loss: point.log_loss,
+        log_modulus: point.log_modulus + each.log_vertical_shift,
+        log_loss: point.log_loss.map(loss => loss + each.log_vertical_shift),
         temperature: each.sweep.temperature,
       })
     }

@@ -1,10 +1,13 @@
 // How a master curve is built from a sample's sweeps.
-import ./sweep { Modulus, Sweep }
+import ./sweep { Celsius, Decades, Modulus, Sweep, log_kelvin }
 
 pub type FittedModuli = both | storage | loss
 
+// No two logarithms are further apart than this.
+pub type VerticalShift = Decades where -800 <= it <= 800
+
 // `fit` is none for sweeps with one modulus, or in a request that leaves it to the default.
-pub data Method { fit: FittedModuli? = none }
+pub data Method { fit: FittedModuli? = none, correct_for_temperature: Bool = false }
 
 // Fills in the default, which is to fit both moduli if the sweeps have them.
 pub fn Method.for_sweeps(self, sweeps: [Sweep]) -> Method {
@@ -22,4 +25,10 @@ pub fn Method.fitted(self) -> List<Modulus> {
     some(:loss) => [:loss]
     some(:both) => [:storage, :loss]
   }
+}
+
+// What to add to the log moduli that were measured at `from`, to compare them with those at `to`.
+// Each logarithm is rounded by itself, so two sweeps end up exactly as far apart whatever `to` is.
+pub fn Method.vertical_shift(self, from: Celsius, to: Celsius) -> VerticalShift {
+  if @correct_for_temperature { log_kelvin(to) - log_kelvin(from) } else { 0 }
 }

@@ -1,7 +1,8 @@
-// Builds from storage and loss moduli.
-import server/scenarios { Reply, TestClient }
+// Builds from storage and loss moduli, and with the correction for temperature.
+import server/scenarios { Reply, TestClient, kill, start }
 import ./lab { add_sample, sign_up, upload_file }
 import ./main
+import ./sweep { Decades }
 
 with scenarios
 
@@ -147,5 +148,65 @@ test "a sample can change its kind, which keeps its curves and decides whether i
 
     expect lab.build(ann, sample, 40).status() == 201
     expect ann.get("{sample}/curves").int_at("items.size") == 2
+  })
+}
+
+// These are 300 K and 400 K.
+const round_kelvins: [Str; 2] = ["26.85", "126.85"]
+const at_300 = "30 300 3000 3e4 3e5"
+const at_400 = "4 40 400 4000 4e4"
+
+test "the correction moves each sweep by its temperature, and leaves the reference alone" {
+  scenarios.run(main.main, () => {
+    ann = sign_up("ann")
+    sample = add_pair(ann, one_modulus(at_300), one_modulus(at_400), round_kelvins)
+    curves = "{sample}/curves"
+    shifts = "0.log_shift 1.log_shift 0.log_vertical_shift 1.log_vertical_shift"
+    for request in [`{"reference":26.85}`, `{"reference":26.85,"correct_for_temperature":false}`] {
+      plain = ann.post(curves, request)
+      expect plain.json_at("correct_for_temperature") == "false"
+      expect numbers(plain, "shifts", shifts) == "0.0000 -0.8751 0.0000 0.0000"
+    }
+
+    cold = ann.post(curves, `{"reference":26.85,"correct_for_temperature":true}`)
+    expect cold.json_at("correct_for_temperature") == "true" and cold.json_at("fit") == "null"
+    expect numbers(cold, "shifts", shifts) == "0.0000 -1.0000 0.0000 -0.1249"
+    expect numbers(cold, "points.0", "log_frequency log_modulus") == "-1.0000 0.4771"
+    expect cold.json_at("points.0.log_loss") == "null"
+
+    warm = ann.post(curves, `{"reference":126.85,"correct_for_temperature":true}`)
+    expect numbers(warm, "shifts", shifts) == "1.0000 0.0000 0.1249 0.0000"
+
+    for value in [`"true"`, "1", "null"] {
+      expect ann.post(curves, "\{\"reference\":26.85,\"correct_for_temperature\":{value}}").status()
+        == 400
+    }
+  })
+}
+
+test "both moduli are corrected before any rule about pairs, and stay so after a restart" {
+  scenarios.run(main.main, () => {
+    ann = sign_up("ann")
+    files = [two_moduli("303 306 309 312 315", at_300), two_moduli("400 404 408 412 416", at_400)]
+    sample = add_pair(ann, files[0], files[1], round_kelvins)
+    expect gap_reason(ann.post("{sample}/curves", `{"reference":26.85,"fit":"storage"}`))
+      == "no_common_modulus"
+
+    for fit in ["both", "storage", "loss"] {
+      request = "\{\"reference\":26.85,\"fit\":\"{fit}\",\"correct_for_temperature\":true}"
+      built = ann.post("{sample}/curves", request)
+      expect pair_of(built) == "-1.0000 0.0000 0.0000 0.0000"
+      expect numbers(built, "points.0", "log_modulus") == "2.4771"
+      storage = Decades.read(built.json_at("points.0.log_modulus")) else panic("a number")
+      expect built.json_at("points.0.log_loss") == "{storage - 2}"
+
+      kill()
+      start([])
+      curve = "{sample}/curves/{built.text_at("id")}"
+      expect ann.get(curve).body == built.body
+      for i, file in files {
+        expect ann.get("{curve}/sweeps/{built.text_at("shifts.{i}.sweep_id")}").body == file
+      }
+    }
   })
 }

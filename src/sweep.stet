@@ -40,6 +40,10 @@ fn logarithm(value: F64) -> Logarithm? {
   Logarithm.of(try Decades.from_float(value.log10(), :half_even))
 }
 
+pub fn log_kelvin(temperature: Celsius) -> Logarithm {
+  logarithm(F64(temperature + 273.15)) else panic("a temperature is above absolute zero")
+}
+
 pub type Sweep { pub readonly temperature: Celsius, pub readonly points: List<Point> }
   claim @points.size >= 5
   claim every i in 1..@points.size { @points[i - 1].log_frequency < @points[i].log_frequency }

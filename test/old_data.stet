@@ -22,10 +22,11 @@ fn start() -> exec.Child {
   server
 }
 
-// Adds the fields that came with loss moduli, as they are for one modulus.
+// Adds the fields that came with loss moduli, as they are for one that's uncorrected.
 fn with_one_modulus(reply: Str) -> Text {
   reply
-    .replace(`"wlf":`, `"fit":null,"wlf":`)
+    .replace(`"wlf":`, `"fit":null,"correct_for_temperature":false,"wlf":`)
+    .replace(`"pair":`, `"log_vertical_shift":0.000000000,"pair":`)
     .replace(`},"wlf_residual":`, `,"storage_residual":null,"loss_residual":null},"wlf_residual":`)
     .replace(`,"temperature":`, `,"log_loss":null,"temperature":`)
 }
