@@ -1,9 +1,12 @@
-// Compares a result's `doubtful_pairs` with a slow model, which tries shifts one by one.
+// Compares a result's residuals and `doubtful_pairs` with a slow model, which tries shifts one by
+// one.
 import json
 import random
 import server/attachments
 import ./curve_view
 import ./master_curve
+import ./method { FittedModuli, Method }
+import ./polymer
 import ./state { Source, StoredCurve }
 import ./sweep { Celsius, Decades, Point, Sweep }
 
@@ -36,16 +39,52 @@ fn residual_at(a: Sweep, b: Sweep, shift: Decades) -> F64? {
   (total / F64(high - low)).sqrt()
 }
 
+// A sweep as the model compares it: each modulus by itself, corrected to the reference.
+data Layers { storage: Sweep, loss: Sweep? }
+
+fn layers_of(measured: Sweep, reference: Celsius, is_corrected: Bool) -> Layers {
+  ratio = (F64(reference) + 273.15) / (F64(measured.temperature) + 273.15)
+  lift = if is_corrected { ratio.log10() } else { 0.0 }
+  storage = measured.points.map(point => (F64(point.log_frequency), F64(point.log_modulus) + lift))
+  loss =
+    measured.points.filter_map(point => (F64(point.log_frequency), F64(try point.log_loss) + lift))
+  Layers {
+    storage: polymer.sweep_of(reference, storage),
+    loss: if loss.is_empty() { none } else { polymer.sweep_of(reference, loss) },
+  }
+}
+
+data Pair { colder: Layers, warmer: Layers, how: Method }
+
+fn Pair.storage_residual(self, shift: Decades) -> F64? {
+  residual_at(@colder.storage, @warmer.storage, shift)
+}
+
+fn Pair.loss_residual(self, shift: Decades) -> F64? {
+  residual_at(try @colder.loss, try @warmer.loss, shift)
+}
+
+fn Pair.residual(self, shift: Decades) -> F64? {
+  match @how.fit {
+    none | some(:storage) => @storage_residual(shift)
+    some(:loss) => @loss_residual(shift)
+    some(:both) => {
+      (storage, loss) = (try @storage_residual(shift), try @loss_residual(shift))
+      ((storage * storage + loss * loss) / 2.0).sqrt()
+    }
+  }
+}
+
 // The least residual that's `distance` or more from `chosen`. It tries every 200th of a decade,
 // which includes each shift where two points meet, and then looks closely around the best.
-fn least_residual(a: Sweep, b: Sweep, chosen: Decades, distance: Decades) -> F64 {
+fn least_residual(pair: Pair, chosen: Decades, distance: Decades) -> F64 {
   var best = chosen, least = F64.infinity()
   var shifts = List.filled_by(2_401, i => Decades.units((i - 1_200) * 5_000_000))
   shifts.extend([chosen - distance, chosen + distance])
   for step in [100_000, 2_000, 0] {
     for shift in shifts {
       if (shift - chosen).abs() < distance { continue }
-      residual = residual_at(a, b, shift) else continue
+      residual = pair.residual(shift) else continue
       if residual < least { (best, least) = (shift, residual) }
     }
 
@@ -64,12 +103,13 @@ fn drawn_sweep(
   shape: Shape,
   count: PointCount,
   scatter: F64,
+  offset: F64,
   edit rng: random.Rng,
 ) -> Sweep {
   (from, stride, hole_at) = (rng.float() * 1.5 - 2.0, 5 + rng.below(20), rng.below(count * 2))
   var points = List<Point>(), hundredths = 0
   for i in 0..count {
-    x = F64(hundredths) / 100.0 + from
+    x = F64(hundredths) / 100.0 + from + offset
     y = match shape {
       :plateau => x * 0.01
       :rise => x
@@ -95,25 +135,83 @@ fn reasons_given(curve: master_curve.MasterCurve) -> List<Text> {
   reply.at("doubtful_pairs").items().map(pair => pair.at("reason").text())
 }
 
-test "a pair is ambiguous just if it has a rival, and otherwise no shift fits it better" (
-  shape: Shape,
+// The loss has a shape of its own, and a shift of its own too. It's drawn on the same frequencies.
+fn drawn_moduli(
+  temperature: Celsius,
+  shapes: (Shape, Shape?),
+  count: PointCount,
+  scatter: F64,
+  edit rng: random.Rng,
+) -> Sweep {
+  var again = copy rng
+  storage = drawn_sweep(temperature, shapes.0, count, scatter, 0.0, edit rng)
+  shape = shapes.1 else return storage
+  offset = rng.float() * 0.2
+  polymer.with_loss(
+    storage,
+    drawn_sweep(temperature, shape, count, scatter * 2.0, offset, edit again),
+  )
+}
+
+fn expect_near(given: F64?, modeled: F64?) {
+  expect given is some(a) and modeled is some(b) and (a - b).abs() < 1e-8
+}
+
+fn expect_as_modeled(
+  shapes: (Shape, Shape?),
   counts: (PointCount, PointCount),
+  how: Method,
   seed: u32,
 ) {
-  set_time_limit(120s)
   var rng = random.new(seed)
   scatter = (10.0).pow(rng.float() * 2.0 - 2.5)
-  colder = drawn_sweep(20, shape, counts.0, scatter, edit rng)
-  warmer = drawn_sweep(30, shape, counts.1, scatter, edit rng)
-  curve = master_curve.build([colder, warmer], 20) catch _ { return }
+  colder = drawn_moduli(20, shapes, counts.0, scatter, edit rng)
+  warmer = drawn_moduli(30, shapes, counts.1, scatter, edit rng)
+  reference = if rng.below(2) == 0 { colder.temperature } else { warmer.temperature }
+  curve = master_curve.build([colder, warmer], reference, how) catch _ { return }
+  pair = Pair {
+    colder: layers_of(colder, reference, how.correct_for_temperature),
+    warmer: layers_of(warmer, reference, how.correct_for_temperature),
+    how,
+  }
 
-  chosen = curve.placed[1].log_shift
-  residual = residual_at(colder, warmer, chosen) else panic("they share three points")
-  (rival, limit) = (least_residual(colder, warmer, chosen, 0.5), residual * 3.0 + 0.000001)
+  chosen = curve.placed[1].log_shift - curve.placed[0].log_shift
+  link = curve.placed[1].link else curve.placed[0].link else panic("one isn't the reference")
+  residual = pair.residual(chosen) else panic("they share three points")
+  expect_near(link.residual, residual)
+  if how.fit is none {
+    expect link.storage_residual is none and link.loss_residual is none
+  } else {
+    expect_near(link.storage_residual, pair.storage_residual(chosen))
+    expect_near(link.loss_residual, pair.loss_residual(chosen))
+  }
+
+  (rival, limit) = (least_residual(pair, chosen, 0.5), residual * 3.0 + 0.000001)
   if reasons_given(curve).is_empty() {
     expect rival > limit
-    expect least_residual(colder, warmer, chosen, 0) >= residual * 0.99999 - 1e-6
+    expect least_residual(pair, chosen, 0) >= residual * 0.99999 - 1e-6
   } else {
     expect reasons_given(curve) == ["ambiguous"] and rival <= limit * 1.01
   }
+}
+
+test "a pair is ambiguous just if it has a rival, and otherwise no shift fits it better" (
+  shape: Shape,
+  counts: (PointCount, PointCount),
+  correct_for_temperature: Bool,
+  seed: u32,
+) {
+  set_time_limit(120s)
+  expect_as_modeled((shape, none), counts, Method { correct_for_temperature }, seed)
+}
+
+test "so is a pair with two moduli, whichever are fitted" (
+  shapes: (Shape, Shape),
+  counts: (PointCount, PointCount),
+  fit: FittedModuli,
+  correct_for_temperature: Bool,
+  seed: u32,
+) {
+  set_time_limit(120s)
+  expect_as_modeled((shapes.0, shapes.1), counts, Method { fit, correct_for_temperature }, seed)
 }

@@ -1,4 +1,5 @@
-import ./polymer { measure, sweep_of }
+import random
+import ./polymer { measure, sweep_of, true_shift, with_loss }
 
 const temperatures: List<Celsius> = [-5, 5, 15, 25, 40, 60, 80]
 
@@ -98,4 +99,96 @@ test "one or two sweeps make a curve with no WLF constants" {
   curve = build(temperatures[..count].map(measure), -5)
   expect curve.points().size == 16 * count and curve.wlf == :unfitted(:too_few_temperatures)
   expect curve.wlf_residual(curve.placed[0]) is none
+}
+
+// A rubber on its plateau, whose loss rises with frequency. Both moduli grow with absolute
+// temperature, and each reading is off by up to `noise` of itself.
+fn rubber(temperature: Celsius, noise: F64, edit rng: random.Rng) -> Sweep {
+  var storage = List<(F64, F64)>(), loss = List<(F64, F64)>()
+  lift = ((F64(temperature) + 273.15) / 298.15).log10()
+  for i in 0..16 {
+    x = F64(i) / 5.0 - 1.0
+    reduced = x + true_shift(F64(temperature))
+    storage.push((x, 6.0 + reduced * 0.002 + lift + stray(noise, edit rng)))
+    loss.push((x, 4.5 + reduced * 0.3 + lift + stray(noise, edit rng)))
+  }
+
+  with_loss(sweep_of(temperature, storage), sweep_of(temperature, loss))
+}
+
+fn stray(noise: F64, edit rng: random.Rng) -> F64 {
+  (1.0 + (rng.float() * 2.0 - 1.0) * noise).log10()
+}
+
+fn worst_error(curve: MasterCurve) -> F64 {
+  errors =
+    curve.placed.map(each => (F64(each.log_shift) - true_shift(F64(each.sweep.temperature))).abs())
+  errors.max_by(error => error) else panic("a curve has sweeps")
+}
+
+const corrected = Method { correct_for_temperature: true }
+
+test "a rubber's true shifts take both moduli and the correction" {
+  var rng = random.new(each(0..20))
+  exact = temperatures.map(temperature => rubber(temperature, 0.0, edit rng))
+  expect worst_error(build(exact, 25)) > 0.2
+  expect worst_error(build(exact, 25, corrected)) < 1e-6
+
+  noisy = temperatures.map(temperature => rubber(temperature, 0.02, edit rng))
+  expect worst_error(build(noisy, 25, corrected)) < 0.14
+}
+
+// What's found for each pair, coldest first.
+type Findings = joined(List<(Decades, F64, F64?, F64?)>, List<DoubtfulPair>?) | refused(Refusal)
+
+fn findings(sweeps: [Sweep], reference: Celsius, how: Method) -> Findings {
+  curve = build(sweeps, reference, how) catch reason { return :refused(reason) }
+  links = curve.placed.filter_map(each => each.link)
+  pairs = links.map(
+    link => (link.log_shift.abs(), link.residual, link.storage_residual, link.loss_residual)
+  )
+  :joined(pairs, curve.doubtful_pairs)
+}
+
+test "no reference changes a pair, a measured ratio or its own sweep" (how: Method, seed: u32) {
+  set_time_limit(120s)
+  var rng = random.new(seed)
+  noise = rng.float() * 0.1
+  sweeps = List.filled_by(4, i => {
+    rubber(Celsius(sweep.Degrees.units(i * 10_000 + rng.below(9_000))), noise, edit rng)
+  })
+
+  for reference in sweeps {
+    expect findings(sweeps, reference.temperature, how)
+      == findings(sweeps, sweeps[0].temperature, how)
+
+    points = build(sweeps, reference.temperature, how).points() catch _ { continue }
+    for measured in sweeps {
+      shown = points.filter(point => point.temperature == measured.temperature)
+      expect shown.map(point => point.log_loss.map(loss => loss - point.log_modulus))
+        == measured.points.map(point => point.log_loss.map(loss => loss - point.log_modulus))
+      if measured.temperature != reference.temperature { continue }
+      for i, point in measured.points {
+        expect shown[i].log_frequency == point.log_frequency
+          and shown[i].log_modulus == point.log_modulus
+      }
+    }
+  }
+}
+
+// Rounded by itself, the logarithm of two temperatures' ratio would be a billionth out for some
+// references, which is enough to part these plateaus.
+test "plateaus that just meet once they're corrected meet at every reference" {
+  third = Celsius(each(130..160))
+  measured_at: List<Celsius> = [26.85, 126.85, third]
+  sweeps = measured_at.map(temperature => {
+    sweep_of(temperature, List.filled_by(5, i => (F64(i), (F64(temperature) + 273.15).log10())))
+  })
+
+  for reference in sweeps {
+    expect build(sweeps, reference.temperature, corrected) fails Refusal.gaps([
+      Gap { colder: 26.85, warmer: 126.85, reason: :flat },
+      Gap { colder: 126.85, warmer: third, reason: :flat },
+    ])
+  }
 }
