@@ -1,5 +1,6 @@
-// A check that the built server opens data from before pairs were doubted. The release of that time
-// made fixtures/before_doubts: its data folder, and its reply when it built the one curve there.
+// A check that the built server opens data from before pairs were doubted, and from before there
+// were loss moduli. The release of each time made a folder in fixtures/: its data, and its reply
+// when it built the one curve there.
 import codec
 import exec
 import io
@@ -8,8 +9,10 @@ import settings
 import sha256
 import web
 
-const old_files = embed "../fixtures/before_doubts/data/"
-const old_reply: Str = embed "../fixtures/before_doubts/curve.json"
+const files_before_doubts = embed "../fixtures/before_doubts/data/"
+const reply_before_doubts: Str = embed "../fixtures/before_doubts/curve.json"
+const files_before_loss = embed "../fixtures/before_loss/data/"
+const reply_before_loss: Str = embed "../fixtures/before_loss/curve.json"
 
 data LoggedIn is Json { token: Text }
 
@@ -31,10 +34,10 @@ fn with_one_modulus(reply: Str) -> Text {
     .replace(`,"temperature":`, `,"log_loss":null,"temperature":`)
 }
 
-fn expect_old_curve(api: web.Client, sample: Str) {
-  was = json.parse(old_reply)
+// `expected` is the reply that the curve should get today.
+fn expect_old_curve(api: web.Client, sample: Str, expected: Str) {
+  was = json.parse(expected)
   curve = was.at("id").text()
-  expected = with_one_modulus(old_reply).replace(`"shifts":`, `"doubtful_pairs":null,"shifts":`)
   fetched = api.get("/samples/{sample}/curves/{curve}")
   if fetched.body.utf8_lossy() != expected { panic("the old curve has changed") }
 
@@ -42,11 +45,27 @@ fn expect_old_curve(api: web.Client, sample: Str) {
     file = api.get("/samples/{sample}/curves/{curve}/sweeps/{shift.at("sweep_id").text()}").body
     if codec.hex(sha256.sha256(file)) != shift.at("sha256").text() { panic("a file has changed") }
   }
+
+  listed = json.parse(api.get("/samples/{sample}/sweeps").body)
+  kinds = listed.at("items").items().map(each => each.at("has_loss").bool())
+  if kinds != was.at("shifts").items().map(_ => false) {
+    panic("the old sweeps are listed wrongly")
+  }
 }
 
-fn main() {
+fn build(api: web.Client, sample: Str, request: Str) -> Text {
+  api.post("/samples/{sample}/curves", :bytes("application/json", request)).body.utf8_lossy()
+}
+
+fn expect_same_values(rebuilt: Str, expected: Str) {
+  values = expected.cut_text(`"reference":`).1 else panic("a reply has a reference")
+  if not rebuilt.ends_with(values) { panic("the new curve is wrong") }
+}
+
+// Opens an old data folder, and checks its one curve before `work` and again after a crash.
+fn with_old_data<E>(files: [(Str, [u8])], expected: Str, work: fn(web.Client, Str) fails E) {
   io.make_folders("data/blobs")
-  for (name, contents) in old_files {
+  for (name, contents) in files {
     if name.strip_prefix("blobs/") is some(blob) {
       io.save("data/blobs/{blob}", contents)
     } else {
@@ -60,19 +79,40 @@ fn main() {
   api.auth = web.bearer_from_secret(copy token, url)
   samples = json.parse(api.get("/samples").body)
   sample = samples.at("items").item(0).at("id").text()
-  expect_old_curve(api, sample)
-
-  // A new build has all of the same values, and lists the pair.
-  rebuilt = api.post("/samples/{sample}/curves", :bytes("application/json", `{"reference":20}`))
-  doubts = `"doubtful_pairs":[{"colder":20.000,"warmer":30.000,"reason":"ambiguous"}],`
-  updated = with_one_modulus(old_reply)
-  values = updated.cut_text(`"reference":`).1 else panic("the old reply has a reference")
-  if not rebuilt.body.ends_with(values.replace(`"shifts":`, doubts + `"shifts":`)) {
-    panic("the new curve is wrong")
-  }
+  expect_old_curve(api, sample, expected)
+  work(api, sample)
 
   _ = exec.stop(server, :kill, 0s)
   server = start()
-  expect_old_curve(api, sample)
+  expect_old_curve(api, sample, expected)
   _ = exec.stop(server, :term, 10s)
+  io.remove_tree("data")
+}
+
+fn check_before_doubts() {
+  reply = with_one_modulus(reply_before_doubts)
+  expected = reply.replace(`"shifts":`, `"doubtful_pairs":null,"shifts":`)
+  with_old_data(files_before_doubts, expected, (api, sample) => {
+    // A new build has all of the same values, and lists the pair.
+    doubts = `"doubtful_pairs":[{"colder":20.000,"warmer":30.000,"reason":"ambiguous"}],`
+    rebuilt = build(api, sample, `{"reference":20}`)
+    expect_same_values(rebuilt, reply.replace(`"shifts":`, doubts + `"shifts":`))
+  })
+}
+
+fn check_before_loss() {
+  expected = with_one_modulus(reply_before_loss)
+  with_old_data(files_before_loss, expected, (api, sample) => {
+    expect_same_values(build(api, sample, `{"reference":26.85}`), expected)
+
+    corrected = json.parse(build(api, sample, `{"reference":26.85,"correct_for_temperature":true}`))
+    if corrected.at("shifts").item(1).at("log_shift").float() != -1.0 {
+      panic("the corrected shift is wrong")
+    }
+  })
+}
+
+fn main() {
+  check_before_doubts()
+  check_before_loss()
 }
