@@ -71,6 +71,7 @@ None.
 - A file's separator is the first of comma, semicolon, tab and bar with which all of it can be read.
   One that gives it a `modulus` column comes before any that gives it two moduli.
 - A build gets 409 `sweeps_changed` if a sweep was added or deleted while it ran.
+- A build gets 503, and stores nothing, if it's still fitting after a minute.
 - A build that repeats an `idempotency-key` within a day isn't stored twice. It gets the first reply,
   or 409 `already_done` if that was too large to keep.
 - Deleting an account ends it at once. Its samples, sweeps and curves are then deleted a few at a

@@ -13,8 +13,14 @@ import ./state { database, Source, State, StoredCurve, Upload }
 import ./sweep { Celsius }
 import ./uploads { send_file }
 
+// If every search runs out of tries, the largest sample with two moduli takes about the usual 30 s.
+const build_time_limit = 60s
+
 pub fn add_routes(edit router: http.Router<Text>) {
-  router.write("POST /samples/:sample_id/curves", create)
+  router.with(http.Options { time_limit: build_time_limit }, group => {
+    group.write("POST /samples/:sample_id/curves", create)
+  })
+
   router.read("GET /samples/:sample_id/curves", list)
   router.read("GET /samples/:sample_id/curves/:curve_id", show)
   router.stream("GET /samples/:sample_id/curves/:curve_id/sweeps/:sweep_id", download_source)
@@ -54,7 +60,7 @@ fn Fit.new(uploads: [(Text, Upload)], reference: Celsius, asked: Method) -> Fit 
   Fit { uploads, outcome: :built(curve) }
 }
 
-// Fitting can take a second, so it's done before the change, where it holds up no other writer.
+// Fitting can take seconds, so it's done before the change, where it holds up no other writer.
 fn create(caller: SignedIn<Text>, request: Request, sample_id: Str, new: NewCurve) -> Response {
   uploads = database.read(request, state => {
     access.uploads_of(state, access.viewer_for(caller), sample_id)

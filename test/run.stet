@@ -10,7 +10,7 @@ data Login is Json { name: Text, password: Text }
 data Joined is Json { token: Text }
 data Created is Json { id: Text }
 data Wlf { c1: F64, c2: F64 }
-data Point { log_frequency: F64 }
+data Point { log_frequency: F64, log_loss: F64? }
 data Pair { reason: Text }
 data Curve is Json { id: Text, wlf: Wlf, doubtful_pairs: List<Pair>, points: List<Point> }
 
@@ -18,14 +18,23 @@ const most_sweeps = 100
 const most_points = 1_000
 const largest_file = 1 << 20
 
-// A sweep of a polymer whose WLF constants at 25 °C are 8.86 and 101.6. A third column pads the
-// file to the largest size.
-fn sweep_file(temperature: F64) -> Text {
+// A sweep of a polymer whose WLF constants at 25 °C are 8.86 and 101.6. A last column pads the
+// file to the largest size. If it has two moduli, they also rise with absolute temperature.
+fn sweep_file(temperature: F64, has_loss: Bool) -> Text {
   shift = -8.86 * (temperature - 25.0) / (101.6 + temperature - 25.0)
-  var file = "frequency,modulus,remark"
+  scale = (temperature + 273.15) / 298.15
+  var file: Text = if has_loss {
+    "frequency,storage,loss,remark"
+  } else {
+    "frequency,modulus,remark"
+  }
+
   for i in 0..most_points {
     x = F64(i) * 0.003 - 1.0
-    file.add("\n{(10.0).pow(x)},{(10.0).pow(7.5 + 1.5 * ((x + shift) / 4.0).tanh())},")
+    modulus = (10.0).pow(7.5 + 1.5 * ((x + shift) / 4.0).tanh())
+    loss = (10.0).pow(6.5 + 1.0 / ((x + shift) / 3.0).cosh())
+    moduli = if has_loss { "{modulus * scale},{loss * scale}" } else { "{modulus}" }
+    file.add("\n{(10.0).pow(x)},{moduli},")
   }
 
   file + "x".repeat(largest_file - file.size)
@@ -40,23 +49,33 @@ fn start() -> exec.Child {
   server
 }
 
-fn main() {
+fn check_largest_sample(name: Str, has_loss: Bool) {
   url = settings.url("URL") else panic("URL isn't set")
-  var api = web.Client { site: web.site(url) }, server = start()
-  login = Login { name: "ann", password: "a long password" }
+
+  // A script gets a build for development, whose fit takes about eight times as long as a
+  // release's.
+  var api = web.Client { site: web.site(url), timeout: 60s }, server = start()
+  login = Login { name, password: "a long password" }
   token = api.post_json<Joined>("/join", json.encode(login)).token
   api.auth = web.bearer_from_secret(copy token, url)
   sample = api.post_json<Created>("/samples", `{"name":"rubber"}`).id
 
   var last_sweep = ""
   for temperature in 0..most_sweeps {
-    file = sweep_file(F64(temperature))
+    file = sweep_file(F64(temperature), has_loss)
     sent = api.post("/samples/{sample}/sweeps?temperature={temperature}", :bytes("text/csv", file))
     last_sweep = json.decode<Created>(sent.body).id
   }
 
-  curve = api.post_json<Curve>("/samples/{sample}/curves", `{"reference":25}`)
+  request = if has_loss {
+    `{"reference":25,"correct_for_temperature":true}`
+  } else {
+    `{"reference":25}`
+  }
+
+  curve = api.post_json<Curve>("/samples/{sample}/curves", request)
   if curve.points.size != most_sweeps * most_points { panic("points are missing") }
+  if curve.points.any(point => (point.log_loss is none) == has_loss) { panic("a loss is wrong") }
   if not curve.doubtful_pairs.is_empty() { panic("a smooth pair is doubted") }
   if (curve.wlf.c1 - 8.86).abs() > 1e-4 or (curve.wlf.c2 - 101.6).abs() > 1e-3 {
     panic("the constants are wrong: {curve.wlf}")
@@ -70,11 +89,18 @@ fn main() {
   }
 
   kept = api.get("/samples/{sample}/curves/{curve.id}/sweeps/{last_sweep}")
-  if kept.body.utf8_lossy() != sweep_file(F64(most_sweeps - 1)) { panic("the file is lost") }
+  if kept.body.utf8_lossy() != sweep_file(F64(most_sweeps - 1), has_loss) {
+    panic("the file is lost")
+  }
 
   // On Windows, :term is a kill.
   stopped = exec.stop(server, :term, 10s)
   if stopped is not :exited(0) and Process.system() is not :windows {
     panic("the server didn't stop cleanly")
   }
+}
+
+fn main() {
+  check_largest_sample("ann", has_loss: false)
+  check_largest_sample("bo", has_loss: true)
 }
