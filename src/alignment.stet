@@ -178,6 +178,8 @@ fn stays_below(soft: Sweep, stiff: Sweep, modulus: Modulus, how: Method) -> Bool
 }
 
 fn is_flat(measured: Sweep, modulus: Modulus) -> Bool {
+  claim result == never_changes(measured, modulus)
+
   measured.points.all(point => point.log_of(modulus) == measured.points[0].log_of(modulus))
 }
 

@@ -190,6 +190,14 @@ pub fn build(sweeps: [Sweep], reference: Celsius, asked: Method = Method {}) -> 
     }
   }
 
+  // Adjacent sweeps are shown at just the heights at which they were compared.
+  claim if succeeds {
+    every i in 1..sweeps.size {
+      result.placed[i].log_vertical_shift.units - result.placed[i - 1].log_vertical_shift.units
+        == asked.vertical_shift(sweeps[i].temperature, sweeps[i - 1].temperature).units
+    }
+  }
+
   // Adjacent sweeps end up exactly as far apart as aligning them said.
   claim if succeeds {
     every i in 1..sweeps.size {
@@ -244,6 +252,50 @@ pub fn build(sweeps: [Sweep], reference: Celsius, asked: Method = Method {}) -> 
     wlf: fit_wlf(placed, reference),
     doubtful_pairs: doubts_among(sweeps, pairs, how),
     method: how,
+  }
+}
+
+// Another reference only moves the whole curve, with or without the correction.
+pub proof fn reference_changes_no_pair(
+  sweeps: [Sweep],
+  one: Celsius,
+  other: Celsius,
+  asked: Method,
+) {
+  require every j in 0..sweeps.size {
+    every i in 0..j { sweeps[i].temperature < sweeps[j].temperature }
+  }
+
+  require every each in sweeps { each.has_loss() == sweeps[0].has_loss() }
+  require sweeps.any(each => each.temperature == one), sweeps.any(each => each.temperature == other)
+
+  claim if build(sweeps, one, asked) returns a and build(sweeps, other, asked) returns b {
+    every i in 1..sweeps.size {
+      a.placed[i].log_shift.units - a.placed[i - 1].log_shift.units
+          == b.placed[i].log_shift.units - b.placed[i - 1].log_shift.units
+        and a.placed[i].log_vertical_shift.units - a.placed[i - 1].log_vertical_shift.units
+          == b.placed[i].log_vertical_shift.units - b.placed[i - 1].log_vertical_shift.units
+    }
+  }
+
+  claim if build(sweeps, one, asked) returns a and build(sweeps, other, asked) returns b {
+    every i in 1..sweeps.size {
+      a.placed[if sweeps[i].temperature > one { i } else { i - 1 }].link is some(in_a)
+        and b.placed[if sweeps[i].temperature > other { i } else { i - 1 }].link is some(in_b)
+        and identical(in_a.residual, in_b.residual)
+        and identical(in_a.storage_residual, in_b.storage_residual)
+        and identical(in_a.loss_residual, in_b.loss_residual)
+    }
+  }
+
+  claim if build(sweeps, one, asked) returns a and build(sweeps, other, asked) returns b {
+    a.doubtful_pairs is some(these)
+      and b.doubtful_pairs is some(those)
+      and every pair in these { those.has(pair) }
+  }
+
+  claim if build(sweeps, one, asked) fails Refusal.gaps(these) {
+    build(sweeps, other, asked) fails Refusal.gaps(those) and every gap in these { those.has(gap) }
   }
 }
 
