@@ -13,7 +13,7 @@ and stores the result along with the files that it came from.
 It listens on `HOST` and `PORT` (127.0.0.1 and 8080), and keeps its data in the folder `DATA` (data).
 
 The service belongs on a lab's own network. Anyone who can reach it may sign up, and one account can
-fill the machine: its quotas allow about 550 MB of memory and 1 GiB of disk, and when either runs
+fill the machine: its quotas allow about 630 MB of memory and 1 GiB of disk, and when either runs
 short, everyone's writes are refused. Technicians share no data, but can notice each other's load.
 
     TOKEN=$(curl -s 127.0.0.1:8080/join --json '{"name":"ann","password":"a long password"}' |
@@ -28,8 +28,9 @@ short, everyone's writes are refused. Technicians share no data, but can notice 
     api /samples/$ID/curves --json '{"reference":25}'
 
 A sweep's file is CSV, separated by commas, semicolons, tabs or bars. Its first row names the columns
-`frequency` and `modulus` once each, and other columns are ignored. Use any units, as long as a
-sample's sweeps all have the same. Temperatures are in °C.
+`frequency` and `modulus` once each, and other columns are ignored. A file with no `modulus` column
+may name `frequency`, `storage` and `loss` instead, and its sweep then has `has_loss` true. Use any
+units, as long as a sample's sweeps all have the same. Temperatures are in °C.
 - A quote is ordinary text, as in `G"` or `1" plate`, unless it's a cell's very first character. Such
   a cell has to end with a quote too, and to double any inside it.
 - A point is always a decimal point, so `1.000` is one. Export without thousands separators.
@@ -44,25 +45,59 @@ sample's sweeps all have the same. Temperatures are in °C.
 | `POST /samples/:id/sweeps?temperature=25` | Uploads the body as a sweep |
 | `GET /samples/:id/sweeps` | Lists the sweeps, coldest first |
 | `GET`, `DELETE /samples/:id/sweeps/:sweep` | Downloads or deletes one |
-| `POST /samples/:id/curves` | Builds a master curve from all of the sample's sweeps, at `reference` |
+| `POST /samples/:id/curves` | Builds a master curve from all of the sample's sweeps, at `reference`. It may also give `fit` and `correct_for_temperature` |
 | `GET /samples/:id/curves` | Lists the stored curves |
 | `GET`, `DELETE /samples/:id/curves/:curve` | Returns or deletes one |
 | `GET /samples/:id/curves/:curve/sweeps/:sweep` | Downloads a file that it was built from, even if that sweep was deleted |
 
 Samples and curves are listed in pages. Pass a page's `next` as `?from=` to get the following one.
 
+## Storage and loss moduli
+Storage alone can't place a sweep on a plateau, so upload both moduli if you have them. A sample's
+sweeps all have one modulus, or all have both.
+
+    ID=$(api /samples --json '{"name":"soft rubber"}' | sed 's/.*"id":"\([^"]*\)".*/\1/')
+    for t in 15 25 35 45; do
+      api "/samples/$ID/sweeps?temperature=$t" --data-binary @examples/both/$t.csv
+    done
+
+    api /samples/$ID/curves --json '{"reference":25,"fit":"both","correct_for_temperature":true}'
+
+| `fit` | Each pair's shift is the one that best suits |
+|-|-|
+| `both`, the default | Storage against storage and loss against loss, with equal weight |
+| `storage` or `loss` | That modulus alone. The other is carried along |
+
+Leave `fit` out for sweeps with one modulus. If `storage_residual` or `loss_residual` is well above
+your noise, one shift can't suit both.
+
+## Correcting for temperature
+A rubber's moduli rise with absolute temperature, which a sideways shift can't take out. With
+`"correct_for_temperature":true`, each sweep's moduli are multiplied by T<sub>ref</sub> / T, both in
+kelvin, before any pair is compared. The master curve shows the corrected values. It works with one
+modulus or two, and is off by default.
+
+The correction suits rubbers and melts, and may not suit a glass. It's never fitted, and density is
+left out.
+
 ## A result
 Every logarithm is to base 10.
 
 | Field | Meaning |
 |-|-|
+| `fit`, `correct_for_temperature` | How it was built. `fit` is null with one modulus |
 | `shifts[].temperature`, `sweep_id`, `sha256` | The upload, and its file's hash |
 | `shifts[].log_shift` | log a<sub>T</sub>, which is added to that sweep's log frequencies |
-| `shifts[].pair` | Its `log_shift` against its `neighbor` toward the reference, and the `residual`: the root mean square gap in log modulus where the two overlap. It's null for the reference |
+| `shifts[].log_vertical_shift` | log T<sub>ref</sub> − log T, which is added to that sweep's log moduli. It's 0 without the correction |
+| `shifts[].pair` | Its `log_shift` against its `neighbor` toward the reference, and the `residual`: the root mean square gap in log modulus where the two overlap, over the moduli that were fitted. It's null for the reference |
+| `shifts[].pair.storage_residual`, `loss_residual` | Each modulus's own root mean square gap at that shift, fitted or not. They're null with one modulus |
 | `shifts[].wlf_residual` | Its shift less the WLF equation's |
 | `wlf` | `c1` and `c2` in log a<sub>T</sub> = −c1 (T − T<sub>ref</sub>) / (c2 + T − T<sub>ref</sub>), and the root mean square `residual` of the other temperatures. If it's null, `no_wlf_reason` says why |
 | `doubtful_pairs[]` | The adjacent pairs whose shift may be wrong, coldest first. It's empty if there are none, and null in a curve that was stored before pairs were checked. Build that again to check it |
 | `points[]` | The master curve: each point's reduced `log_frequency`, its `log_modulus` and its sweep's `temperature` |
+| `points[].log_loss` | Its loss modulus, and `log_modulus` is then its storage modulus. It's null with one modulus |
+
+Sweeps and curves from before there were loss moduli count as having one modulus, uncorrected.
 
 If any adjacent pair can't be joined, nothing is stored, and the reply is a 422 that lists them all:
 
@@ -93,13 +128,21 @@ master curve either way.
 ## How it's checked
 **Proved**
 - Points make a sweep just if there are at least five, and no frequency comes twice.
-- A pair is refused as `no_common_modulus` just if its ranges of modulus don't meet, and otherwise as
-  `flat` just if one sweep's modulus never changes. Any other pair is joined at the shift that the
-  search finds, unless they share under three points of each there. The search is only tested.
+- A pair is refused as `no_common_modulus` just if, after any correction, its ranges meet for none of
+  the moduli that are fitted. Otherwise it's refused as `flat` just if none of those changes in one
+  of its sweeps. Any other pair is joined at the shift that the search finds, unless they share under
+  three points of each there. The search is only tested, and so are the curves that it's given.
+- A build fits both moduli if there are two and it doesn't say otherwise. It's refused as
+  `no_loss_modulus` just if it gives a `fit` for one modulus, at a reference that was measured.
+- A vertical shift is the reference's log kelvin less the sweep's with the correction, and otherwise
+  zero. The reference's is always exactly zero. Taking those logarithms is only tested.
+- Builds at two references have the same distances between adjacent sweeps, sideways and vertically,
+  and the same residuals and doubts of each pair. If one is refused for its pairs, so is the other,
+  for the same pairs and reasons.
 - In every curve, the reference's shift is exactly zero, every other shift is exactly its neighbor's
   plus their pairwise shift, and each two adjacent sweeps share at least three points of each.
-- Each pairwise shift comes with the residual that was found for that same pair. Working out that
-  residual is only tested.
+- Each pairwise shift comes with the residuals that were found for that same pair. Working them out
+  is only tested.
 - Rivals are sought among just the shifts that are half a decade or more from the chosen one and
   share three points of each. A pair is `ambiguous` just if that search reports a rival, and is
   undoubted just if both searches report that they finished and there's none. Those reports are only
@@ -107,14 +150,15 @@ master curve either way.
 - A new curve lists each doubted pair once, with its reason, coldest first, and no other.
 - The WLF fit is given every shift but the reference's. Each `wlf_residual` is that sweep's shift less
   the equation's, and `wlf.residual` is their root mean square. Finding the constants is only tested.
-- The master curve's points are all of the sweeps' points, each moved by its sweep's shift, in order
-  of frequency.
-- A build whose sweeps haven't changed, at one of their temperatures, gives the store its curve and
-  replies with that curve's own shifts, residuals, doubts, uploads and points. Or else it stores
-  nothing, and its `pairs` have every adjacent pair that couldn't be joined, each with its own
-  reason, and no other. Getting a curve later gives the stored values too.
-- No route gives a sample two sweeps at one temperature, and a sweep at a new one isn't refused as a
-  duplicate.
+- The master curve's points are all of the sweeps' points, each moved by its sweep's two shifts, in
+  order of frequency. Each one's loss is exactly as far from its storage as in the sweep.
+- A build whose sweeps haven't changed, at one of their temperatures and with a `fit` that they
+  allow, gives the store its curve and replies with that curve's own options, shifts, residuals,
+  doubts, uploads and points. Or else it stores nothing, and its `pairs` have every adjacent pair
+  that couldn't be joined, each with its own reason, and no other. Getting a curve later gives the
+  stored values too.
+- No route gives a sample two sweeps at one temperature, or sweeps of both kinds. A sweep at a new
+  temperature and of its sample's kind isn't refused as either.
 - No route stores a curve unless it names each of its sample's uploads and no other, and holds that
   upload's own points and file.
 - No route edits a stored upload or curve, leaves one without its sample, or changes another
@@ -126,7 +170,8 @@ master curve either way.
 - They take sign-in, the store and the HTTP library on trust, and don't cover a request that panics
   or runs out of time or memory.
 - Those about replies end at the functions that the handlers call. That a handler passes them the
-  request's own sample, temperature or reference, and sends what they return, is only tested.
+  request's own sample, temperature, reference or options, and sends what they return, is only
+  tested.
 - The rules about routes are about each change, and don't look at rows that were already saved.
 
 **Checked at run time, and tested**
@@ -141,13 +186,17 @@ master curve either way.
   other shift, or has run out of tries.
 - That a pair with no doubt has no rival and no better shift, and that an `ambiguous` one has a rival.
   It's compared with a slow model, and with a fine scan of long sweeps.
-- That a curve from before pairs were checked is returned as it was, with its files. The test opens
-  a data folder that the earlier release wrote.
-- A pair's residual, that the WLF constants fit best, and when they're refused as `not_wlf_shaped`.
+- That both of those hold with two moduli and with the correction, by the slow model, and that a
+  `fit` of one modulus gives just what that modulus alone would.
+- That a curve from before pairs were checked, or from before there were loss moduli, keeps its values
+  and files, and that building it again gives those values. The test opens data folders that the
+  earlier releases wrote.
+- A pair's residuals, that the WLF constants fit best, and when they're refused as `not_wlf_shaped`.
 - Reading a file and taking its logarithms, downloads, lists, and the wording of a refusal.
 - That lists and writes tell a technician nothing about another's data. How long a request takes is
   neither proved nor tested, and an id shows when it was made.
 - That results and their files outlast crashes, disk faults, races and shutdowns, and that deleting
   an account deletes its files.
 - The largest sample: 100 sweeps of 1,000 points, which takes about a second to build. Timed by hand,
-  it takes several if its sweeps are mostly noise, and about twelve if every search runs out of tries.
+  it takes several if its sweeps are mostly noise, and about fifteen if every search runs out of
+  tries. Fitting both moduli takes up to twice as long.
