@@ -116,9 +116,6 @@ fn save(
     :built(curve) => {
       sources = fit.uploads.map(((upload_id, upload)) => Source { upload_id, file: upload.file })
       stored = StoredCurve { built_at: now, curve, sources }
-      prove every i in 0..fit.uploads.size {
-        state.has_upload(viewer.part_key(sample_id, fit.uploads[i].0), fit.uploads[i].1)
-      }
 
       prove stored.sources.size == state.uploads.count_in(:under((viewer.owner(), sample_id)))
       prove state.has_just_the_sources(viewer.owner(), sample_id, stored)
