@@ -1,7 +1,9 @@
 # Notes
 
 ## Open questions
-None.
+- Should a window be allowed to leave a sweep with only three or four readings? The ticket for windows
+  doesn't say. Rule 4 refuses a sweep of under five points, as it would a file that was edited down to
+  those readings. So the build is refused, and the sweep is neither used nor dropped.
 
 ## Rules that must always hold
 1. My reference temperature's shift is exactly zero.
@@ -9,7 +11,8 @@ None.
    adjacent temperatures in order.
 3. No pair is shifted unless, once shifted, their log-frequency ranges share at least three points
    of each sweep. If a pair doesn't overlap I get no curve, and I'm told its two temperatures.
-4. A sweep with fewer than five points is refused, and so is a second one at the same temperature.
+4. A sweep with fewer than five points is refused, and so is a second one at the same temperature. No
+   curve is built from fewer than five of a sweep's readings, whatever my window.
 5. A stored result names the exact uploads that it was built from. It never changes, and I can get
    those files back for as long as I keep it.
 6. Nobody else can see or change my data.
@@ -21,10 +24,15 @@ None.
 10. A sample's sweeps all have one modulus, or all have storage and loss moduli.
 11. A reading's two moduli move together, so their ratio in my master curve is exactly as I measured
     it.
-12. My reference sweep appears exactly as measured. Another reference only moves the whole curve: no
-    pair's distance, residuals, doubt or refusal changes at all, even with the correction.
+12. My reference sweep's readings inside my window appear exactly as measured. Another reference only
+    moves the whole curve: no pair's distance, residuals, doubt or refusal changes at all, even with
+    the correction.
 13. Curves stored earlier keep every value, and an uncorrected build from one modulus gives the
     answers that it gave before there were two.
+14. A reading outside my window has no effect on any shift, and isn't in my master curve. Every reading
+    inside it is there.
+15. A window belongs to its one build. My sweeps and files stay whole, and a build with no window gives
+    the answers that it gave before there were windows.
 
 ## Other rules
 - A pair's shift is the one with the least mean squared gap in log modulus over the frequencies that
@@ -50,6 +58,13 @@ None.
   `no_loss_modulus`, unless the build is an `unknown_reference`.
 - The correction for temperature is added to a sweep's log moduli before any rule about pairs applies.
   The logarithm of each temperature in kelvin is rounded before one is taken from the other.
+- A window's bounds are compared with the frequencies as measured, by their rounded logarithms, and a
+  reading at a bound is kept. Every rule about pairs applies to the readings that remain.
+- A bound that's null or isn't a positive number gets 400. So does a minimum above the maximum, by
+  however little, since those two are compared as they were given.
+- A build whose window leaves any sweep with under five readings gets 422 `too_few_points`, which names
+  each such temperature. That comes after `unknown_reference` and `no_loss_modulus`, and before
+  `no_overlap`.
 - The reference has to be the temperature of one of the sweeps, or the build gets 422
   `unknown_reference`.
 - If the WLF constants can't be fitted, the curve is still stored, with `wlf` null. The reason is
@@ -78,4 +93,4 @@ None.
   time, so that nobody else waits, and that goes on after a restart.
 - A file may have 1 MiB, 1,000 points and 1,000 columns, and a sample 100 sweeps and a name of 200
   characters. A technician may keep 10,000 samples, 10,000 curves, 100,000 files of 1 GiB in all, and
-  5,000,000 points, counting each curve's own copy.
+  5,000,000 points, counting each curve's own copy of those inside its window.
