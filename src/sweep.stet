@@ -36,7 +36,8 @@ pub fn Point.log_of(self, modulus: Modulus) -> Logarithm {
   }
 }
 
-fn logarithm(value: F64) -> Logarithm? {
+// Returns none unless `value` is positive and finite.
+pub fn logarithm(value: F64) -> Logarithm? {
   Logarithm.of(try Decades.from_float(value.log10(), :half_even))
 }
 
@@ -69,6 +70,18 @@ pub fn Sweep.new(temperature: Celsius, points: [Point]) -> Sweep {
   }
 
   Sweep { temperature, points: sorted }
+}
+
+// Keeps the points from `low` to `high`, including both. Returns none if they're too few for a
+// sweep.
+pub fn Sweep.between(self, low: Logarithm?, high: Logarithm?) -> Sweep? {
+  points = @points.filter(point => {
+    not (low is some(least) and point.log_frequency < least)
+      and not (high is some(most) and point.log_frequency > most)
+  })
+
+  if points.size < min_points { return none }
+  Sweep { temperature: @temperature, points }
 }
 
 pub fn Sweep.has_loss(self) -> Bool { @points[0].log_loss is not none }
