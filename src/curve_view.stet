@@ -5,7 +5,7 @@ import server/http { Created, Reply, Response }
 import ./master_curve { DoubtfulPair, Gap, Link, ReducedPoint, Refusal }
 import ./method { FittedModuli }
 import ./state { StoredCurve }
-import ./sweep { Celsius, Decades }
+import ./sweep { Celsius, Decades, min_points }
 import ./wlf { NoFit, Observed, Wlf }
 
 pub data ShiftView {
@@ -139,7 +139,8 @@ pub fn created(id: Str, stored: StoredCurve) -> Response {
   Created(of(id, stored)).respond()
 }
 
-// This has the members of every other error, and the pairs as well.
+// These have the members of every other error, and what was at fault as well.
+data TooFewView is Json { error: Text, message: Text, temperatures: List<Celsius> }
 data GapsView is Json { error: Text, message: Text, pairs: List<Gap> }
 
 // Whether the reply is a refusal whose JSON has just these pairs.
@@ -150,8 +151,20 @@ pub spec fn lists_gaps(reply: Response, gaps: [Gap]) -> Bool {
   }
 }
 
+// Whether the reply is a refusal whose JSON has just these temperatures.
+pub spec fn lists_too_few(reply: Response, temperatures: [Celsius]) -> Bool {
+  opaque
+  reply.status == 422 and reply.bytes() is some(body) and any view: TooFewView {
+    json.spells(body, view) and view.error == "too_few_points" and view.temperatures == temperatures
+  }
+}
+
 pub fn refusal(reason: Refusal) -> Response {
-  claim if reason is :gaps(gaps) { succeeds and lists_gaps(result, gaps) } else { fails }
+  claim match reason {
+    :gaps(gaps) => succeeds and lists_gaps(result, gaps)
+    :too_few_points(temperatures) => succeeds and lists_too_few(result, temperatures)
+    :unknown_reference | :no_loss_modulus => fails
+  }
 
   match reason {
     :unknown_reference => fail error.new(
@@ -164,6 +177,11 @@ pub fn refusal(reason: Refusal) -> Response {
       "this sample's sweeps have only one modulus, so leave out fit",
       code: "no_loss_modulus",
     )
+    :too_few_points(temperatures) => {
+      named = temperatures.map(each => "{each.text().without_trailing_zeros()} °C").join(", ")
+      message = "A sweep needs at least {min_points} points, and the window leaves fewer at {named}. Widen it."
+      http.json(422, json.encode(TooFewView { error: "too_few_points", message, temperatures }))
+    }
     :gaps(pairs) => {
       message = pairs.map(advice).join(" ")
       http.json(422, json.encode(GapsView { error: "no_overlap", message, pairs }))

@@ -36,8 +36,9 @@ type Outcome = built(MasterCurve) | refused(Refusal)
 // What came of fitting some uploads, which are listed with their ids.
 type Fit { uploads: List<(Text, Upload)>, outcome: Outcome }
   claim if @outcome is :built(curve) {
-    curve.placed.size == @uploads.size
-      and every i, (_, upload) in @uploads { curve.placed[i].sweep == upload.sweep }
+    curve.placed.size == @uploads.size and every i, (_, upload) in @uploads {
+      curve.placed[i].is_cropped_from(upload.sweep, curve.window)
+    }
   }
 
 fn Fit.new(uploads: [(Text, Upload)], reference: Celsius, asked: Method) -> Fit {
@@ -89,7 +90,7 @@ fn save(
     state.curves.row(viewer.part_key(sample_id, id)) is some(row)
       and viewer.read(row) is some(stored)
       and identical(stored.curve, curve)
-      and state.has_just_the_sources(viewer.owner(), sample_id, stored)
+      and state.has_just_the_sources(viewer, sample_id, stored)
       and result.status == 201
       and curve_view.has_curve(result, id, stored)
   }
@@ -118,7 +119,7 @@ fn save(
       stored = StoredCurve { built_at: now, curve, sources }
 
       prove stored.sources.size == state.uploads.count_in(:under((viewer.owner(), sample_id)))
-      prove state.has_just_the_sources(viewer.owner(), sample_id, stored)
+      prove state.has_just_the_sources(viewer, sample_id, stored)
       state.curves.insert(viewer.part_key(sample_id, id), Private(viewer.owner(), stored))
       curve_view.created(id, stored)
     }

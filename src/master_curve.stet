@@ -1,10 +1,11 @@
-// Builds a master curve: aligns each pair of adjacent temperatures, chains those shifts to the
-// reference, and fits the WLF constants.
+// Builds a master curve: crops each sweep to the window, aligns each pair of adjacent temperatures,
+// chains those shifts to the reference, and fits the WLF constants.
 import json { Json }
 import server/store
 import ./alignment { Alignment, Doubt, Mismatch, PairShift }
 import ./method { Method, VerticalShift }
 import ./sweep { Celsius, Decades, Point, Sweep }
+import ./window { Window }
 import ./wlf { NoFit, Observed, Wlf }
 
 // A sweep's shift against its neighbor, which is the adjacent temperature toward the reference. The
@@ -21,12 +22,13 @@ pub Link is Json { writes_null = true }
 
 // `log_shift` is log10 of the shift factor, and is added to the sweep's log frequencies.
 // `log_vertical_shift` is added to its log moduli, which `sweep` has as they were measured. Only
-// the reference has no `link`.
+// the reference has no `link`. `sweep` has just the readings inside the curve's window.
 pub data Placed {
   sweep: Sweep,
   log_shift: Decades,
   link: Link?,
   log_vertical_shift: VerticalShift = 0,
+  points_left_out: Size = 0,
 }
 
 // Two adjacent temperatures that were joined, at a shift that may be wrong.
@@ -43,6 +45,7 @@ pub type MasterCurve {
   // Coldest first. It's none in a curve that was stored before pairs were checked.
   pub readonly doubtful_pairs: List<DoubtfulPair>? = none,
   pub readonly method: Method = Method {},
+  pub readonly window: Window = Window {},
 }
   // No two sweeps have one temperature.
   // allow(slow-guard): a sample has at most 100 sweeps
@@ -84,7 +87,18 @@ pub MasterCurve is store.Row
 // Two adjacent temperatures that couldn't be joined.
 pub data Gap { colder: Celsius, warmer: Celsius, reason: Mismatch }
 
-pub type Refusal = unknown_reference | no_loss_modulus | gaps(List<Gap>)
+// `too_few_points` has the temperatures at which the window leaves too little of a sweep.
+pub type Refusal =
+  | unknown_reference
+  | no_loss_modulus
+  | too_few_points(List<Celsius>)
+  | gaps(List<Gap>)
+
+// Whether this is all that `window` leaves of `measured`, with a count of the rest.
+pub fn Placed.is_cropped_from(self, measured: Sweep, window: Window) -> Bool {
+  window.crop(measured) == some(@sweep)
+    and @points_left_out == measured.points.size - @sweep.points.size
+}
 
 // Whether `placed` is shifted by its own link plus its neighbor's shift.
 spec fn hangs_from(placed: Placed, neighbor: Placed) -> Bool {
@@ -158,7 +172,12 @@ spec fn is_fit_of(outcome: WlfOutcome, placed: [Placed], reference: Celsius) -> 
 }
 
 // Fails with a Refusal. It lists every gap, so that one more round of measurements can fill them.
-pub fn build(sweeps: [Sweep], reference: Celsius, asked: Method = Method {}) -> MasterCurve {
+pub fn build(
+  sweeps: [Sweep],
+  reference: Celsius,
+  asked: Method = Method {},
+  window: Window = Window {},
+) -> MasterCurve {
   require every j in 0..sweeps.size {
     every i in 0..j { sweeps[i].temperature < sweeps[j].temperature }
   }
@@ -166,7 +185,10 @@ pub fn build(sweeps: [Sweep], reference: Celsius, asked: Method = Method {}) -> 
   require every each in sweeps { each.has_loss() == sweeps[0].has_loss() }
 
   claim if succeeds {
-    result.reference == reference and result.placed.map(each => each.sweep) == sweeps
+    result.reference == reference
+      and identical(result.window, window)
+      and result.placed.size == sweeps.size
+      and every i, each in result.placed { each.is_cropped_from(sweeps[i], window) }
   }
 
   // Both moduli are fitted if there are two, unless the technician chose otherwise.
@@ -200,18 +222,20 @@ pub fn build(sweeps: [Sweep], reference: Celsius, asked: Method = Method {}) -> 
 
   // Adjacent sweeps end up exactly as far apart as aligning them said.
   claim if succeeds {
+    kept = crop_all(sweeps, window)
     every i in 1..sweeps.size {
       result.placed[i].log_shift.units - result.placed[i - 1].log_shift.units
-        == alignment.align(sweeps[i - 1], sweeps[i], result.method).log_shift.units
+        == alignment.align(kept[i - 1], kept[i], result.method).log_shift.units
     }
   }
 
   // Each pairwise shift comes with the residuals of that same pair.
   claim if succeeds {
+    kept = crop_all(sweeps, window)
     every i in 1..sweeps.size {
       outer = if sweeps[i].temperature > reference { i } else { i - 1 }
       result.placed[outer].link is some(link)
-        and has_residuals_of(link, alignment.align(sweeps[i - 1], sweeps[i], result.method))
+        and has_residuals_of(link, alignment.align(kept[i - 1], kept[i], result.method))
     }
   }
 
@@ -220,7 +244,8 @@ pub fn build(sweeps: [Sweep], reference: Celsius, asked: Method = Method {}) -> 
 
   // The doubts are those of aligning each pair, so they don't depend on the reference.
   claim if succeeds {
-    result.doubtful_pairs is some(doubts) and names_every_doubt(doubts, sweeps, result.method)
+    result.doubtful_pairs is some(doubts)
+      and names_every_doubt(doubts, crop_all(sweeps, window), result.method)
   }
 
   claim (fails Refusal.unknown_reference) == not sweeps.any(each => each.temperature == reference)
@@ -229,7 +254,8 @@ pub fn build(sweeps: [Sweep], reference: Celsius, asked: Method = Method {}) -> 
       and asked.fit is not none
       and not sweeps[0].has_loss())
   claim if fails Refusal.gaps(gaps) {
-    not gaps.is_empty() and names_every_gap(gaps, sweeps, asked.for_sweeps(sweeps))
+    not gaps.is_empty()
+      and names_every_gap(gaps, crop_all(sweeps, window), asked.for_sweeps(sweeps))
   }
 
   reference_at =
@@ -237,21 +263,24 @@ pub fn build(sweeps: [Sweep], reference: Celsius, asked: Method = Method {}) -> 
   if asked.fit is not none and not sweeps[0].has_loss() { fail Refusal.no_loss_modulus }
 
   how = asked.for_sweeps(sweeps)
-  pairs = align_neighbors(sweeps, how)
+  kept = crop_all(sweeps, window)
+  pairs = align_neighbors(kept, how)
   shifts = chain(pairs, reference_at)
   placed = List.filled_by(sweeps.size, at => Placed {
-    sweep: sweeps[at],
+    sweep: kept[at],
     log_shift: shifts[at],
-    link: link_of(sweeps, pairs, reference_at, at),
+    link: link_of(kept, pairs, reference_at, at),
     log_vertical_shift: how.vertical_shift(sweeps[at].temperature, reference),
+    points_left_out: sweeps[at].points.size - kept[at].points.size,
   })
 
   MasterCurve {
     reference,
     placed,
     wlf: fit_wlf(placed, reference),
-    doubtful_pairs: doubts_among(sweeps, pairs, how),
+    doubtful_pairs: doubts_among(kept, pairs, how),
     method: how,
+    window,
   }
 }
 
@@ -261,6 +290,7 @@ pub proof fn reference_changes_no_pair(
   one: Celsius,
   other: Celsius,
   asked: Method,
+  window: Window,
 ) {
   require every j in 0..sweeps.size {
     every i in 0..j { sweeps[i].temperature < sweeps[j].temperature }
@@ -269,7 +299,8 @@ pub proof fn reference_changes_no_pair(
   require every each in sweeps { each.has_loss() == sweeps[0].has_loss() }
   require sweeps.any(each => each.temperature == one), sweeps.any(each => each.temperature == other)
 
-  claim if build(sweeps, one, asked) returns a and build(sweeps, other, asked) returns b {
+  claim if build(sweeps, one, asked, window) returns a
+      and build(sweeps, other, asked, window) returns b {
     every i in 1..sweeps.size {
       a.placed[i].log_shift.units - a.placed[i - 1].log_shift.units
           == b.placed[i].log_shift.units - b.placed[i - 1].log_shift.units
@@ -278,7 +309,8 @@ pub proof fn reference_changes_no_pair(
     }
   }
 
-  claim if build(sweeps, one, asked) returns a and build(sweeps, other, asked) returns b {
+  claim if build(sweeps, one, asked, window) returns a
+      and build(sweeps, other, asked, window) returns b {
     every i in 1..sweeps.size {
       a.placed[if sweeps[i].temperature > one { i } else { i - 1 }].link is some(in_a)
         and b.placed[if sweeps[i].temperature > other { i } else { i - 1 }].link is some(in_b)
@@ -288,15 +320,32 @@ pub proof fn reference_changes_no_pair(
     }
   }
 
-  claim if build(sweeps, one, asked) returns a and build(sweeps, other, asked) returns b {
+  claim if build(sweeps, one, asked, window) returns a
+      and build(sweeps, other, asked, window) returns b {
     a.doubtful_pairs is some(these)
       and b.doubtful_pairs is some(those)
       and every pair in these { those.has(pair) }
   }
 
-  claim if build(sweeps, one, asked) fails Refusal.gaps(these) {
-    build(sweeps, other, asked) fails Refusal.gaps(those) and every gap in these { those.has(gap) }
+  claim if build(sweeps, one, asked, window) fails Refusal.gaps(these) {
+    build(sweeps, other, asked, window) fails Refusal.gaps(those)
+      and every gap in these { those.has(gap) }
   }
+}
+
+// A sweep that's left too short is never dropped, since a curve has to have every reading inside
+// its window.
+fn crop_all(sweeps: [Sweep], window: Window) -> List<Sweep> {
+  var kept = List<Sweep>(), too_short = List<Celsius>()
+  for each in sweeps {
+    match window.crop(each) {
+      some(cropped) => kept.push(cropped)
+      none => too_short.push(each.temperature)
+    }
+  }
+
+  if not too_short.is_empty() { fail Refusal.too_few_points(too_short) }
+  kept
 }
 
 // Item i is the shift of sweep i + 1 against sweep i. A pair is always aligned that way round, so

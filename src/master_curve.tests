@@ -192,3 +192,26 @@ test "plateaus that just meet once they're corrected meet at every reference" {
     ])
   }
 }
+
+// The clamp resonates, which adds up to half a decade to the readings above 16 Hz.
+fn with_resonance(temperature: Celsius) -> Sweep {
+  logs = polymer.readings(temperature).map(((x, y)) => (x, y + max(0.0, x - 1.25).powi(2)))
+  sweep_of(temperature, logs)
+}
+
+test "a window that leaves out a resonance recovers the true shifts" {
+  sweeps = temperatures[2..].map(with_resonance)
+  expect worst_error(build(sweeps, 25)) > 0.5
+
+  curve = build(sweeps, 25, window: Window { max_frequency: 16.0 })
+  expect worst_error(curve) < 0.001 and curve.points().size == 5 * 12
+  expect curve.placed.all(each => each.points_left_out == 4)
+}
+
+test "a window that leaves under five readings is refused, with each such temperature" {
+  sweeps = [ramp(0, 20.0), zigzag(10, 0.0), ramp(20, 0.0)]
+  window = Window { min_frequency: each(10.0, 100.0, 1e4) }
+  expect build(sweeps, each(0, 10, 20), window: window) fails Refusal.too_few_points([0, 20])
+  expect build(sweeps, 5, window: window) fails :unknown_reference
+  expect build(sweeps, 0, Method { fit: :both }, window) fails :no_loss_modulus
+}

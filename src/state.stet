@@ -25,7 +25,8 @@ pub data Upload { sweep: Sweep, file: attachments.File }
 // An upload that a curve was built from. Holding the file keeps it after the upload is deleted.
 pub data Source { upload_id: Text, file: attachments.File }
 
-// A result. It has its own copy of each sweep, and `sources[i]` is where `curve.placed[i]` is from.
+// A result. It has its own copy of the readings that it used, and `sources[i]` is where
+// `curve.placed[i]` is from.
 pub data StoredCurve { built_at: Moment, curve: MasterCurve, sources: List<Source> }
   where sources.size == curve.placed.size
 
@@ -241,9 +242,9 @@ pub fn State.has_other_kind(self, viewer: Viewer, sample_id: Str, has_loss: Bool
 }
 
 fn adds_only_traceable_curves(before: State, after: State, viewer: Viewer) -> Bool {
-  after.curves.all_changes(before.curves, ((owner, sample_id, _), _, row) => {
+  after.curves.all_changes(before.curves, ((_, sample_id, _), _, row) => {
     stored = row else return true
-    viewer.read(stored) is some(built) and names_its_uploads(after, owner, sample_id, built)
+    viewer.read(stored) is some(built) and names_its_uploads(after, viewer, sample_id, built)
   })
 }
 
@@ -251,28 +252,33 @@ pub spec fn State.has_upload(self, key: PartKey, upload: Upload) -> Bool {
   @uploads.row(key) == some(Private(key.0, upload))
 }
 
-// Whether the curve has each of its sample's uploads, with that upload's own sweep and file. None
-// can stand in for another, since no two of a curve's sweeps have one temperature.
+// Whether the curve has each of its sample's uploads, with that upload's own file and what the
+// window leaves of its sweep. None can stand in for another, since no two of a curve's sweeps have
+// one temperature.
 pub spec fn State.has_just_the_sources(
   self,
-  owner: Str,
+  viewer: Viewer,
   sample_id: Str,
   built: StoredCurve,
 ) -> Bool {
-  built.sources.size == @uploads.count_in(:under((owner, sample_id)))
+  built.sources.size == @uploads.count_in(:under(viewer.key(sample_id)))
     and every i, source in built.sources {
-      named = Upload { sweep: built.curve.placed[i].sweep, file: source.file }
-      @has_upload((owner, sample_id, source.upload_id), named)
+      @uploads.row(viewer.part_key(sample_id, source.upload_id)) is some(stored)
+        and viewer.read(stored) is some(upload)
+        and upload.file == source.file
+        and built.curve.placed[i].is_cropped_from(upload.sweep, built.curve.window)
     }
 }
 
-fn names_its_uploads(state: State, owner: Str, sample_id: Str, built: StoredCurve) -> Bool {
-  claim result == state.has_just_the_sources(owner, sample_id, built)
+fn names_its_uploads(state: State, viewer: Viewer, sample_id: Str, built: StoredCurve) -> Bool {
+  claim result == state.has_just_the_sources(viewer, sample_id, built)
 
-  if built.sources.size != state.uploads.count_under((owner, sample_id)) { return false }
+  if built.sources.size != state.uploads.count_under(viewer.key(sample_id)) { return false }
   for i, source in built.sources {
-    named = Private(owner, Upload { sweep: built.curve.placed[i].sweep, file: source.file })
-    if state.uploads.get((owner, sample_id, source.upload_id)) != some(named) { return false }
+    stored = state.uploads.get(viewer.part_key(sample_id, source.upload_id)) else return false
+    upload = viewer.read(stored) else return false
+    if upload.file != source.file { return false }
+    if not built.curve.placed[i].is_cropped_from(upload.sweep, built.curve.window) { return false }
   }
 
   true

@@ -3,6 +3,7 @@
 
 import ./master_curve
 import ./sweep { Celsius, Point }
+import ./window { Window }
 
 // Ann has one sample with one upload, and the id of each is "0".
 fn anns_state() -> State {
@@ -43,8 +44,11 @@ fn add_upload(edit state: State, owner: Str, number: Int, size: Int = 5) {
 // A curve of the one upload that `anns_state` has.
 fn first_curve() -> StoredCurve { curve_from("0", upload_at(0)) }
 
-fn curve_from(upload_id: Str, upload: Upload) -> StoredCurve {
-  curve = master_curve.build([upload.sweep], 0) catch _ { panic("one sweep makes a curve") }
+fn curve_from(upload_id: Str, upload: Upload, window: Window = Window {}) -> StoredCurve {
+  curve = master_curve.build([upload.sweep], 0, window: window) catch _ {
+    panic("one sweep makes a curve")
+  }
+
   StoredCurve {
     built_at: Moment.epoch(),
     curve,
@@ -151,6 +155,24 @@ test "a curve names the exact uploads that it was built from" {
     add_upload(edit state, "ann", 1)  // The curve leaves this one out.
     add_curve(edit state, "ann", 0, first_curve())
   })
+}
+
+// Each point's logarithm is a billionth above the last, so this window has the first five.
+test "a curve has just what its window leaves of an upload, and counts the rest" {
+  window = Window { max_frequency: 1.000000009 }
+  var before = anns_state()
+  add_upload(edit before, "ann", 0, size: 7)
+  whole = upload_at(0, size: 7)
+  cropped = curve_from("0", whole, window)
+  expect cropped.curve.placed[0].points_left_out == 2
+  expect allows(before, "ann", state => add_curve(edit state, "ann", 0, cropped))
+
+  points = whole.sweep.points.map(point => Point { ..point, log_modulus: 5 })
+  other_readings = curve_from("0", Upload { ..whole, sweep: Sweep(0, points) }, window)
+  miscounted = curve_from("0", upload_at(0, size: 6), window)
+  for wrong in [other_readings, miscounted, first_curve()] {
+    expect not allows(before, "ann", state => add_curve(edit state, "ann", 0, wrong))
+  }
 }
 
 test "a technician has at most 10,000 curves" {
