@@ -6,12 +6,14 @@ import ./master_curve { DoubtfulPair, Gap, Link, ReducedPoint, Refusal }
 import ./method { FittedModuli }
 import ./state { StoredCurve }
 import ./sweep { Celsius, Decades, min_points }
+import ./window { Frequency }
 import ./wlf { NoFit, Observed, Wlf }
 
 pub data ShiftView {
   temperature: Celsius,
   sweep_id: Text,
   sha256: Text,
+  points_left_out: Size,
   log_shift: Decades,
   log_vertical_shift: Decades,
   pair: Link?,
@@ -26,6 +28,8 @@ pub data CurveView {
   reference: Celsius,
   fit: FittedModuli?,
   correct_for_temperature: Bool,
+  min_frequency: Frequency?,
+  max_frequency: Frequency?,
   wlf: Wlf?,
   no_wlf_reason: NoFit?,
   doubtful_pairs: List<DoubtfulPair>?,
@@ -42,10 +46,13 @@ spec fn shows(view: CurveView, id: Str, stored: StoredCurve) -> Bool {
     and view.reference == stored.curve.reference
     and view.fit == stored.curve.method.fit
     and view.correct_for_temperature == stored.curve.method.correct_for_temperature
+    and identical(view.min_frequency, stored.curve.window.min_frequency)
+    and identical(view.max_frequency, stored.curve.window.max_frequency)
     and view.doubtful_pairs == stored.curve.doubtful_pairs
     and view.shifts.size == stored.curve.placed.size
     and (every i, placed in stored.curve.placed {
       view.shifts[i].temperature == placed.sweep.temperature
+        and view.shifts[i].points_left_out == placed.points_left_out
         and view.shifts[i].log_shift == placed.log_shift
         and view.shifts[i].log_vertical_shift == placed.log_vertical_shift
         and identical(view.shifts[i].pair, placed.link)
@@ -106,6 +113,7 @@ pub fn of(id: Str, stored: StoredCurve) -> CurveView {
     temperature: curve.placed[i].sweep.temperature,
     sweep_id: sources[i].upload_id,
     sha256: sources[i].file.sha256,
+    points_left_out: curve.placed[i].points_left_out,
     log_shift: curve.placed[i].log_shift,
     log_vertical_shift: curve.placed[i].log_vertical_shift,
     pair: curve.placed[i].link,
@@ -118,6 +126,8 @@ pub fn of(id: Str, stored: StoredCurve) -> CurveView {
     reference: curve.reference,
     fit: curve.method.fit,
     correct_for_temperature: curve.method.correct_for_temperature,
+    min_frequency: curve.window.min_frequency,
+    max_frequency: curve.window.max_frequency,
     wlf: if curve.wlf is :fitted(constants) { constants } else { none },
     no_wlf_reason: if curve.wlf is :unfitted(reason) { reason } else { none },
     doubtful_pairs: curve.doubtful_pairs,

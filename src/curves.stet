@@ -12,6 +12,7 @@ import ./paging { Page, PageQuery }
 import ./state { database, Source, State, StoredCurve, Upload }
 import ./sweep { Celsius }
 import ./uploads { send_file }
+import ./window { Frequency, Window }
 
 // If every search runs out of tries, the largest sample with two moduli takes about the usual 30 s.
 const build_time_limit = 60s
@@ -27,7 +28,15 @@ pub fn add_routes(edit router: http.Router<Text>) {
   router.write("DELETE /samples/:sample_id/curves/:curve_id", delete)
 }
 
-data NewCurve { reference: Celsius, fit: FittedModuli?, correct_for_temperature: Bool = false }
+data NewCurve {
+  reference: Celsius,
+  fit: FittedModuli?,
+  correct_for_temperature: Bool = false,
+  min_frequency: Frequency?,
+  max_frequency: Frequency?,
+}
+  where not (min_frequency is some(low) and max_frequency is some(high) and low > high),
+    "min_frequency can't be above max_frequency"
 
 NewCurve is Json { null_is_none = false }
 
@@ -41,20 +50,20 @@ type Fit { uploads: List<(Text, Upload)>, outcome: Outcome }
     }
   }
 
-fn Fit.new(uploads: [(Text, Upload)], reference: Celsius, asked: Method) -> Fit {
+fn Fit.new(uploads: [(Text, Upload)], reference: Celsius, asked: Method, window: Window) -> Fit {
   claim result.uploads == uploads
   claim {
     measured = uploads.map(((_, upload)) => upload.sweep)
     match result.outcome {
-      :built(curve) =>
-        master_curve.build(measured, reference, asked) returns built and identical(curve, built)
+      :built(curve) => master_curve.build(measured, reference, asked, window) returns built
+        and identical(curve, built)
       :refused(reason) =>
-        master_curve.build(measured, reference, asked) fails failure and reason == failure
+        master_curve.build(measured, reference, asked, window) fails failure and reason == failure
     }
   }
 
   sweeps = uploads.map(((_, upload)) => upload.sweep)
-  curve = master_curve.build(sweeps, reference, asked) catch reason {
+  curve = master_curve.build(sweeps, reference, asked, window) catch reason {
     return Fit { uploads, outcome: :refused(reason) }
   }
 
@@ -68,7 +77,8 @@ fn create(caller: SignedIn<Text>, request: Request, sample_id: Str, new: NewCurv
   })
 
   asked = Method { fit: new.fit, correct_for_temperature: new.correct_for_temperature }
-  fit = request.compute(() => Fit(uploads, new.reference, asked))
+  window = Window { min_frequency: new.min_frequency, max_frequency: new.max_frequency }
+  fit = request.compute(() => Fit(uploads, new.reference, asked, window))
 
   // A refusal is also sent from inside the change. A retry of a build that was saved then gets its
   // first response, even if the sweeps no longer fit.
@@ -98,11 +108,12 @@ fn save(
   claim if fit.outcome is :refused(reason) {
     identical(state, old state)
       and if succeeds {
-        reason is :gaps(gaps) and curve_view.lists_gaps(result, gaps)
+        (reason is :gaps(gaps) and curve_view.lists_gaps(result, gaps))
+          or (reason is :too_few_points(short) and curve_view.lists_too_few(result, short))
       }
   }
 
-  // If the uploads haven't changed, the curve is stored or its gaps are sent.
+  // If the uploads haven't changed, the curve is stored, or the sweeps at fault are named.
   claim if access.uploads_of(old state, viewer, sample_id) returns current
       and current == fit.uploads {
     succeeds or fit.outcome is :refused(:unknown_reference | :no_loss_modulus)

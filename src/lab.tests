@@ -33,3 +33,22 @@ pub fn add_measured_sample(client: TestClient, temperatures: [Celsius]) -> Text 
 pub fn build(client: TestClient, sample: Str, reference: Celsius) -> Reply {
   client.post("{sample}/curves", json.object().put("reference", reference).finish())
 }
+
+// The numbers under `path` with these names, to four places.
+pub fn numbers(reply: Reply, path: Str, names: Str) -> Text {
+  names.words()
+    .map(name => {
+      value = reply.json_at("{path}.{name}").to_float() else panic("{path}.{name} isn't a number")
+      value.to_fixed(4)
+    })
+    .join(" ")
+}
+
+pub fn pair_of(reply: Reply) -> Text {
+  numbers(reply, "shifts.1.pair", "log_shift residual storage_residual loss_residual")
+}
+
+pub fn gap_reason(reply: Reply) -> Text {
+  expect reply.status() == 422 and reply.text_at("error") == "no_overlap"
+  reply.text_at("pairs.0.reason")
+}

@@ -1,6 +1,6 @@
 // Builds from storage and loss moduli, and with the correction for temperature.
 import server/scenarios { Reply, TestClient, kill, start }
-import ./lab { add_sample, sign_up, upload_file }
+import ./lab { add_sample, gap_reason, numbers, pair_of, sign_up, upload_file }
 import ./main
 import ./sweep { Decades }
 
@@ -36,25 +36,6 @@ fn add_pair(client: TestClient, colder: Str, warmer: Str, at: [Str; 2] = ["20", 
 
 fn build_by(client: TestClient, sample: Str, fit: Str) -> Reply {
   client.post("{sample}/curves", "\{\"reference\":20,\"fit\":\"{fit}\"}")
-}
-
-// The numbers under `path` with these names, to four places.
-fn numbers(reply: Reply, path: Str, names: Str) -> Text {
-  names.words()
-    .map(name => {
-      value = reply.json_at("{path}.{name}").to_float() else panic("{path}.{name} isn't a number")
-      value.to_fixed(4)
-    })
-    .join(" ")
-}
-
-fn pair_of(reply: Reply) -> Text {
-  numbers(reply, "shifts.1.pair", "log_shift residual storage_residual loss_residual")
-}
-
-fn gap_reason(reply: Reply) -> Text {
-  expect reply.status() == 422 and reply.text_at("error") == "no_overlap"
-  reply.text_at("pairs.0.reason")
 }
 
 const plateau = "100 100 100 100 100"

@@ -34,6 +34,13 @@ fn with_one_modulus(reply: Str) -> Text {
     .replace(`,"temperature":`, `,"log_loss":null,"temperature":`)
 }
 
+// Adds the fields that came with windows, as they are for a build with none.
+fn with_no_window(reply: Str) -> Text {
+  reply
+    .replace(`"wlf":`, `"min_frequency":null,"max_frequency":null,"wlf":`)
+    .replace(`","log_shift":`, `","points_left_out":0,"log_shift":`)
+}
+
 // `expected` is the reply that the curve should get today.
 fn expect_old_curve(api: web.Client, sample: Str, expected: Str) {
   was = json.parse(expected)
@@ -90,7 +97,7 @@ fn with_old_data<E>(files: [(Str, [u8])], expected: Str, work: fn(web.Client, St
 }
 
 fn check_before_doubts() {
-  reply = with_one_modulus(reply_before_doubts)
+  reply = with_no_window(with_one_modulus(reply_before_doubts))
   expected = reply.replace(`"shifts":`, `"doubtful_pairs":null,"shifts":`)
   with_old_data(files_before_doubts, expected, (api, sample) => {
     // A new build has all of the same values, and lists the pair.
@@ -101,7 +108,7 @@ fn check_before_doubts() {
 }
 
 fn check_before_loss() {
-  expected = with_one_modulus(reply_before_loss)
+  expected = with_no_window(with_one_modulus(reply_before_loss))
   with_old_data(files_before_loss, expected, (api, sample) => {
     expect_same_values(build(api, sample, `{"reference":26.85}`), expected)
 

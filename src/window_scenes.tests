@@ -1,0 +1,217 @@
+// Builds from a window of frequencies.
+import codec
+import sha256
+import tasks
+import server/scenarios { Reply, TestClient, kill, start, wait }
+import ./lab { add_sample, gap_reason, numbers, pair_of, sign_up, upload_file }
+import ./main
+
+with scenarios
+
+// `rows` has spaces between its rows, which are a decade apart from 1 Hz.
+fn file_of(rows: Str, columns: Str = "modulus") -> Text {
+  var file = "frequency,{columns}\n"
+  for i, row in rows.words().list() { file.add("1e{i},{row}\n") }
+  file
+}
+
+// The last reading of each is spoiled.
+const at_20 = file_of("10 100 1000 1e4 1e5 1e6 1e8")
+const at_30 = file_of("1 10 100 1000 1e4 1e5 1e7")
+
+// Returns the path of a new sample that has these two files.
+fn add_pair(client: TestClient, colder: Str, warmer: Str, at: [Str; 2] = ["20", "30"]) -> Text {
+  sample = add_sample(client)
+  expect upload_file(client, sample, at[0], colder).status() == 201
+  expect upload_file(client, sample, at[1], warmer).status() == 201
+  sample
+}
+
+fn build_with(client: TestClient, sample: Str, options: Str, reference: Str = "20") -> Reply {
+  client.post("{sample}/curves", "\{\"reference\":{reference},{options}}")
+}
+
+fn bounds_of(built: Reply) -> Text {
+  "{built.json_at("min_frequency")} to {built.json_at("max_frequency")}"
+}
+
+fn left_out(built: Reply) -> (Int, Int) {
+  (built.int_at("shifts.0.points_left_out"), built.int_at("shifts.1.points_left_out"))
+}
+
+test "a window leaves out the spoiled readings, for its own build alone" {
+  scenarios.run(main.main, () => {
+    ann = sign_up("ann")
+    sample = add_pair(ann, at_20, at_30)
+    built = build_with(ann, sample, `"max_frequency":100000`)
+    expect built.status() == 201 and built.json_at("doubtful_pairs") == "[]"
+    expect numbers(built, "shifts.1", "log_shift pair.residual") == "-1.0000 0.0000"
+    expect bounds_of(built) == "null to 100000" and left_out(built) == (1, 1)
+    expect built.int_at("points.size") == 12
+    expect numbers(built, "points", "0.log_frequency 0.log_modulus 11.log_frequency 11.log_modulus")
+      == "-1.0000 0.0000 5.0000 6.0000"
+
+    whole = lab.build(ann, sample, 20)
+    expect numbers(whole, "shifts.1", "log_shift pair.residual") == "-0.8822 0.2320"
+    expect whole.text_at("doubtful_pairs.0.reason") == "ambiguous"
+    expect bounds_of(whole) == "null to null" and left_out(whole) == (0, 0)
+    expect whole.int_at("points.size") == 14
+  })
+}
+
+test "the bounds are on the frequency as measured, and a reading at one is kept" {
+  scenarios.run(main.main, () => {
+    ann = sign_up("ann")
+    sample = add_pair(ann, at_20, at_30)
+    for (window, bounds, shift, left, count, ends) in [
+      (`"max_frequency":99999`, "null to 99999", "-1.0000", 2, 10, "-1.0000 4.0000"),
+      (
+        `"min_frequency":10,"max_frequency":100000`,
+        "10 to 100000",
+        "-1.0000",
+        2,
+        10,
+        "0.0000 5.0000",
+      ),
+      (`"min_frequency":100`, "100 to null", "-0.8065", 2, 10, "1.1935 6.0000"),
+      (
+        `"min_frequency":0.5,"max_frequency":2000000`,
+        "0.5 to 2000000",
+        "-0.8822",
+        0,
+        14,
+        "-0.8822 6.0000",
+      ),
+    ] {
+      built = build_with(ann, sample, window)
+      expect bounds_of(built) == bounds and numbers(built, "shifts.1", "log_shift") == shift
+      expect left_out(built) == (left, left) and built.int_at("points.size") == count
+      expect numbers(built, "points", "0.log_frequency {count - 1}.log_frequency") == ends
+      expect ann.get("{sample}/curves/{built.text_at("id")}").body == built.body
+    }
+  })
+}
+
+test "each sweep has its own count of readings left out" {
+  scenarios.run(main.main, () => {
+    ann = sign_up("ann")
+    sample = add_pair(ann, at_20, file_of("1 10 100 1000 1e4 1e5"))
+    built = build_with(ann, sample, `"max_frequency":100000`)
+    expect numbers(built, "shifts.1", "log_shift") == "-1.0000"
+    expect built.int_at("points.size") == 12 and left_out(built) == (1, 0)
+  })
+}
+
+test "a pair is refused for the readings that remain" {
+  scenarios.run(main.main, () => {
+    ann = sign_up("ann")
+    plateau = file_of("100 100 100 100 100 100 1000")
+    sample = add_pair(ann, plateau, plateau)
+    expect numbers(lab.build(ann, sample, 20), "shifts.1", "log_shift") == "0.0000"
+    expect gap_reason(build_with(ann, sample, `"max_frequency":100000`)) == "flat"
+  })
+}
+
+test "a window works with two moduli, any fit and the correction" {
+  scenarios.run(main.main, () => {
+    ann = sign_up("ann")
+    sample = add_pair(
+      ann,
+      file_of("7,7 300,30 3e3,300 3e4,3e3 3e5,3e4 3e6,3e5 3e7,3e6", "storage,loss"),
+      file_of("7,7 40,4 400,40 4e3,400 4e4,4e3 4e5,4e4 4e6,4e5", "storage,loss"),
+      ["26.85", "126.85"],
+    )
+
+    for fit in ["", `,"fit":"both"`, `,"fit":"storage"`, `,"fit":"loss"`] {
+      options = `"min_frequency":10,"correct_for_temperature":true` + fit
+      cold = build_with(ann, sample, options, "26.85")
+      expect pair_of(cold) == "-1.0000 0.0000 0.0000 0.0000" and cold.int_at("points.size") == 12
+      expect numbers(cold, "shifts.1", "log_shift log_vertical_shift") == "-1.0000 -0.1249"
+      expect numbers(cold, "points.0", "log_frequency log_modulus log_loss")
+        == "0.0000 1.4771 0.4771"
+
+      warm = build_with(ann, sample, options, "126.85")
+      expect numbers(warm, "shifts", "0.log_shift 1.log_shift") == "1.0000 0.0000"
+    }
+  })
+}
+
+test "a bound that isn't a positive number gets 400, and so does a minimum above the maximum" {
+  scenarios.run(main.main, () => {
+    ann = sign_up("ann")
+    sample = add_pair(ann, at_20, at_30)
+    for name in ["min_frequency", "max_frequency"] {
+      for value in `0 -0.0 -1 1e999 null true [10] "high" "10" "NaN" "Infinity"`.words() {
+        expect build_with(ann, sample, "\"{name}\":{value}").status() == 400
+      }
+    }
+
+    for low in ["1000", "10.00000000001"] {
+      expect build_with(ann, sample, "\"min_frequency\":{low},\"max_frequency\":10").status() == 400
+    }
+
+    expect ann.get("{sample}/curves").int_at("items.size") == 0
+  })
+}
+
+test "a window that leaves a sweep under five readings names it, and stores nothing" {
+  scenarios.run(main.main, () => {
+    ann = sign_up("ann")
+    sample = add_pair(ann, at_20, file_of("1 10 100 1000 1e4 1e5"))
+    for (window, temperatures, named) in [
+      (`"min_frequency":100`, "[30.000]", "30 °C"),
+      (`"max_frequency":1000`, "[20.000,30.000]", "20 °C, 30 °C"),
+      (`"min_frequency":10,"max_frequency":10`, "[20.000,30.000]", "20 °C, 30 °C"),
+      (`"min_frequency":1e300`, "[20.000,30.000]", "20 °C, 30 °C"),
+    ] {
+      refused = build_with(ann, sample, window)
+      expect refused.status() == 422 and refused.text_at("error") == "too_few_points"
+      expect refused.json_at("temperatures") == temperatures
+      expect refused.text_at("message")
+        == "A sweep needs at least 5 points, and the window leaves fewer at {named}. Widen it."
+    }
+
+    expect ann.get("{sample}/curves").int_at("items.size") == 0
+  })
+}
+
+test "sweeps and files stay whole, and a windowed curve outlasts them" {
+  scenarios.run(main.main, () => {
+    ann = sign_up("ann")
+    sample = add_pair(ann, at_20, at_30)
+    built = build_with(ann, sample, `"max_frequency":100000`)
+    listed = ann.get("{sample}/sweeps")
+    for i in 0..2 {
+      expect listed.int_at("items.{i}.points") == 7
+      expect ann.delete("{sample}/sweeps/{listed.text_at("items.{i}.id")}").status() == 204
+    }
+
+    wait(1m)  // Files that nothing holds are removed meanwhile.
+    kill()
+    start([])
+    curve = "{sample}/curves/{built.text_at("id")}"
+    expect ann.get(curve).body == built.body
+    for i, file in [at_20, at_30] {
+      expect built.text_at("shifts.{i}.sha256") == codec.hex(sha256.sha256(file))
+      expect ann.get("{curve}/sweeps/{built.text_at("shifts.{i}.sweep_id")}").body == file
+    }
+  })
+}
+
+test "builds at the same time each get their own window" {
+  scenarios.run(main.main, () => {
+    ann = sign_up("ann")
+    sample = add_pair(ann, at_20, at_30)
+    (low, high, whole) = simulate(
+      only: [],
+      () => tasks.all(
+        () => build_with(ann, sample, `"max_frequency":100000`),
+        () => build_with(ann, sample, `"min_frequency":100`),
+        () => lab.build(ann, sample, 20),
+      ),
+    )
+
+    expect [low, high, whole][..].map(built => numbers(built, "shifts.1", "log_shift")).join(" ")
+      == "-1.0000 -0.8065 -0.8822"
+  })
+}
