@@ -1,6 +1,6 @@
-// A check that the built server opens data from before pairs were doubted, and from before there
-// were loss moduli. The release of each time made a folder in fixtures/: its data, and its reply
-// when it built the one curve there.
+// A check that the built server opens data from before pairs were doubted, from before there were
+// loss moduli, and from before windows. The release of each time made a folder in fixtures/: its
+// data, and its reply when it built the one curve there.
 import codec
 import exec
 import io
@@ -13,6 +13,8 @@ const files_before_doubts = embed "../fixtures/before_doubts/data/"
 const reply_before_doubts: Str = embed "../fixtures/before_doubts/curve.json"
 const files_before_loss = embed "../fixtures/before_loss/data/"
 const reply_before_loss: Str = embed "../fixtures/before_loss/curve.json"
+const files_before_windows = embed "../fixtures/before_windows/data/"
+const reply_before_windows: Str = embed "../fixtures/before_windows/curve.json"
 
 data LoggedIn is Json { token: Text }
 
@@ -119,7 +121,20 @@ fn check_before_loss() {
   })
 }
 
+fn check_before_windows() {
+  expected = with_no_window(reply_before_windows)
+  with_old_data(files_before_windows, expected, (api, sample) => {
+    cropped = json.parse(build(api, sample, `{"reference":20,"max_frequency":100000}`))
+    if cropped.at("shifts").item(1).at("log_shift").float() != -1.0 {
+      panic("the shift inside the window is wrong")
+    }
+
+    expect_same_values(build(api, sample, `{"reference":20}`), expected)
+  })
+}
+
 fn main() {
   check_before_doubts()
   check_before_loss()
+  check_before_windows()
 }
