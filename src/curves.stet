@@ -17,8 +17,12 @@ import ./window { Frequency, Window }
 // If every search runs out of tries, the largest sample with two moduli takes about the usual 30 s.
 const build_time_limit = 60s
 
+// A request may use 40 times its `cpu` in all, and only its fit can go on past that. The total has
+// to be over the time limit, or a fit that ends just short of it is stopped while it's being saved.
+const build_cpu = 2s
+
 pub fn add_routes(edit router: http.Router<Text>) {
-  router.with(http.Options { time_limit: build_time_limit }, group => {
+  router.with(http.Options { time_limit: build_time_limit, cpu: build_cpu }, group => {
     group.write("POST /samples/:sample_id/curves", create)
   })
 
