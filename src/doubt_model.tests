@@ -9,6 +9,7 @@ import ./method { FittedModuli, Method }
 import ./polymer
 import ./state { Source, StoredCurve }
 import ./sweep { Celsius, Decades, Point, Sweep }
+import ./window { Frequency, Window }
 
 fn frequencies(measured: Sweep, shift: Decades) -> List<Decades> {
   measured.points.map(point => point.log_frequency + shift)
@@ -39,15 +40,25 @@ fn residual_at(a: Sweep, b: Sweep, shift: Decades) -> F64? {
   (total / F64(high - low)).sqrt()
 }
 
+// The readings that aren't below the minimum or above the maximum.
+fn remaining(measured: Sweep, window: Window) -> List<Point> {
+  measured.points.filter(point => {
+    billionths = F64(point.log_frequency.units)
+    is_below = window.min_frequency is some(low) and billionths < (low.log10() * 1e9).round()
+    is_above = window.max_frequency is some(high) and billionths > (high.log10() * 1e9).round()
+    not is_below and not is_above
+  })
+}
+
 // A sweep as the model compares it: each modulus by itself, corrected to the reference.
 data Layers { storage: Sweep, loss: Sweep? }
 
-fn layers_of(measured: Sweep, reference: Celsius, is_corrected: Bool) -> Layers {
+fn layers_of(measured: Sweep, window: Window, reference: Celsius, is_corrected: Bool) -> Layers {
   ratio = (F64(reference) + 273.15) / (F64(measured.temperature) + 273.15)
   lift = if is_corrected { ratio.log10() } else { 0.0 }
-  storage = measured.points.map(point => (F64(point.log_frequency), F64(point.log_modulus) + lift))
-  loss =
-    measured.points.filter_map(point => (F64(point.log_frequency), F64(try point.log_loss) + lift))
+  points = remaining(measured, window)
+  storage = points.map(point => (F64(point.log_frequency), F64(point.log_modulus) + lift))
+  loss = points.filter_map(point => (F64(point.log_frequency), F64(try point.log_loss) + lift))
   Layers {
     storage: polymer.sweep_of(reference, storage),
     loss: if loss.is_empty() { none } else { polymer.sweep_of(reference, loss) },
@@ -162,16 +173,30 @@ fn expect_as_modeled(
   counts: (PointCount, PointCount),
   how: Method,
   seed: u32,
+  window: Window = Window {},
 ) {
   var rng = random.new(seed)
   scatter = (10.0).pow(rng.float() * 2.0 - 2.5)
   colder = drawn_moduli(20, shapes, counts.0, scatter, edit rng)
   warmer = drawn_moduli(30, shapes, counts.1, scatter, edit rng)
   reference = if rng.below(2) == 0 { colder.temperature } else { warmer.temperature }
-  curve = master_curve.build([colder, warmer], reference, how) catch _ { return }
+  too_short = [colder, warmer][..]
+    .filter(each => remaining(each, window).size < 5)
+    .map(each => each.temperature)
+  curve = master_curve.build([colder, warmer], reference, how, window) catch reason {
+    expect if too_short.is_empty() {
+      reason is :gaps(_)
+    } else {
+      reason == :too_few_points(too_short)
+    }
+
+    return
+  }
+
+  expect too_short.is_empty()
   pair = Pair {
-    colder: layers_of(colder, reference, how.correct_for_temperature),
-    warmer: layers_of(warmer, reference, how.correct_for_temperature),
+    colder: layers_of(colder, window, reference, how.correct_for_temperature),
+    warmer: layers_of(warmer, window, reference, how.correct_for_temperature),
     how,
   }
 
@@ -214,4 +239,27 @@ test "so is a pair with two moduli, whichever are fitted" (
 ) {
   set_time_limit(120s)
   expect_as_modeled((shapes.0, shapes.1), counts, Method { fit, correct_for_temperature }, seed)
+}
+
+// In hundredths of a decade, as the drawn frequencies are, so that a bound often meets a reading.
+type Lowest = Int where 0 <= it <= 40
+type Highest = Int where 80 <= it <= 250
+
+fn bound_at(hundredths: Int) -> Frequency { (10.0).pow(F64(hundredths) / 100.0) }
+
+test "so is a pair inside a window, by the readings that remain" (
+  shapes: (Shape, Shape),
+  how: Method,
+  low: Lowest?,
+  high: Highest?,
+  seed: u32,
+) {
+  set_time_limit(120s)
+  window = Window {
+    min_frequency: low.map(at => bound_at(at)),
+    max_frequency: high.map(at => bound_at(at)),
+  }
+
+  loss_shape = if how.fit is none { none } else { some(shapes.1) }
+  expect_as_modeled((shapes.0, loss_shape), (12, 10), how, seed, window)
 }

@@ -215,3 +215,46 @@ test "a window that leaves under five readings is refused, with each such temper
   expect build(sweeps, 5, window: window) fails :unknown_reference
   expect build(sweeps, 0, Method { fit: :both }, window) fails :no_loss_modulus
 }
+
+type Trimmed = Int where 0 <= it <= 5
+
+// The rubber is read at five points a decade, from 0.1 Hz.
+fn frequency_of(reading: Int) -> F64 { (10.0).pow(F64(reading) / 5.0 - 1.0) }
+
+fn spoiled_outside(measured: Sweep, first: Int, last: Int, edit rng: random.Rng) -> Sweep {
+  var points = copy measured.points
+  for i, edit point in points {
+    if first <= i <= last { continue }
+    point.log_modulus = sweep.Logarithm(rng.below(20))
+    point.log_loss = sweep.Logarithm(rng.below(20))
+  }
+
+  Sweep(measured.temperature, points)
+}
+
+test "a window gives just what editing the files would, whatever is outside it" (
+  how: Method,
+  below: Trimmed,
+  above: Trimmed,
+  seed: u32,
+) {
+  set_time_limit(120s)
+  var rng = random.new(seed)
+  (first, last) = (below, 15 - above)
+  sweeps = temperatures[3..].map(temperature => rubber(temperature, 0.02, edit rng))
+  edited = sweeps.map(each => Sweep(each.temperature, each.points[first..=last]))
+  spoiled = sweeps.map(each => spoiled_outside(each, first, last, edit rng))
+  window = Window { min_frequency: frequency_of(first), max_frequency: frequency_of(last) }
+  reference = sweeps[rng.below(sweeps.size)].temperature
+
+  expected = build(edited, reference, how) catch reason {
+    expect build(spoiled, reference, how, window) fails refusal and refusal == reason
+    return
+  }
+
+  curve = build(spoiled, reference, how, window)
+  expect curve.placed
+    == expected.placed.map(each => Placed { ..each, points_left_out: below + above })
+  expect curve.points() == expected.points()
+  expect curve.wlf == expected.wlf and curve.doubtful_pairs == expected.doubtful_pairs
+}
