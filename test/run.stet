@@ -49,6 +49,12 @@ fn start() -> exec.Child {
   server
 }
 
+fn expect_true_constants(wlf: Wlf) {
+  if (wlf.c1 - 8.86).abs() > 1e-4 or (wlf.c2 - 101.6).abs() > 1e-3 {
+    panic("the constants are wrong: {wlf}")
+  }
+}
+
 fn check_largest_sample(name: Str, has_loss: Bool) {
   url = settings.url("URL") else panic("URL isn't set")
 
@@ -77,9 +83,13 @@ fn check_largest_sample(name: Str, has_loss: Bool) {
   if curve.points.size != most_sweeps * most_points { panic("points are missing") }
   if curve.points.any(point => (point.log_loss is none) == has_loss) { panic("a loss is wrong") }
   if not curve.doubtful_pairs.is_empty() { panic("a smooth pair is doubted") }
-  if (curve.wlf.c1 - 8.86).abs() > 1e-4 or (curve.wlf.c2 - 101.6).abs() > 1e-3 {
-    panic("the constants are wrong: {curve.wlf}")
-  }
+  expect_true_constants(curve.wlf)
+
+  // A sweep's first 734 points reach 15.8 Hz.
+  windowed = request.replace("}", `,"max_frequency":15.9}`)
+  cropped = api.post_json<Curve>("/samples/{sample}/curves", windowed)
+  if cropped.points.size != most_sweeps * 734 { panic("the window has the wrong points") }
+  expect_true_constants(cropped.wlf)
 
   // The result and its files are really on the disk.
   _ = exec.stop(server, :kill, 0s)
