@@ -134,6 +134,11 @@ fn save(
       stored = StoredCurve { built_at: now, curve, sources }
 
       prove stored.sources.size == state.uploads.count_in(:under((viewer.owner(), sample_id)))
+      prove every i, source in stored.sources {
+        state.has_upload(viewer.part_key(sample_id, source.upload_id), fit.uploads[i].1)
+          and source.file == fit.uploads[i].1.file
+      }
+
       prove state.has_just_the_sources(viewer, sample_id, stored)
       state.curves.insert(viewer.part_key(sample_id, id), Private(viewer.owner(), stored))
       curve_view.created(id, stored)

@@ -136,6 +136,14 @@ spec fn names_every_gap(gaps: [Gap], sweeps: [Sweep], how: Method) -> Bool {
     }
 }
 
+// Whether the window leaves some sweeps under five readings, and `named` has just their
+// temperatures.
+spec fn names_every_short_sweep(named: [Celsius], sweeps: [Sweep], window: Window) -> Bool {
+  not named.is_empty()
+    and named
+      == sweeps.filter(each => window.readings_of(each).size < 5).map(each => each.temperature)
+}
+
 // Whether `pair` has these two temperatures, and the doubt that aligning them gave.
 spec fn is_doubt_of(pair: DoubtfulPair, colder: Sweep, warmer: Sweep, how: Method) -> Bool {
   pair.colder == colder.temperature
@@ -253,6 +261,11 @@ pub fn build(
     == (sweeps.any(each => each.temperature == reference)
       and asked.fit is not none
       and not sweeps[0].has_loss())
+  claim if not (fails Refusal.unknown_reference) and not (fails Refusal.no_loss_modulus) {
+    (fails Refusal.too_few_points(_)) == sweeps.any(each => window.readings_of(each).size < 5)
+  }
+
+  claim if fails Refusal.too_few_points(named) { names_every_short_sweep(named, sweeps, window) }
   claim if fails Refusal.gaps(gaps) {
     not gaps.is_empty()
       and names_every_gap(gaps, crop_all(sweeps, window), asked.for_sweeps(sweeps))
@@ -333,9 +346,70 @@ pub proof fn reference_changes_no_pair(
   }
 }
 
+// Whatever is outside the window may be changed, added or taken away.
+pub proof fn outside_readings_change_no_shift(
+  these: [Sweep],
+  those: [Sweep],
+  reference: Celsius,
+  asked: Method,
+  window: Window,
+) {
+  require every j in 0..these.size {
+    every i in 0..j { these[i].temperature < these[j].temperature }
+  }
+
+  require these.size == those.size
+  require every each in these { each.has_loss() == these[0].has_loss() }
+  require every i, each in those {
+    each.temperature == these[i].temperature
+      and each.has_loss() == these[i].has_loss()
+      and window.readings_of(each) == window.readings_of(these[i])
+  }
+
+  claim if build(these, reference, asked, window) returns a
+      and build(those, reference, asked, window) returns b {
+    every i in 0..these.size {
+      a.placed[i].sweep == b.placed[i].sweep
+        and a.placed[i].log_shift == b.placed[i].log_shift
+        and a.placed[i].log_vertical_shift == b.placed[i].log_vertical_shift
+    }
+  }
+
+  if build(these, reference, asked, window) returns a
+      and build(those, reference, asked, window) returns b {
+    prove crop_all(these, window) == crop_all(those, window)
+    prove a.method == b.method
+    equal_steps_keep_distance(a.placed, b.placed, these.size)
+  }
+}
+
+// If two curves' first `n` sweeps are spaced alike, one curve's shifts are the other's plus a
+// constant.
+proof fn equal_steps_keep_distance(a: [Placed], b: [Placed], n: Int) {
+  require 1 <= n <= a.size, n <= b.size
+  require every i in 1..n {
+    a[i].log_shift.units - a[i - 1].log_shift.units
+      == b[i].log_shift.units - b[i - 1].log_shift.units
+  }
+
+  claim every i in 0..n {
+    a[i].log_shift.units - b[i].log_shift.units == a[0].log_shift.units - b[0].log_shift.units
+  }
+
+  if n > 1 { equal_steps_keep_distance(a, b, n - 1) }
+}
+
 // A sweep that's left too short is never dropped, since a curve has to have every reading inside
 // its window.
 fn crop_all(sweeps: [Sweep], window: Window) -> List<Sweep> {
+  claim if succeeds {
+    result.size == sweeps.size and every i, each in sweeps { window.crop(each) == some(result[i]) }
+  }
+
+  claim if fails {
+    fails Refusal.too_few_points(named) and names_every_short_sweep(named, sweeps, window)
+  }
+
   var kept = List<Sweep>(), too_short = List<Celsius>()
   for each in sweeps {
     match window.crop(each) {
