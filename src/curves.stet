@@ -135,8 +135,9 @@ fn save(
 
       prove stored.sources.size == state.uploads.count_in(:under((viewer.owner(), sample_id)))
       prove every i, source in stored.sources {
-        state.has_upload(viewer.part_key(sample_id, source.upload_id), fit.uploads[i].1)
-          and source.file == fit.uploads[i].1.file
+        state.uploads.row(viewer.part_key(sample_id, source.upload_id)) is some(row)
+          and viewer.read(row) is some(upload)
+          and upload == fit.uploads[i].1
       }
 
       prove state.has_just_the_sources(viewer, sample_id, stored)
