@@ -45,7 +45,7 @@ units, as long as a sample's sweeps all have the same. Temperatures are in °C.
 | `POST /samples/:id/sweeps?temperature=25` | Uploads the body as a sweep |
 | `GET /samples/:id/sweeps` | Lists the sweeps, coldest first |
 | `GET`, `DELETE /samples/:id/sweeps/:sweep` | Downloads or deletes one |
-| `POST /samples/:id/curves` | Builds a master curve from all of the sample's sweeps, at `reference`. It may also give `fit` and `correct_for_temperature` |
+| `POST /samples/:id/curves` | Builds a master curve from all of the sample's sweeps, at `reference`. It may also give `fit`, `correct_for_temperature`, `min_frequency` and `max_frequency` |
 | `GET /samples/:id/curves` | Lists the stored curves |
 | `GET`, `DELETE /samples/:id/curves/:curve` | Returns or deletes one |
 | `GET /samples/:id/curves/:curve/sweeps/:sweep` | Downloads a file that it was built from, even if that sweep was deleted |
@@ -80,13 +80,34 @@ modulus or two, and is off by default.
 The correction suits rubbers and melts, and may not suit a glass. It's never fitted, and density is
 left out.
 
+## A window of frequencies
+If one end of every sweep is spoiled, as when a clamp resonates, give `min_frequency`, `max_frequency`
+or both, in your files' own units. The build leaves out the readings outside them, in every sweep.
+
+    api /samples/$ID/curves --json '{"reference":25,"max_frequency":16}'
+
+The bounds are on the frequency as measured, before any shift, and a reading at a bound is kept. They
+work with any `fit` and with the correction. Your sweeps and files stay whole, so you can try another
+window straight away.
+
+A window has to leave at least five readings of each sweep, or nothing is stored and the reply is a 422:
+
+    {"error":"too_few_points",
+     "message":"A sweep needs at least 5 points, and the window leaves fewer at 15 °C. Widen it.",
+     "temperatures":[15.000]}
+
+Pairs are judged by the readings that remain. So if a build with a window gets `no_overlap` or a doubt,
+try a wider one before you delete a sweep or measure again.
+
 ## A result
 Every logarithm is to base 10.
 
 | Field | Meaning |
 |-|-|
 | `fit`, `correct_for_temperature` | How it was built. `fit` is null with one modulus |
-| `shifts[].temperature`, `sweep_id`, `sha256` | The upload, and its file's hash |
+| `min_frequency`, `max_frequency` | The window's bounds. Each is null if it wasn't given |
+| `shifts[].temperature`, `sweep_id`, `sha256` | The upload, and its whole file's hash |
+| `shifts[].points_left_out` | How many of that sweep's readings were outside the window |
 | `shifts[].log_shift` | log a<sub>T</sub>, which is added to that sweep's log frequencies |
 | `shifts[].log_vertical_shift` | log T<sub>ref</sub> − log T, which is added to that sweep's log moduli. It's 0 without the correction |
 | `shifts[].pair` | Its `log_shift` against its `neighbor` toward the reference, and the `residual`: the root mean square gap in log modulus where the two overlap, over the moduli that were fitted. It's null for the reference |
@@ -98,6 +119,7 @@ Every logarithm is to base 10.
 | `points[].log_loss` | Its loss modulus, and `log_modulus` is then its storage modulus. It's null with one modulus |
 
 Sweeps and curves from before there were loss moduli count as having one modulus, uncorrected.
+Curves from before there were windows have null bounds, and 0 left out.
 
 If any adjacent pair can't be joined, nothing is stored, and the reply is a 422 that lists them all:
 
@@ -128,6 +150,14 @@ master curve either way.
 ## How it's checked
 **Proved**
 - Points make a sweep just if there are at least five, and no frequency comes twice.
+- A build keeps just the readings of each sweep that are at its window's bounds or between them, and
+  counts the rest. With no window it keeps them all. Taking a bound's logarithm is only tested. What's
+  said below of pairs and points is about the readings that are kept.
+- Two curves whose sweeps differ only outside the window have the same shifts, if they're built with
+  the same reference and options.
+- A build at a measured reference, with a `fit` that its sweeps allow, is refused as `too_few_points`
+  just if its window leaves a sweep under five readings. The reply's `temperatures` are just those
+  sweeps'.
 - A pair is refused as `no_common_modulus` just if, after any correction, its ranges meet for none of
   the moduli that are fitted. Otherwise it's refused as `flat` just if none of those changes in one
   of its sweeps. Any other pair is joined at the shift that the search finds, unless they share under
@@ -136,9 +166,9 @@ master curve either way.
   `no_loss_modulus` just if it gives a `fit` for one modulus, at a reference that was measured.
 - A vertical shift is the reference's log kelvin less the sweep's with the correction, and otherwise
   zero. The reference's is always exactly zero. Taking those logarithms is only tested.
-- Builds at two references have the same distances between adjacent sweeps, sideways and vertically,
-  and the same residuals and doubts of each pair. If one is refused for its pairs, so is the other,
-  for the same pairs and reasons.
+- Builds that differ only in their reference have the same distances between adjacent sweeps,
+  sideways and vertically, and the same residuals and doubts of each pair. If one is refused for its
+  pairs, so is the other, for the same pairs and reasons.
 - In every curve, the reference's shift is exactly zero, every other shift is exactly its neighbor's
   plus their pairwise shift, and each two adjacent sweeps share at least three points of each.
 - Each pairwise shift comes with the residuals that were found for that same pair. Working them out
@@ -150,17 +180,17 @@ master curve either way.
 - A new curve lists each doubted pair once, with its reason, coldest first, and no other.
 - The WLF fit is given every shift but the reference's. Each `wlf_residual` is that sweep's shift less
   the equation's, and `wlf.residual` is their root mean square. Finding the constants is only tested.
-- The master curve's points are all of the sweeps' points, each moved by its sweep's two shifts, in
-  order of frequency. Each one's loss is exactly as far from its storage as in the sweep.
-- A build whose sweeps haven't changed, at one of their temperatures and with a `fit` that they
-  allow, gives the store its curve and replies with that curve's own options, shifts, residuals,
-  doubts, uploads and points. Or else it stores nothing, and its `pairs` have every adjacent pair
-  that couldn't be joined, each with its own reason, and no other. Getting a curve later gives the
-  stored values too.
+- The master curve's points are just the readings that are kept, each moved by its sweep's two shifts,
+  in order of frequency. Each one's loss is exactly as far from its storage as in the sweep.
+- A build whose sweeps haven't changed, at one of their temperatures and with a `fit` and a window
+  that they allow, gives the store its curve and replies with that curve's own options, bounds,
+  shifts, residuals, doubts, uploads, counts and points. Or else it stores nothing, and its `pairs`
+  have every adjacent pair that couldn't be joined, each with its own reason, and no other. Getting a
+  curve later gives the stored values too.
 - No route gives a sample two sweeps at one temperature, or sweeps of both kinds. A sweep at a new
   temperature and of its sample's kind isn't refused as either.
 - No route stores a curve unless it names each of its sample's uploads and no other, and holds that
-  upload's own points and file.
+  upload's own file, just its readings inside the window, and the count of the rest.
 - No route edits a stored upload or curve, leaves one without its sample, or changes another
   technician's samples, uploads or curves.
 - A stored row can only be opened for its owner, or to index it. Looking up a sample, a sweep or a
@@ -188,9 +218,11 @@ master curve either way.
   It's compared with a slow model, and with a fine scan of long sweeps.
 - That both of those hold with two moduli and with the correction, by the slow model, and that a
   `fit` of one modulus gives just what that modulus alone would.
-- That a curve from before pairs were checked, or from before there were loss moduli, keeps its values
-  and files, and that building it again gives those values. The test opens data folders that the
-  earlier releases wrote.
+- That a pair inside a window agrees with the slow model, that a window gives just what editing the
+  files would, and which bounds get 400.
+- That a curve from before pairs were checked, or from before there were loss moduli or windows, keeps
+  its values and files, and that building it again gives those values. The test opens data folders
+  that the earlier releases wrote.
 - A pair's residuals, that the WLF constants fit best, and when they're refused as `not_wlf_shaped`.
 - Reading a file and taking its logarithms, downloads, lists, and the wording of a refusal.
 - That lists and writes tell a technician nothing about another's data. How long a request takes is
