@@ -95,7 +95,16 @@ pub type Refusal =
   | gaps(List<Gap>)
 
 // Whether this is all that `window` leaves of `measured`, with a count of the rest.
-pub fn Placed.is_cropped_from(self, measured: Sweep, window: Window) -> Bool {
+pub spec fn Placed.is_cropped_from(self, measured: Sweep, window: Window) -> Bool {
+  opaque
+  @sweep.temperature == measured.temperature
+    and @sweep.points == window.readings_of(measured)
+    and @sweep.points.size + @points_left_out == measured.points.size
+}
+
+pub fn Placed.matches(self, measured: Sweep, window: Window) -> Bool {
+  claim result == @is_cropped_from(measured, window)
+
   window.crop(measured) == some(@sweep)
     and @points_left_out == measured.points.size - @sweep.points.size
 }

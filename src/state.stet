@@ -278,7 +278,7 @@ fn names_its_uploads(state: State, viewer: Viewer, sample_id: Str, built: Stored
     stored = state.uploads.get(viewer.part_key(sample_id, source.upload_id)) else return false
     upload = viewer.read(stored) else return false
     if upload.file != source.file { return false }
-    if not built.curve.placed[i].is_cropped_from(upload.sweep, built.curve.window) { return false }
+    if not built.curve.placed[i].matches(upload.sweep, built.curve.window) { return false }
   }
 
   true
