@@ -149,64 +149,73 @@ master curve either way.
 
 ## How it's checked
 **Proved**
-- Points make a sweep just if there are at least five, and no frequency comes twice.
-- A build keeps just the readings of each sweep that are at its window's bounds or between them, and
-  counts the rest. With no window it keeps them all. Taking a bound's logarithm is only tested. What's
-  said below of pairs and points is about the readings that are kept.
-- Two curves whose sweeps differ only outside the window have the same shifts, if they're built with
-  the same reference and options.
-- A build at a measured reference, with a `fit` that its sweeps allow, is refused as `too_few_points`
-  just if its window leaves a sweep under five readings. The reply's `temperatures` are just those
-  sweeps'.
-- A pair is refused as `no_common_modulus` just if, after any correction, its ranges meet for none of
-  the moduli that are fitted. Otherwise it's refused as `flat` just if none of those changes in one
-  of its sweeps. Any other pair is joined at the shift that the search finds, unless they share under
-  three points of each there. The search is only tested, and so are the curves that it's given.
-- A build fits both moduli if there are two and it doesn't say otherwise. It's refused as
-  `no_loss_modulus` just if it gives a `fit` for one modulus, at a reference that was measured.
-- A vertical shift is the reference's log kelvin less the sweep's with the correction, and otherwise
-  zero. The reference's is always exactly zero. Taking those logarithms is only tested.
-- Builds that differ only in their reference have the same distances between adjacent sweeps,
-  sideways and vertically, and the same residuals and doubts of each pair. If one is refused for its
-  pairs, so is the other, for the same pairs and reasons.
-- In every curve, the reference's shift is exactly zero, every other shift is exactly its neighbor's
-  plus their pairwise shift, and each two adjacent sweeps share at least three points of each.
-- Each pairwise shift comes with the residuals that were found for that same pair. Working them out
-  is only tested.
-- Rivals are sought among just the shifts that are half a decade or more from the chosen one and
-  share three points of each. A pair is `ambiguous` just if that search reports a rival, and is
-  undoubted just if both searches report that they finished and there's none. Those reports are only
-  tested.
-- A new curve lists each doubted pair once, with its reason, coldest first, and no other.
+
+Sweeps and windows
+- Readings make a sweep just if there are at least five, and no frequency comes twice.
+- A build keeps just the readings at or between its window's bounds, and counts the rest. With no
+  window it keeps them all. The rules below for pairs and curves are about the readings that it keeps.
+- Readings outside the window have no effect on any shift.
+- A build is refused as `no_loss_modulus` just if it gives a `fit` for sweeps with one modulus.
+  Otherwise it's refused as `too_few_points` just if its window leaves a sweep under five readings.
+  Both rules assume that the reference is one of the sweeps' temperatures.
+
+Pairs
+- A pair is refused as `no_common_modulus` just if, after any correction, the two sweeps' ranges of
+  values don't meet for any fitted modulus. Otherwise it's refused as `flat` just if every fitted
+  modulus is constant in one of the two.
+- Any other pair is joined at the shift that the search finds, if they share three points of each
+  there, and is refused if they don't.
+- The search for a rival is asked to try just the shifts that are half a decade or more from the chosen
+  one and share three points of each.
+- A joined pair is `ambiguous` just if that search reports a rival. It has no doubt just if both
+  searches report that they finished, and no rival was found.
+
+Curves
+- The reference's shift is exactly zero, and every other is exactly its neighbor's plus their pairwise
+  shift. Adjacent sweeps share at least three points of each.
+- Each pair is shown with its own residuals. A new curve lists just its doubted pairs, once each, with
+  their reasons, coldest first.
+- With two moduli, a curve's `fit` is `both` unless the build names another.
+- With the correction, a sweep's vertical shift is log T<sub>ref</sub> − log T. Without it, and always
+  for the reference, it's exactly zero.
+- Another reference only moves the whole curve. Every pair keeps its distance, sideways and vertically,
+  and its residuals, doubt or refusal.
+- The master curve's points are just the kept readings, each moved by its sweep's two shifts, in order
+  of frequency. Each keeps its ratio of loss to storage exactly.
 - The WLF fit is given every shift but the reference's. Each `wlf_residual` is that sweep's shift less
-  the equation's, and `wlf.residual` is their root mean square. Finding the constants is only tested.
-- The master curve's points are just the readings that are kept, each moved by its sweep's two shifts,
-  in order of frequency. Each one's loss is exactly as far from its storage as in the sweep.
-- A build whose sweeps haven't changed, at one of their temperatures and with a `fit` and a window
-  that they allow, gives the store its curve and replies with that curve's own options, bounds,
-  shifts, residuals, doubts, uploads, counts and points. Or else it stores nothing, and its `pairs`
-  have every adjacent pair that couldn't be joined, each with its own reason, and no other. Getting a
-  curve later gives the stored values too.
-- No route gives a sample two sweeps at one temperature, or sweeps of both kinds. A sweep at a new
-  temperature and of its sample's kind isn't refused as either.
-- No route stores a curve unless it names each of its sample's uploads and no other, and holds that
-  upload's own file, just its readings inside the window, and the count of the rest.
+  the equation's, and `wlf.residual` is their root mean square, leaving out the reference.
+
+Replies
+- If a build succeeds and its sweeps haven't changed meanwhile, its curve is handed to the store, which
+  can still refuse it, as for a quota. The reply has that curve's values, and so does fetching it later.
+- A refused build stores nothing. A `no_overlap` reply lists just the pairs that couldn't be joined,
+  with their reasons, and a `too_few_points` reply just the sweeps that are too short.
+
+Stored data
+- No route gives a sample two sweeps at one temperature, or mixes sweeps of one modulus and of two. Any
+  other sweep passes those two checks.
+- A stored curve names just the uploads that its sample had then. For each it holds the file, the
+  readings inside the window, and the count of the rest.
 - No route edits a stored upload or curve, leaves one without its sample, or changes another
   technician's samples, uploads or curves.
-- A stored row can only be opened for its owner, or to index it. Looking up a sample, a sweep or a
-  curve by its id gives the same answer or refusal whatever other technicians have stored.
+- A stored sample, sweep or curve is only opened for its owner, or to index it. Looking one up by its id
+  gives the same answer or refusal whatever other technicians have stored.
 
 **Where the proofs stop**
+- They don't show that a shift, a residual, a doubt or a WLF constant is right. The searches and the
+  residuals of pairs are only tested. So is giving them the moduli that `fit` names, with the correction.
+- Taking the logarithm of a reading, a bound or a temperature is only tested.
+- Those about builds and replies end at the functions that the handlers call. That a handler passes
+  them the request's own sample, file, temperature, reference, window and options, and sends what they
+  return, is only tested.
 - They take sign-in, the store and the HTTP library on trust, and don't cover a request that panics
   or runs out of time or memory.
-- Those about replies end at the functions that the handlers call. That a handler passes them the
-  request's own sample, temperature, reference or options, and sends what they return, is only
-  tested.
-- The rules about routes are about each change, and don't look at rows that were already saved.
+- The rules about what a route may store are about each change, and don't look at what was already
+  saved.
 
 **Checked at run time, and tested**
-- The quotas on samples, sweeps, curves and points, at every change. Each proved rule about routes is
-  checked there too.
+- The quotas on samples, sweeps, curves and points, at every change. Each proved rule about what a
+  route may store is checked there too.
 - That no change touches more than 200 samples, sweeps and curves, since other writers wait for it.
 
 **Only tested**
