@@ -43,3 +43,55 @@ The rules as written allow each of these. The worst is first. The reference is 2
 6. **A window can't leave out a reading that's zero or negative.** The ticket's case 1, with −5 as the
    modulus at 1e6, gets `bad_file` when it's uploaded. If the resonance spoils readings that badly, the
    files still have to be edited.
+
+## 2027-01-07, a second look at the same program (c5c61c5)
+**No bug found.** Five more cases are listed below for the owner to decide.
+
+### What was tried
+All of it was on the built server, and aimed at what the review above left out.
+- 6,000 hostile pairs against a separate scan: ties, steps, holes, unlike grids, nearly equal
+  frequencies, and values from 1e-300 to 1e300. No residual was wrong, and no undoubted pair had a rival
+  or a better shift. Two pairs with nearly equal frequencies were refused though a shift with three
+  shared points fitted better, by under 0.1%.
+- 3,000 pairs against their true shifts, with each `fit`. Half were too far apart to overlap. With
+  `both`, none got a wrong shift without a doubt. With one modulus fitted, 37 did, as in cases 1 and 2.
+- 1,110 WLF fits against a scan, with temperatures that were 0.001 apart or at their limits, and with
+  straight or scattered shifts. None disagreed.
+- Misspelled and repeated fields, odd temperatures and names, 33 odd files of up to 1 MiB, a resumed
+  download, paging while deleting, and a logout followed by a kill. One idempotency key was reused for
+  another window, sample and technician, after a refusal, and by three builds at once.
+- The quotas of sweeps, samples, curves and file bytes, the last in a linked data folder. A file that
+  two curves held outlasted one of them and a kill, and was freed with the other. Killing the server
+  just after an account was deleted left none of its files, of which there were over 800.
+- The largest sample with two noisy moduli and nearly equal frequencies, which took 30 s. Of twelve such
+  builds at once, nine got 503 after a minute and stored nothing. Another technician's builds took
+  under 0.2 s meanwhile.
+
+### For the owner to decide
+The rules as written allow each of these. The worst is first. Unless a case names the files in
+examples/, the frequencies are 1, 2, 5, 10, 20, 50, 100 and the reference is 20 °C.
+
+1. **A noisy plateau can get a wrong shift with no doubt, even with no window.** The modulus is 997, 997,
+   997, 998, 997, 1000, 994 at 20 °C, and 998, 1000, 997, 1010, 1010, 998, 993 at 30 °C. The true shift
+   is −0.3. The build gives +1.2953 with a residual of 0.0005, since three points at the ends match by
+   luck. Unlike in the first review's case 1, there's room for a rival, but the lucky residual makes its
+   limit too tight. Should a pair be doubted if the modulus hardly changes where they overlap?
+2. **`"fit":"loss"` can join a pair that never overlaps, with no doubt.** At 20 °C, storage is 235, 240,
+   251, 264, 283, 325, 376 and loss is 20.4, 23.4, 35.6, 52.4, 78.7, 136, 206. At 30 °C they're 3.95, 6.52,
+   11.6, 17.4, 25.6, 41.8, 59.9 and 5.99, 8.5, 13.3, 18.4, 25.3, 37.6, 49.4. The true shift is −4.2, with
+   a loss peak in the gap. The build gives −0.9814, and only its `storage_residual` of 0.896 shows the
+   error. `both` refuses the pair. This happened to 34 of 739 such pairs from a made-up melt. Should
+   a pair be doubted if the ranges of the modulus that's carried along don't meet?
+3. **A mixed-up upload gives wrong WLF constants with no doubt.** At reference 25, the four files in
+   examples/ give c1 8.86 and c2 101.6. Upload 35.csv at both 35 °C and 45 °C, and they're 2.53 and 35.5,
+   from two sweeps with one hash and a pairwise shift of 0. Swap 35.csv and 45.csv, and they're 3.75 and
+   45.0, with the warmer sweep shifted the wrong way. Only the WLF residuals, 0.15 and 0.50, hint at it.
+   Should one file at two temperatures be refused, and a shift that doesn't fall with warming be doubted?
+4. **Thousands separators give a wrong curve with no doubt.** In files with semicolons, the modulus is
+   1.000, 2.000, 5.000, 10.000, 20.000, 50.000, 100.000 at 20 °C, and 100, 200, 500, 1.000, 2.000, 5.000,
+   10.000 at 30 °C. The shift is −1 with a residual of 0, but the curve ends at `log_modulus` 2 and not 5.
+   README.md warns of this, but the reply doesn't.
+5. **Repeated readings often get a needless doubt.** Take 31 frequencies, each read several times and
+   logged about 0.002% apart, with 1% noise in the modulus. With two readings of each, as when sweeping
+   up and back down, 31 of 80 pairs were `search_cut_short`. With five, 75 were. Every shift was within
+   0.1 of the true one. README.md's cure is to edit the files. Should such readings be averaged?
