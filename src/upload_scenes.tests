@@ -1,7 +1,7 @@
 import codec
 import sha256
 import tasks
-import server/scenarios { kill, start }
+import server/scenarios { count_files_containing, kill, start }
 import ./lab { add_sample, sign_up, upload, upload_file }
 import ./main
 import ./polymer
@@ -44,6 +44,51 @@ test "a file with quotes in the columns that aren't used is read, and kept as it
       expect added.status() == 201 and added.int_at("points") == 5
       expect ann.get("{sample}/sweeps/{added.text_at("id")}").body == file
     }
+  })
+}
+
+// Nine readings. The first has the note "dry", and the rest have `note`.
+fn file_with_notes(note: Str, is_note_last: Bool = false) -> Text {
+  var rows: List<(Text, Text, Text)> = [("frequency", "note", "modulus"), ("1", "dry", "10")]
+  for i in 2..=9 { rows.push(("{i}", note, "{i}0")) }
+  rows.map(((f, n, m)) => if is_note_last { "{f},{m},{n}\n" } else { "{f},{n},{m}\n" }).join("")
+}
+
+test "a file with ditto marks is refused at the first, and nothing is stored" {
+  scenarios.run(main.main, () => {
+    ann = sign_up("ann")
+    sample = add_sample(ann)
+    for file in [file_with_notes(`"`), file_with_notes(`"`, is_note_last: true)] {
+      for written in [file, file.replace(",", ";"), file.replace("\n", "\r\n")] {
+        refused = upload_file(ann, sample, "20", written)
+        expect refused.status() == 422 and refused.text_at("error") == "bad_file"
+        expect refused.text_at("message").starts_with("line 3: ")
+      }
+    }
+
+    expect ann.get("{sample}/sweeps").int_at("items.size") == 0
+    expect count_files_containing("dry") == 0
+  })
+}
+
+test "a note may have quotes and a heading may span lines, but a note can't" {
+  scenarios.run(main.main, () => {
+    ann = sign_up("ann")
+    dry = file_with_notes("dry")
+    for file in [
+      file_with_notes(`""""`),
+      file_with_notes(`"a,b"`),
+      file_with_notes(`1" plate`),
+      dry.replace("note", "\"note\n(free text)\""),
+    ] {
+      added = upload_file(ann, add_sample(ann), "20", file)
+      expect added.status() == 201 and added.int_at("points") == 9
+    }
+
+    two_lines = dry.replace("1,dry", "1,\"dry\nthen wet\"")
+    refused = upload_file(ann, add_sample(ann), "20", two_lines)
+    expect refused.status() == 422 and refused.text_at("error") == "bad_file"
+    expect refused.text_at("message").starts_with("line 2: ")
   })
 }
 
