@@ -122,6 +122,57 @@ test "no other columns or blank rows change what's read" (
   expect parse(25, text + maybe_blank_row(separator, edit rng)) == parse(25, plain)
 }
 
+// What a person might type as a note, with no thought for how CSV quotes a cell.
+const typed_notes: List<Text> = [
+  `"`,
+  `""`,
+  `"""`,
+  ` "`,
+  `"a`,
+  `b"`,
+  `"a"`,
+  `"a""`,
+  `"a"b`,
+  `1" plate`,
+  `",`,
+  `;"`,
+  "",
+]
+
+const line_ends: List<Text> = ["\n", "\r\n", "\n\n", "\r"]
+
+type NoteColumn = Int where 0 <= it <= 2
+
+test "each line below the header is one reading with its own numbers, or the file is refused" (
+  separator: Separator,
+  note_at: NoteColumn,
+  has_loss: Bool,
+  seed: u32,
+) {
+  var rng = random.new(seed)
+  var lines: List<Text> = [if has_loss { "frequency,storage,loss" } else { "frequency,modulus" }]
+  for i in 1..=12 {
+    lines.push(if has_loss { "{i},{i}0,{i}1" } else { "{i},{i}0" })
+  }
+
+  plain = parse(25, lines.join("\n"))
+
+  // Few files with a stray quote can be read at all, so each run tries many.
+  for _ in 0..100 {
+    var text = ""
+    for i, line in lines {
+      var cells: List<Text> = line.split(',').map(cell => copy cell)
+      is_odd = i > 0 and rng.below(5) == 0
+      cells.insert(note_at, if is_odd { typed_notes[rng.below(typed_notes.size)] } else { "dry" })
+      text += cells.join(separator.mark)
+      text += if is_odd { line_ends[rng.below(line_ends.size)] } else { "\n" }
+    }
+
+    found = parse(25, text) catch _ { continue }
+    expect found == plain
+  }
+}
+
 test "a quote is ordinary text even if only spaces come before it" {
   cell = each(` "`, ` "G"`, ` G"`, `G""`)
   expect parse(25, five_rows.replace("\n", ",{cell}\n")) == parse(25, five_rows)
