@@ -33,6 +33,8 @@
     inside it is there.
 15. A window belongs to its one build. My sweeps and files stay whole, and a build with no window gives
     the answers that it gave before there were windows.
+16. Each line below my file's header that isn't blank is one reading, with that line's own numbers, or
+    the file is refused.
 
 ## Other rules
 - A pair's shift is the one with the least mean squared gap in log modulus over the frequencies that
@@ -83,6 +85,8 @@
 - A sweep of under five points gets 422 `too_few_points`. A file gets 422 `bad_file` if it has a
   frequency twice, a value that isn't a positive number, or a row with more or fewer cells than the
   header. A decimal comma isn't read. Rows may come in any order, and blank ones are skipped.
+- A lone CR in a quoted cell counts as a line break, and a row of blank cells may not span lines
+  either. If an earlier line has another fault, that one is named instead.
 - A file's separator is the first of comma, semicolon, tab and bar with which all of it can be read.
   One that gives it a `modulus` column comes before any that gives it two moduli.
 - A build gets 409 `sweeps_changed` if a sweep was added or deleted while it ran.

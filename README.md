@@ -33,6 +33,10 @@ may name `frequency`, `storage` and `loss` instead, and its sweep then has `has_
 units, as long as a sample's sweeps all have the same. Temperatures are in °C.
 - A quote is ordinary text, as in `G"` or `1" plate`, unless it's a cell's very first character. Such
   a cell has to end with a quote too, and to double any inside it.
+- Only a header's cell may span lines. Below it, a quoted cell with a line break gets `bad_file`, which
+  names the line where it begins. A ditto mark (`"`) begins such a cell, so write the note out, or write
+  `""""`. Sweeps that were stored before this was checked stay as they were read, so if one has fewer
+  `points` than its file has rows, replace it.
 - A point is always a decimal point, so `1.000` is one. Export without thousands separators.
 - A file is refused as `bad_file` if it's UTF-16, has a title above its header or a row of units below
   it, or ends its lines with a lone CR.
@@ -233,6 +237,8 @@ Stored data
   its values and files, and that building it again gives those values. The test opens data folders
   that the earlier releases wrote.
 - A pair's residuals, that the WLF constants fit best, and when they're refused as `not_wlf_shaped`.
+- That each line below a file's header is one reading with its own numbers, or the file is refused. It's
+  tried on files whose notes have stray quotes.
 - Reading a file and taking its logarithms, downloads, lists, and the wording of a refusal.
 - That lists and writes tell a technician nothing about another's data. How long a request takes is
   neither proved nor tested, and an id shows when it was made.

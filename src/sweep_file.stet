@@ -8,12 +8,20 @@ const max_columns = 1_000
 const separators: List<csv.Separator> = [',', ';', '\t', '|']
 const byte_order_mark = "\u{feff}"
 
+// A quoted cell below the header that holds a line break, and the line on which it begins.
+type SpanningCell { line: Size }
+
 // Fails with 422 and a message for the technician if the file isn't a sweep.
 pub fn parse(temperature: Celsius, contents: [u8]) -> Sweep {
   // Only the columns that are used have to be ASCII. Instruments often write a "°C" in another
   // encoding.
-  points = read_points(contents.utf8_lossy()) catch csv.ParseError(e) {
-    fail bad_file("line {e.line}: {e.kind.message()}")
+  points = read_points(contents.utf8_lossy()) catch failure {
+    fail match failure {
+      csv.ParseError(e) => bad_file("line {e.line}: {e.kind.message()}")
+      SpanningCell(cell) =>
+        bad_file("line {cell.line}: a quoted cell can't span lines, and a ditto mark begins one")
+      error.Error(e) => e
+    }
   }
 
   Sweep(temperature, points) catch e {
@@ -31,14 +39,19 @@ pub fn parse(temperature: Celsius, contents: [u8]) -> Sweep {
 // More than one separator may split the header into the names, so the rows decide. A file that can
 // be read with a `modulus` column always is, whatever another separator would make of it.
 fn read_points(text: Str) -> List<Point> {
-  var with_loss: List<Point>? = none
+  var with_loss: List<Point>? = none, spanning: SpanningCell? = none
   for separator in separators {
-    points = read_separated(text, separator) catch _ { continue }
+    points = read_separated(text, separator) catch e {
+      if spanning is none and e is SpanningCell(cell) { spanning = cell }
+      continue
+    }
+
     if points.all(point => point.log_loss is none) { return points }
     if with_loss is none { with_loss = points }
   }
 
   if with_loss is some(points) { return points }
+  if spanning is some(cell) { fail cell }
 
   // None of them works, so the likeliest is used to say what's wrong.
   likeliest = separators.first_where(each => has_header(text, each)) else csv.guess_separator(text)
@@ -55,7 +68,8 @@ fn read_separated(text: Str, separator: csv.Separator) -> List<Point> {
   loss_at = if has_loss { column_of("loss", names, reader.line) } else { none }
 
   var points = List<Point>()
-  while next_filled_row(edit reader) {
+  while next_line(edit reader) {
+    if is_blank(reader.row) { continue }
     if reader.row.size != names.size {
       fail csv.ParseError { line: reader.line, kind: :wrong_cell_count }
     }
@@ -109,9 +123,13 @@ fn open(text: Str, separator: csv.Separator) -> csv.Reader {
   reader
 }
 
+// The header is the first row that isn't blank, and its cells may span lines.
 fn read_names(edit reader: csv.Reader) -> List<Text> {
-  if not next_filled_row(edit reader) { return [] }
-  reader.row.map(name => name.trim().lower_ascii())
+  while reader.next() {
+    if not is_blank(reader.row) { return reader.row.map(name => name.trim().lower_ascii()) }
+  }
+
+  []
 }
 
 fn column_of(name: Str, names: [Text], line: Size) -> Size {
@@ -121,14 +139,23 @@ fn column_of(name: Str, names: [Text], line: Size) -> Size {
   )
 }
 
-// Skips blank rows, and returns false if there's no other.
-fn next_filled_row(edit reader: csv.Reader) -> Bool {
-  while reader.next() {
-    if not reader.row.all(cell => cell.is_blank()) { return true }
+// Reads a row that has to be one line, since a cell that spans lines could hide a reading. Returns
+// false if there are no more. A row's first such cell begins on the line where the row does.
+fn next_line(edit reader: csv.Reader) -> Bool {
+  has_row = reader.next() catch e {
+    // The row went past its first line before it broke.
+    if e.line > reader.line { fail SpanningCell { line: reader.line } }
+    fail e
   }
 
-  false
+  if has_row and reader.row.any(cell => cell.has('\n') or cell.has('\r')) {
+    fail SpanningCell { line: reader.line }
+  }
+
+  has_row
 }
+
+fn is_blank(row: [Text]) -> Bool { row.all(cell => cell.is_blank()) }
 
 fn read_point(frequency: Str, modulus: Str) -> Point? {
   Point.measured(try frequency.trim().to_float(), try modulus.trim().to_float())

@@ -81,13 +81,14 @@ const fragments: List<Text> = ["\"", "\"", " ", "\t", "G", "°", ",", ";", "|", 
 
 // Any text, as it's written in a file. It needs quotes around it only if it begins with one, or has
 // the separator or a line break, but it may have them anyway.
-fn other_cell(separator: Separator, edit rng: random.Rng) -> Text {
-  cell = if rng.below(2) == 0 {
+fn other_cell(separator: Separator, may_span: Bool, edit rng: random.Rng) -> Text {
+  var cell = if rng.below(2) == 0 {
     copy other_cells[rng.below(other_cells.size)]
   } else {
     List.filled_by(rng.below(5), _ => copy fragments[rng.below(fragments.size)]).join("")
   }
 
+  if not may_span { cell = cell.lines().join("") }
   needs_quotes = cell.starts_with("\"") or cell.contains(separator.mark) or cell.contains("\n")
   if needs_quotes or rng.below(4) == 0 { "\"" + cell.replace("\"", "\"\"") + "\"" } else { cell }
 }
@@ -100,26 +101,60 @@ fn maybe_blank_row(separator: Separator, edit rng: random.Rng) -> Text {
   List.filled_by(rng.below(6), _ => " ".repeat(rng.below(2))).join(separator.mark) + "\n"
 }
 
-test "no other columns or blank rows change what's read" (
+fn spans_lines(line: Int) -> Text {
+  "line {line}: a quoted cell can't span lines, and a ditto mark begins one"
+}
+
+test "no other columns or blank rows change what's read, unless a row spans lines" (
   separator: Separator,
   other_columns: Few,
   has_loss: Bool,
+  may_rows_span: Bool,
   seed: u32,
 ) {
   (plain, used_columns) = if has_loss { (with_loss, 3) } else { (five_rows, 2) }
   var rng = random.new(seed)
   var order = List.filled_by(used_columns + other_columns, i => i)
-  var text = ""
+  var text = "", first_spanning: Int? = none
   rng.shuffle(edit order)
-  for line in plain.lines() {
+  for i, line in plain.lines() {
     var cells: List<Text> = line.split(',').map(cell => copy cell)
-    for _ in 0..other_columns { cells.push(other_cell(separator, edit rng)) }
+    for _ in 0..other_columns {
+      cells.push(other_cell(separator, i == 0 or may_rows_span, edit rng))
+    }
 
     text += maybe_blank_row(separator, edit rng)
+    if i > 0 and first_spanning is none and cells.any(cell => cell.has('\n')) {
+      first_spanning = text.count("\n") + 1
+    }
+
     text += order.map(at => cells[at]).join(separator.mark) + "\n"
   }
 
-  expect parse(25, text + maybe_blank_row(separator, edit rng)) == parse(25, plain)
+  text += maybe_blank_row(separator, edit rng)
+  expect match first_spanning {
+    some(line) => refusal(text) == spans_lines(line)
+    none => parse(25, text) == parse(25, plain)
+  }
+}
+
+test "a cell that spans lines is named by its first, whatever is wrong after that" {
+  rows = each(
+    "6,60,\"\n7,70,1\" plate\n",
+    "6,60,\"\n7,70,\"a,b\"\n",
+    "6,60,\"a\nb\",\"c\n",
+    "6,60,\"a\nb\",c\n",
+    "6,60,\"\r7,70,\"\n",
+    "6,soft,\"a\nb\"\n",
+    "\"\n\"\n",
+  )
+
+  expect refusal(five_rows.replace("\n", ",dry\n") + "\n" + rows) == spans_lines(8)
+}
+
+test "a cell that spans lines is named though an earlier separator could split the header" {
+  text = five_rows.replace(",", "\tx\t").replace("frequency\tx", "frequency\t,")
+  expect refusal(text + "6\t\"\t60\n7\t\"\t70\n") == spans_lines(7)
 }
 
 // What a person might type as a note, with no thought for how CSV quotes a cell.
@@ -178,10 +213,13 @@ test "a quote is ordinary text even if only spaces come before it" {
   expect parse(25, five_rows.replace("\n", ",{cell}\n")) == parse(25, five_rows)
 }
 
-test "a quoted cell is read as one cell, whatever is in it" {
-  cell = each(`"a,frequency,modulus,b"`, `"a"";b"`, "\"a\n;b\"")
-  text = five_rows.replace(",", ";").lines().map(line => "{cell};{line};{cell}\n").join("")
-  expect parse(25, each("", "\u{feff}") + text) == parse(25, five_rows)
+test "a quoted cell is read as one cell, and only a heading may have a line break" {
+  heading = each(`"a,frequency,modulus,b"`, `"a"";b"`, "\"a\n;b\"")
+  lines = five_rows.replace(",", ";").lines()
+  header = each("", "\u{feff}") + "{heading};{lines[0]};{heading}\n"
+  rows = lines[1..].map(line => "{heading};{line};{heading}\n").join("")
+  expect parse(25, header + rows.replace("a\n", "a")) == parse(25, five_rows)
+  if heading.has('\n') { expect refusal(header + rows) == spans_lines(4) }
 }
 
 test "a column that's used can't be named twice" {
