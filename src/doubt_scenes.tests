@@ -1,5 +1,5 @@
 import server/scenarios { Reply, TestClient, kill, start }
-import ./lab { add_sample, build, sign_up, upload_file }
+import ./lab { add_sample, build, numbers, sign_up, upload_file }
 import ./main
 import ./sweep
 
@@ -37,6 +37,7 @@ fn melt_files() -> List<Text> {
 }
 
 const first_is_ambiguous = `[{"colder":20.000,"warmer":30.000,"reason":"ambiguous"}]`
+const first_is_backward = `[{"colder":20.000,"warmer":30.000,"reason":"wrong_direction"}]`
 
 test "a noisy plateau keeps its shift and is doubted, at any reference and after a restart" {
   scenarios.run(main.main, () => {
@@ -58,16 +59,16 @@ test "a noisy plateau keeps its shift and is doubted, at any reference and after
 
 const decades = "1 10 100 1000 10000"
 
-test "a pair is doubted just if a distant shift that's allowed fits within three times as well" {
+test "a pair is ambiguous just if a distant shift that's allowed fits within three times as well" {
   scenarios.run(main.main, () => {
     ann = sign_up("ann")
     for (colder, warmer, shift, residual, doubts) in [
       ("10 100 1000 10000 100000", decades, "-1.0000", "0.0000", "[]"),
-      (decades, "1 10 300 1000 10000", "0.1218", "0.1549", "[]"),
+      (decades, "1 10 300 1000 10000", "0.1218", "0.1549", first_is_backward),
       (decades, "1 10 400 1000 10000", "0.1547", "0.1958", first_is_ambiguous),
 
       // At -3 the residual is 0.0721, but there they share only two points of each.
-      ("10 1000 100 10 500", "10 1000 100 10 750", "0.0176", "0.0432", "[]"),
+      ("10 1000 100 10 500", "10 1000 100 10 750", "0.0176", "0.0432", first_is_backward),
     ] {
       built =
         build(ann, add_sample_of(ann, [file_of(decades, colder), file_of(decades, warmer)]), 20)
@@ -101,7 +102,79 @@ test "doubted pairs are listed coldest first, each with its own reason" {
     for reference in [20, 40, 50] {
       expect build(ann, sample, sweep.Celsius(reference)).json_at("doubtful_pairs")
         == `[{"colder":20.000,"warmer":30.000,"reason":"ambiguous"},`
+          + `{"colder":30.000,"warmer":40.000,"reason":"same_readings"},`
           + `{"colder":40.000,"warmer":50.000,"reason":"search_cut_short"}]`
+    }
+  })
+}
+
+// The files of README.md's first example.
+const at_15: Str = embed "../examples/15.csv"
+const at_25: Str = embed "../examples/25.csv"
+const at_35: Str = embed "../examples/35.csv"
+const at_45: Str = embed "../examples/45.csv"
+
+// Returns the path of a new sample that's that example, with these files at 35 °C and 45 °C.
+fn add_example(client: TestClient, third: Str, fourth: Str) -> Text {
+  sample = add_sample(client)
+  for i, file in [at_15, at_25, third, fourth] {
+    expect upload_file(client, sample, "{15 + i * 10}", file).status() == 201
+  }
+
+  sample
+}
+
+test "two swapped files keep their shifts and are doubted, at any reference and after a restart" {
+  scenarios.run(main.main, () => {
+    ann = sign_up("ann")
+    expect build(ann, add_example(ann, at_35, at_45), 25).json_at("doubtful_pairs") == "[]"
+
+    sample = add_example(ann, at_45, at_35)
+    built = build(ann, sample, 25)
+    expect numbers(built, "shifts", "0.log_shift 1.log_shift 2.log_shift 3.log_shift")
+      == "0.9673 0.0000 -1.4573 -0.7938"
+    for reply in [built, build(ann, sample, 45)] {
+      expect reply.json_at("doubtful_pairs")
+        == `[{"colder":35.000,"warmer":45.000,"reason":"wrong_direction"}]`
+    }
+
+    kill()
+    start([])
+    expect ann.get("{sample}/curves/{built.text_at("id")}").body == built.body
+  })
+}
+
+test "one sweep at two temperatures is doubted, in any order and even with the correction" {
+  scenarios.run(main.main, () => {
+    ann = sign_up("ann")
+    lines = at_35.lines()
+    sample = add_example(ann, at_35, "{lines[0]}\n" + lines[1..].reversed().join("\n"))
+    for (request, shift) in [
+      (`{"reference":25}`, "0.0000"),
+      (`{"reference":25,"correct_for_temperature":true}`, "-0.0388"),
+    ] {
+      built = ann.post("{sample}/curves", request)
+      expect four_places(built, "shifts.3.pair.log_shift") == shift
+      expect built.json_at("doubtful_pairs")
+        == `[{"colder":35.000,"warmer":45.000,"reason":"same_readings"}]`
+    }
+  })
+}
+
+test "readings are the same just if all that's inside the window is" {
+  scenarios.run(main.main, () => {
+    ann = sign_up("ann")
+    rows = "frequency,storage,loss\n1,1,2\n10,10,20\n100,100,200\n1e3,1e3,2e3\n1e4,1e4,2e4\n"
+    for (last, window, reason) in [
+      ("1e5,1e5,2e5", "", "same_readings"),
+      ("1e5,1.00000000001e5,2e5", "", "same_readings"),
+      ("1e5,1e5,3e5", "", "wrong_direction"),
+      ("2e5,2e5,2e5", "", "wrong_direction"),
+      ("1e5,1e5,3e5", `,"max_frequency":1e4`, "same_readings"),
+    ] {
+      sample = add_sample_of(ann, [rows + "1e5,1e5,2e5", rows + last])
+      built = ann.post("{sample}/curves", "\{\"reference\":20,\"fit\":\"storage\"{window}}")
+      expect built.text_at("doubtful_pairs.0.reason") == reason
     }
   })
 }

@@ -107,7 +107,9 @@ test "a pair is refused for the readings that remain" {
     ann = sign_up("ann")
     plateau = file_of("100 100 100 100 100 100 1000")
     sample = add_pair(ann, plateau, plateau)
-    expect numbers(lab.build(ann, sample, 20), "shifts.1", "log_shift") == "0.0000"
+    whole = lab.build(ann, sample, 20)
+    expect numbers(whole, "shifts.1", "log_shift") == "0.0000"
+    expect whole.text_at("doubtful_pairs.0.reason") == "same_readings"
     expect gap_reason(build_with(ann, sample, `"max_frequency":100000`)) == "flat"
   })
 }
