@@ -173,6 +173,13 @@ spec fn names_every_doubt(doubts: [DoubtfulPair], sweeps: [Sweep], how: Method) 
     and every k in 1..doubts.size { doubts[k - 1].colder < doubts[k].colder }
 }
 
+// Whether a technician is warned about the pair that's sweep `i` and the one before it.
+spec fn MasterCurve.doubts_pair(self, i: Int) -> Bool {
+  1 <= i < @placed.size and @doubtful_pairs is some(doubts) and any pair in doubts {
+    pair.colder == @placed[i - 1].sweep.temperature and pair.warmer == @placed[i].sweep.temperature
+  }
+}
+
 // A sweep's shift, and how far its temperature is above the reference.
 pub spec fn observation(placed: Placed, reference: Celsius) -> Observed {
   Observed { offset: F64(placed.sweep.temperature - reference), log_shift: F64(placed.log_shift) }
@@ -263,6 +270,16 @@ pub fn build(
   claim if succeeds {
     result.doubtful_pairs is some(doubts)
       and names_every_doubt(doubts, crop_all(sweeps, window), result.method)
+  }
+
+  // A pair with no doubt is two measurements, and the warmer is shifted below the colder. That's
+  // not claimed of the type, since a curve that was stored earlier needn't meet it.
+  claim if succeeds {
+    every i in 1..sweeps.size {
+      (colder, warmer) = (result.placed[i - 1], result.placed[i])
+      result.doubts_pair(i)
+        or (warmer.log_shift < colder.log_shift and warmer.sweep.points != colder.sweep.points)
+    }
   }
 
   claim (fails Refusal.unknown_reference) == not sweeps.any(each => each.temperature == reference)
