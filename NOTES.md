@@ -28,13 +28,14 @@
     moves the whole curve: no pair's distance, residuals, doubt or refusal changes at all, even with
     the correction.
 13. Curves stored earlier keep every value, and an uncorrected build from one modulus gives the
-    answers that it gave before there were two.
+    answers that it gave before there were two, but for the doubts that have been added since.
 14. A reading outside my window has no effect on any shift, and isn't in my master curve. Every reading
     inside it is there.
 15. A window belongs to its one build. My sweeps and files stay whole, and a build with no window gives
-    the answers that it gave before there were windows.
+    the answers that it gave before there were windows, but for the doubts that have been added since.
 16. Each line below my file's header that isn't blank is one reading, with that line's own numbers, or
     the file is refused.
+17. In a new curve, every pair with no doubt has its warmer sweep shifted below its colder one.
 
 ## Other rules
 - A pair's shift is the one with the least mean squared gap in log modulus over the frequencies that
@@ -50,6 +51,7 @@
 - A sweep whose modulus never changes suits any shift, so its pairs are refused, as `flat` if their
   ranges of modulus meet.
 - A residual has no limit. A pair that overlaps is shifted however large its residual is.
+- `same_readings` compares rounded logarithms, and both moduli whatever the `fit`.
 - A `fit` of `storage` or `loss` gives the shifts, residuals, doubts and refusals that this modulus
   alone would.
 - With `both`, a pair's one shift has the least average of the two moduli's mean squared gaps.

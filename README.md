@@ -135,8 +135,9 @@ NOTES.md has the other refusals and the limits.
 
 ## Doubtful pairs
 A small residual doesn't show that a shift is right. On a noisy plateau, shifts a decade apart can
-fit almost equally well. Such a curve is still stored, with the shift that fits best, and says which
-pairs to doubt. The list doesn't depend on the reference.
+fit almost equally well, and mixed-up files can fit perfectly. Such a curve is still stored, with the
+shift that fits best, and says which pairs to doubt. A pair gets the first reason below that applies.
+The list doesn't depend on the reference.
 
     "doubtful_pairs":[{"colder":20.000,"warmer":30.000,"reason":"ambiguous"}]
 
@@ -144,12 +145,17 @@ pairs to doubt. The list doesn't depend on the reference.
 |-|-|-|
 | `ambiguous` | The pair has a *rival*: a shift half a decade or more from the chosen one, at which they also share at least three points of each, and whose residual is at most three times the chosen one's, plus 0.000001 | Measure both over more frequencies, so that they share a stretch where the modulus clearly changes. Less noise or a sweep between them can help too |
 | `search_cut_short` | No rival was found, but the search ran out of tries before it had ruled out both a rival and a better shift | Look for two readings at almost the same frequency, and remove one. Or measure again with less noise |
+| `same_readings` | Inside the window, the two sweeps have the same frequencies and all the same moduli, before any correction | One file was probably uploaded at both temperatures. Delete the wrong sweep, and upload the right file |
+| `wrong_direction` | The warmer sweep's `log_shift` isn't below the colder's | Check whether two files were swapped, or a temperature was mistyped. If not, noise may be larger than the true shift, so measure over more frequencies, or at temperatures further apart |
 
 Then replace those sweeps and build again. Until then, don't rely on the WLF constants, or on any
 shift that's on the far side of that pair from the reference, since they inherit its error.
 
-This is a rule of thumb. It can miss a wrong shift, and it can doubt a right one, so look at the
+These are rules of thumb. They can miss a wrong shift, and they can doubt a right one, so look at the
 master curve either way.
+
+A stored curve keeps its doubts. One from before `same_readings` and `wrong_direction` were added wasn't
+checked for them, even if its list is empty. Build it again to check it.
 
 ## How it's checked
 **Proved**
@@ -171,7 +177,7 @@ Pairs
   there, and is refused if they don't.
 - The search for a rival is asked to try just the shifts that are half a decade or more from the chosen
   one and share three points of each.
-- A joined pair is `ambiguous` just if that search reports a rival. It has no doubt just if both
+- A joined pair is `ambiguous` just if that search reports a rival. It has no doubt only if both
   searches report that they finished, and no rival was found.
 
 Curves
@@ -179,6 +185,8 @@ Curves
   shift. Adjacent sweeps share at least three points of each.
 - Each pair is shown with its own residuals. A new curve lists just its doubted pairs, once each, with
   their reasons, coldest first.
+- In a new curve, a pair with no doubt has its warmer sweep shifted below its colder one, and the two
+  don't have the same readings.
 - With two moduli, a curve's `fit` is `both` unless the build names another.
 - With the correction, a sweep's vertical shift is log T<sub>ref</sub> − log T. Without it, and always
   for the reference, it's exactly zero.

@@ -23,11 +23,15 @@ const rival_probes = 2_048
 // No two log frequencies are further apart than this.
 pub type PairShift = Decades where -800 <= it <= 800
 
-// Why a shift may be wrong: it has a rival, or the search couldn't rule out that and a better one.
-pub type Doubt = ambiguous | search_cut_short
+// Why a shift may be wrong. The search gives the first two, and `doubt_about` the rest.
+pub type Doubt =
+  | ambiguous         // It has a rival.
+  | search_cut_short  // The search couldn't rule out both a rival and a better shift.
+  | same_readings     // One file may have been uploaded at both temperatures.
+  | wrong_direction   // The warmer sweep isn't shifted below the colder.
 
 // `residual` is the root mean square of the gap that's left, in decades of modulus. If there are
-// two moduli, each also has its own, whether or not it was fitted.
+// two moduli, each also has its own, whether or not it was fitted. `doubt` is just the search's.
 pub data Alignment {
   log_shift: PairShift,
   residual: F64,
@@ -152,6 +156,14 @@ pub fn align(fixed: Sweep, moving: Sweep, how: Method = Method {}) -> Alignment 
     loss_residual: own_residual(fixed, moving, how, :loss, log_shift),
     doubt: doubt_of(rival, is_certain),
   }
+}
+
+// Returns the first reason to doubt a pair, given what `align(colder, warmer, how)` found.
+pub fn doubt_about(colder: Sweep, warmer: Sweep, found: Alignment) -> Doubt? {
+  if found.doubt is not none { return found.doubt }
+  if colder.points == warmer.points { return :same_readings }
+  if found.log_shift >= 0 { return :wrong_direction }
+  none
 }
 
 fn own_residual(

@@ -86,6 +86,13 @@ fn Pair.residual(self, shift: Decades) -> F64? {
   }
 }
 
+// The reasons for a pair that has no rival. `are_same` is about the readings as they were measured.
+fn other_reasons(are_same: Bool, shift: Decades) -> List<Text> {
+  if are_same { return ["same_readings"] }
+  if not (shift < 0) { return ["wrong_direction"] }
+  []
+}
+
 // The least residual that's `distance` or more from `chosen`. It tries every 200th of a decade,
 // which includes each shift where two points meet, and then looks closely around the best.
 fn least_residual(pair: Pair, chosen: Decades, distance: Decades) -> F64 {
@@ -178,7 +185,8 @@ fn expect_as_modeled(
   var rng = random.new(seed)
   scatter = (10.0).pow(rng.float() * 2.0 - 2.5)
   colder = drawn_moduli(20, shapes, counts.0, scatter, edit rng)
-  warmer = drawn_moduli(30, shapes, counts.1, scatter, edit rng)
+  var warmer = drawn_moduli(30, shapes, counts.1, scatter, edit rng)
+  if rng.below(10) == 0 { warmer = Sweep(30, colder.points) }
   reference = if rng.below(2) == 0 { colder.temperature } else { warmer.temperature }
   too_short = [colder, warmer][..]
     .filter(each => remaining(each, window).size < 5)
@@ -212,11 +220,13 @@ fn expect_as_modeled(
   }
 
   (rival, limit) = (least_residual(pair, chosen, 0.5), residual * 3.0 + 0.000001)
-  if reasons_given(curve).is_empty() {
+  if reasons_given(curve) == ["ambiguous"] {
+    expect rival <= limit * 1.01
+  } else {
     expect rival > limit
     expect least_residual(pair, chosen, 0) >= residual * 0.99999 - 1e-6
-  } else {
-    expect reasons_given(curve) == ["ambiguous"] and rival <= limit * 1.01
+    are_same = remaining(colder, window) == remaining(warmer, window)
+    expect reasons_given(curve) == other_reasons(are_same, chosen)
   }
 }
 

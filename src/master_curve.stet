@@ -153,18 +153,23 @@ spec fn names_every_short_sweep(named: [Celsius], sweeps: [Sweep], window: Windo
       == sweeps.filter(each => window.readings_of(each).size < 5).map(each => each.temperature)
 }
 
-// Whether `pair` has these two temperatures, and the doubt that aligning them gave.
+// Whether these two are joined, with this doubt or with none.
+spec fn has_doubt(colder: Sweep, warmer: Sweep, how: Method, doubt: Doubt?) -> Bool {
+  alignment.align(colder, warmer, how) returns found
+    and alignment.doubt_about(colder, warmer, found) == doubt
+}
+
+// Whether `pair` has these two temperatures, and their doubt.
 spec fn is_doubt_of(pair: DoubtfulPair, colder: Sweep, warmer: Sweep, how: Method) -> Bool {
   pair.colder == colder.temperature
     and pair.warmer == warmer.temperature
-    and alignment.align(colder, warmer, how) returns found
-    and found.doubt == some(pair.reason)
+    and has_doubt(colder, warmer, how, pair.reason)
 }
 
 // Whether `doubts` has each adjacent pair that's doubted and no other, once and coldest first.
 spec fn names_every_doubt(doubts: [DoubtfulPair], sweeps: [Sweep], how: Method) -> Bool {
   (every i in 1..sweeps.size {
-    (alignment.align(sweeps[i - 1], sweeps[i], how) returns found and found.doubt is none)
+    has_doubt(sweeps[i - 1], sweeps[i], how, none)
       or any pair in doubts { is_doubt_of(pair, sweeps[i - 1], sweeps[i], how) }
   })
     and (every pair in doubts {
@@ -266,7 +271,7 @@ pub fn build(
   // The WLF constants and their residual are those of every shift but the reference's.
   claim if succeeds { is_fit_of(result.wlf, result.placed, reference) }
 
-  // The doubts are those of aligning each pair, so they don't depend on the reference.
+  // Each pair's doubt comes from that pair alone, so it doesn't depend on the reference.
   claim if succeeds {
     result.doubtful_pairs is some(doubts)
       and names_every_doubt(doubts, crop_all(sweeps, window), result.method)
@@ -531,14 +536,14 @@ fn doubts_among(sweeps: [Sweep], pairs: [Alignment], how: Method) -> List<Doubtf
   proved require every i in 1..sweeps.size {
     i <= pairs.size
       and alignment.align(sweeps[i - 1], sweeps[i], how) returns found
-      and found.doubt == pairs[i - 1].doubt
+      and identical(found, pairs[i - 1])
   }
 
   claim names_every_doubt(result, sweeps, how)
 
   var doubts = List<DoubtfulPair>()
   for i in 1..sweeps.size {
-    reason = pairs[i - 1].doubt else continue
+    reason = alignment.doubt_about(sweeps[i - 1], sweeps[i], pairs[i - 1]) else continue
     (colder, warmer) = (sweeps[i - 1].temperature, sweeps[i].temperature)
     doubts.push(DoubtfulPair { colder, warmer, reason })
   }
