@@ -178,3 +178,81 @@ test "readings are the same just if all that's inside the window is" {
     }
   })
 }
+
+// The readings are separated by spaces.
+fn two_moduli(frequencies: Str, storage: Str, loss: Str) -> Text {
+  losses = loss.words().list()
+  var file = "frequency,storage,loss\n"
+  for i, row in file_of(frequencies, storage).lines()[1..] { file.add("{row},{losses[i]}\n") }
+  file
+}
+
+// The second sweep's shift in a new curve, and then any doubts.
+fn shift_and_doubts(client: TestClient, sample: Str, request: Str) -> Text {
+  built = client.post("{sample}/curves", request)
+  reasons = List.filled_by(built.int_at("doubtful_pairs.size"), i => {
+    built.text_at("doubtful_pairs.{i}.reason")
+  })
+
+  "{four_places(built, "shifts.1.log_shift")} {reasons.join(" ")}".trim()
+}
+
+test "a pair that's joined by one modulus is doubted if the other's ranges don't meet" {
+  scenarios.run(main.main, () => {
+    ann = sign_up("ann")
+
+    // These truly lie 4.2 decades apart, with a loss peak in the gap.
+    columns = [
+      ("235 240 251 264 283 325 376", "20.4 23.4 35.6 52.4 78.7 136 206"),
+      ("3.95 6.52 11.6 17.4 25.6 41.8 59.9", "5.99 8.5 13.3 18.4 25.3 37.6 49.4"),
+    ]
+
+    frequencies = "1 2 5 10 20 50 100"
+    sample = add_sample_of(ann, columns[..].map(((a, b)) => two_moduli(frequencies, a, b)))
+    expect shift_and_doubts(ann, sample, `{"reference":20,"fit":"loss"}`)
+      == "-0.9814 other_modulus_apart"
+
+    exchanged = add_sample_of(ann, columns[..].map(((a, b)) => two_moduli(frequencies, b, a)))
+    expect shift_and_doubts(ann, exchanged, `{"reference":20,"fit":"storage"}`)
+      == "-0.9814 other_modulus_apart"
+  })
+}
+
+test "the other modulus is compared after any correction, and only if it's carried along" {
+  scenarios.run(main.main, () => {
+    ann = sign_up("ann")
+    sample = add_sample(ann)
+    for (temperature, file) in [
+      ("26.85", two_moduli(decades, "303 306 309 312 315", "30 300 3000 3e4 3e5")),
+      ("126.85", two_moduli(decades, "400 404 408 412 416", "4 40 400 4000 4e4")),
+    ] {
+      expect upload_file(ann, sample, temperature, file).status() == 201
+    }
+
+    for (request, expected) in [
+      (`{"reference":26.85,"fit":"loss"}`, "-0.8751 other_modulus_apart"),
+      (`{"reference":26.85,"fit":"loss","correct_for_temperature":true}`, "-1.0000"),
+      (`{"reference":26.85,"fit":"both"}`, "-0.8745"),
+    ] {
+      expect shift_and_doubts(ann, sample, request) == expected
+    }
+  })
+}
+
+test "ranges that touch inside the window meet, and a wrong direction comes first" {
+  scenarios.run(main.main, () => {
+    ann = sign_up("ann")
+    (low, high) = ("1 10 100 1e3 1e4 1e5", "10 100 1e3 1e4 1e5 1e6")
+    (whole, cropped) =
+      (`{"reference":20,"fit":"loss"}`, `{"reference":20,"fit":"loss","max_frequency":1e4}`)
+    for (storage, losses, request, expected) in [
+      ("1 2 3 4 5 6", (high, low), whole, "-1.0000"),
+      ("1 2 3 4 5 5.9999999", (high, low), whole, "-1.0000 other_modulus_apart"),
+      ("1 2 3 4 5 6", (high, low), cropped, "-1.0000 other_modulus_apart"),
+      ("1 2 3 4 5 6", (low, high), cropped, "1.0000 wrong_direction"),
+    ] {
+      files = [two_moduli(low, "6 7 8 9 10 11", losses.0), two_moduli(low, storage, losses.1)]
+      expect shift_and_doubts(ann, add_sample_of(ann, files), request) == expected
+    }
+  })
+}
