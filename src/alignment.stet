@@ -73,7 +73,7 @@ pub spec fn is_wholly_softer(a: Sweep, b: Sweep, modulus: Modulus, how: Method) 
   }
 }
 
-spec fn ranges_meet(a: Sweep, b: Sweep, modulus: Modulus, how: Method) -> Bool {
+pub spec fn ranges_meet(a: Sweep, b: Sweep, modulus: Modulus, how: Method) -> Bool {
   not is_wholly_softer(a, b, modulus, how) and not is_wholly_softer(b, a, modulus, how)
 }
 

@@ -287,6 +287,16 @@ pub fn build(
     }
   }
 
+  // If one of two moduli decided a pair with no doubt, the sweeps' ranges meet for both.
+  claim if succeeds and asked.fit is some(:storage | :loss) {
+    every i in 1..sweeps.size {
+      (colder, warmer) = (result.placed[i - 1].sweep, result.placed[i].sweep)
+      result.doubts_pair(i)
+        or (alignment.ranges_meet(colder, warmer, :storage, asked)
+          and alignment.ranges_meet(colder, warmer, :loss, asked))
+    }
+  }
+
   claim (fails Refusal.unknown_reference) == not sweeps.any(each => each.temperature == reference)
   claim (fails Refusal.no_loss_modulus)
     == (sweeps.any(each => each.temperature == reference)
