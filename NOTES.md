@@ -53,7 +53,7 @@
 - A residual has no limit. A pair that overlaps is shifted however large its residual is.
 - `same_readings` compares rounded logarithms, and both moduli whatever the `fit`.
 - A `fit` of `storage` or `loss` gives the shifts, residuals, doubts and refusals that this modulus
-  alone would.
+  alone would, but for two doubts that look at the other: `same_readings` and `other_modulus_apart`.
 - With `both`, a pair's one shift has the least average of the two moduli's mean squared gaps.
   `residual` is that average's square root, and rivals are judged by it. The pair is
   `no_common_modulus` only if neither modulus's ranges meet, and otherwise `flat` only if both moduli

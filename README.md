@@ -147,15 +147,16 @@ The list doesn't depend on the reference.
 | `search_cut_short` | No rival was found, but the search ran out of tries before it had ruled out both a rival and a better shift | Look for two readings at almost the same frequency, and remove one. Or measure again with less noise |
 | `same_readings` | Inside the window, the two sweeps have the same frequencies and all the same moduli, before any correction | One file was probably uploaded at both temperatures. Delete the wrong sweep, and upload the right file |
 | `wrong_direction` | The warmer sweep's `log_shift` isn't below the colder's | Check whether two files were swapped, or a temperature was mistyped. If not, noise may be larger than the true shift, so measure over more frequencies, or at temperatures further apart |
+| `other_modulus_apart` | `fit` is `storage` or `loss`, and the ranges of the modulus that's carried along don't meet, inside the window and after any correction. Ranges that touch do meet | The sweeps may not overlap at all, as on either side of a loss peak. Build with `both`, and add a sweep between them if that's refused or its residual is large. Drift on a plateau can cause this too, and the shift may then be right. For a rubber, try the correction |
 
-Then replace those sweeps and build again. Until then, don't rely on the WLF constants, or on any
+Then build again. Until then, don't rely on the WLF constants, or on any
 shift that's on the far side of that pair from the reference, since they inherit its error.
 
 These are rules of thumb. They can miss a wrong shift, and they can doubt a right one, so look at the
 master curve either way.
 
-A stored curve keeps its doubts. One from before `same_readings` and `wrong_direction` were added wasn't
-checked for them, even if its list is empty. Build it again to check it.
+A stored curve keeps its doubts. One from before the last three reasons were added wasn't checked for
+them, even if its list is empty. Build it again to check it.
 
 ## How it's checked
 **Proved**
@@ -177,8 +178,10 @@ Pairs
   there, and is refused if they don't.
 - The search for a rival is asked to try just the shifts that are half a decade or more from the chosen
   one and share three points of each.
-- A joined pair is `ambiguous` just if that search reports a rival. It has no doubt only if both
-  searches report that they finished, and no rival was found.
+- A joined pair is `ambiguous` just if that search reports a rival. Otherwise it's `search_cut_short`
+  unless both searches report that they finished.
+- Any other joined pair gets the first of `same_readings`, `wrong_direction` and `other_modulus_apart`
+  that applies, and has no doubt just if none does.
 
 Curves
 - The reference's shift is exactly zero, and every other is exactly its neighbor's plus their pairwise
@@ -186,7 +189,7 @@ Curves
 - Each pair is shown with its own residuals. A new curve lists just its doubted pairs, once each, with
   their reasons, coldest first.
 - In a new curve, a pair with no doubt has its warmer sweep shifted below its colder one, and the two
-  don't have the same readings.
+  don't have the same readings. If `fit` is `storage` or `loss`, their ranges meet for both moduli.
 - With two moduli, a curve's `fit` is `both` unless the build names another.
 - With the correction, a sweep's vertical shift is log T<sub>ref</sub> − log T. Without it, and always
   for the reference, it's exactly zero.
@@ -238,7 +241,7 @@ Stored data
 - That a pair with no doubt has no rival and no better shift, and that an `ambiguous` one has a rival.
   It's compared with a slow model, and with a fine scan of long sweeps.
 - That both of those hold with two moduli and with the correction, by the slow model, and that a
-  `fit` of one modulus gives just what that modulus alone would.
+  `fit` of one modulus gives just what that modulus alone would, but for the doubts that look at both.
 - That a pair inside a window agrees with the slow model, that a window gives just what editing the
   files would, and which bounds get 400.
 - That a curve from before pairs were checked, or from before there were loss moduli or windows, keeps

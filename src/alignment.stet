@@ -25,10 +25,11 @@ pub type PairShift = Decades where -800 <= it <= 800
 
 // Why a shift may be wrong. The search gives the first two, and `doubt_about` the rest.
 pub type Doubt =
-  | ambiguous         // It has a rival.
-  | search_cut_short  // The search couldn't rule out both a rival and a better shift.
-  | same_readings     // One file may have been uploaded at both temperatures.
-  | wrong_direction   // The warmer sweep isn't shifted below the colder.
+  | ambiguous            // It has a rival.
+  | search_cut_short     // The search couldn't rule out both a rival and a better shift.
+  | same_readings        // One file may have been uploaded at both temperatures.
+  | wrong_direction      // The warmer sweep isn't shifted below the colder.
+  | other_modulus_apart  // The ranges of the modulus that's carried along don't meet.
 
 // `residual` is the root mean square of the gap that's left, in decades of modulus. If there are
 // two moduli, each also has its own, whether or not it was fitted. `doubt` is just the search's.
@@ -118,8 +119,8 @@ pub fn align(fixed: Sweep, moving: Sweep, how: Method = Method {}) -> Alignment 
     }
   }
 
-  // A pair goes undoubted just if neither search left anything open, and a rival always comes
-  // first.
+  // The search has no doubt just if neither part of it left anything open, and a rival always
+  // comes first.
   claim if succeeds {
     compared = overlays_of(fixed, moving, how)
     best = best_shift(compared)
@@ -127,15 +128,11 @@ pub fn align(fixed: Sweep, moving: Sweep, how: Method = Method {}) -> Alignment 
     rival = look_for_rival(compared, spans, result.residual, rival_probes + best.probes_left)
     (result.doubt is none) == (best.is_certain and rival is :ruled_out)
       and (result.doubt is some(:ambiguous)) == (rival is :found)
+      and result.doubt is none | some(:ambiguous | :search_cut_short)
   }
 
   fitted = how.fitted()
-  if fitted.all(
-    each => stays_below(fixed, moving, each, how) or stays_below(moving, fixed, each, how)
-  ) {
-    fail Mismatch.no_common_modulus
-  }
-
+  if fitted.all(each => are_apart(fixed, moving, each, how)) { fail Mismatch.no_common_modulus }
   if fitted.all(each => is_flat(fixed, each)) or fitted.all(each => is_flat(moving, each)) {
     fail Mismatch.flat
   }
@@ -159,10 +156,29 @@ pub fn align(fixed: Sweep, moving: Sweep, how: Method = Method {}) -> Alignment 
 }
 
 // Returns the first reason to doubt a pair, given what `align(colder, warmer, how)` found.
-pub fn doubt_about(colder: Sweep, warmer: Sweep, found: Alignment) -> Doubt? {
+pub fn doubt_about(colder: Sweep, warmer: Sweep, how: Method, found: Alignment) -> Doubt? {
+  // The search's own doubt comes first.
+  claim if found.doubt is not none { result == found.doubt }
+  claim if found.doubt is none {
+    is_plausible = colder.points != warmer.points and found.log_shift < 0
+    other_meets = (if how.fit is some(:storage) { ranges_meet(colder, warmer, :loss, how) })
+      and if how.fit is some(:loss) { ranges_meet(colder, warmer, :storage, how) }
+    match result {
+      some(:same_readings) => colder.points == warmer.points
+      some(:wrong_direction) => colder.points != warmer.points and found.log_shift >= 0
+      some(:other_modulus_apart) => is_plausible and not other_meets
+      some(:ambiguous | :search_cut_short) => false
+      none => is_plausible and other_meets
+    }
+  }
+
   if found.doubt is not none { return found.doubt }
   if colder.points == warmer.points { return :same_readings }
   if found.log_shift >= 0 { return :wrong_direction }
+  if how.carried() is some(other) and are_apart(colder, warmer, other, how) {
+    return :other_modulus_apart
+  }
+
   none
 }
 
@@ -181,6 +197,10 @@ table doubt_of(rival: Finding, is_best_certain: Bool) -> Doubt? {
   :found     | _    => :ambiguous
   :ruled_out | true => none
   _          | _    => :search_cut_short
+}
+
+fn are_apart(a: Sweep, b: Sweep, modulus: Modulus, how: Method) -> Bool {
+  stays_below(a, b, modulus, how) or stays_below(b, a, modulus, how)
 }
 
 fn stays_below(soft: Sweep, stiff: Sweep, modulus: Modulus, how: Method) -> Bool {

@@ -87,10 +87,22 @@ fn Pair.residual(self, shift: Decades) -> F64? {
 }
 
 // The reasons for a pair that has no rival. `are_same` is about the readings as they were measured.
-fn other_reasons(are_same: Bool, shift: Decades) -> List<Text> {
+fn Pair.other_reasons(self, are_same: Bool, shift: Decades) -> List<Text> {
   if are_same { return ["same_readings"] }
   if not (shift < 0) { return ["wrong_direction"] }
-  []
+  carried = match @how.fit {
+    some(:storage) => (@colder.loss, @warmer.loss)
+    some(:loss) => (some(@colder.storage), some(@warmer.storage))
+    else => return []
+  }
+
+  (some(a), some(b)) = carried else panic("a fit is only given for two moduli")
+  if reaches(a, b) and reaches(b, a) { [] } else { ["other_modulus_apart"] }
+}
+
+// Whether some reading of `a` is as high as some reading of `b`.
+fn reaches(a: Sweep, b: Sweep) -> Bool {
+  a.points.any(high => b.points.any(low => high.log_modulus >= low.log_modulus))
 }
 
 // The least residual that's `distance` or more from `chosen`. It tries every 200th of a decade,
@@ -226,7 +238,7 @@ fn expect_as_modeled(
     expect rival > limit
     expect least_residual(pair, chosen, 0) >= residual * 0.99999 - 1e-6
     are_same = remaining(colder, window) == remaining(warmer, window)
-    expect reasons_given(curve) == other_reasons(are_same, chosen)
+    expect reasons_given(curve) == pair.other_reasons(are_same, chosen)
   }
 }
 

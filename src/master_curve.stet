@@ -156,7 +156,7 @@ spec fn names_every_short_sweep(named: [Celsius], sweeps: [Sweep], window: Windo
 // Whether these two are joined, with this doubt or with none.
 spec fn has_doubt(colder: Sweep, warmer: Sweep, how: Method, doubt: Doubt?) -> Bool {
   alignment.align(colder, warmer, how) returns found
-    and alignment.doubt_about(colder, warmer, found) == doubt
+    and alignment.doubt_about(colder, warmer, how, found) == doubt
 }
 
 // Whether `pair` has these two temperatures, and their doubt.
@@ -553,7 +553,7 @@ fn doubts_among(sweeps: [Sweep], pairs: [Alignment], how: Method) -> List<Doubtf
 
   var doubts = List<DoubtfulPair>()
   for i in 1..sweeps.size {
-    reason = alignment.doubt_about(sweeps[i - 1], sweeps[i], pairs[i - 1]) else continue
+    reason = alignment.doubt_about(sweeps[i - 1], sweeps[i], how, pairs[i - 1]) else continue
     (colder, warmer) = (sweeps[i - 1].temperature, sweeps[i].temperature)
     doubts.push(DoubtfulPair { colder, warmer, reason })
   }

@@ -27,6 +27,15 @@ pub fn Method.fitted(self) -> List<Modulus> {
   }
 }
 
+// The modulus that moves with the other, and has no say in the shift.
+pub fn Method.carried(self) -> Modulus? {
+  match @fit {
+    some(:storage) => :loss
+    some(:loss) => :storage
+    none | some(:both) => none
+  }
+}
+
 // What to add to the log moduli that were measured at `from`, to compare them with those at `to`.
 // Each logarithm is rounded by itself, so two sweeps end up exactly as far apart whatever `to` is.
 pub fn Method.vertical_shift(self, from: Celsius, to: Celsius) -> VerticalShift {
