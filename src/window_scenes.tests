@@ -114,6 +114,26 @@ test "a pair is refused for the readings that remain" {
   })
 }
 
+test "a refused pair is told to try a wider window just if that left out one of its readings" {
+  scenarios.run(main.main, () => {
+    ann = sign_up("ann")
+    (seven, six) = (file_of("100 100 100 100 100 100 1000"), file_of("100 100 100 100 100 100"))
+    for (colder, warmer, advice) in [
+      (seven, seven, "Try a wider window first."),
+      (seven, six, "Try a wider window first."),
+      (six, seven, "Try a wider window first."),
+      (six, six, "Delete the flat sweep, or measure it over more frequencies."),
+    ] {
+      refused = build_with(ann, add_pair(ann, colder, warmer), `"max_frequency":100000`)
+      expect refused.status() == 422
+      expect refused.body
+        == `{"error":"no_overlap","message":"20 °C and 30 °C can't be joined: a curve is flat, so `
+          + "no one shift fits best. {advice}"
+          + `","pairs":[{"colder":20.000,"warmer":30.000,"reason":"flat"}]}`
+    }
+  })
+}
+
 test "a window works with two moduli, any fit and the correction" {
   scenarios.run(main.main, () => {
     ann = sign_up("ann")
