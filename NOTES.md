@@ -69,6 +69,8 @@
 - A build whose window leaves any sweep with under five readings gets 422 `too_few_points`, which names
   each such temperature. That comes after `unknown_reference` and `no_loss_modulus`, and before
   `no_overlap`.
+- A window gives what editing the files would, but for a refused pair's advice. That's "Try a wider
+  window first." if the window left out any reading of the pair, even if no wider one would join them.
 - The reference has to be the temperature of one of the sweeps, or the build gets 422
   `unknown_reference`.
 - If the WLF constants can't be fitted, the curve is still stored, with `wlf` null. The reason is

@@ -101,7 +101,8 @@ A window has to leave at least five readings of each sweep, or nothing is stored
      "temperatures":[15.000]}
 
 Pairs are judged by the readings that remain. So if a build with a window gets `no_overlap` or a doubt,
-try a wider one before you delete a sweep or measure again.
+try a wider one before you delete a sweep or measure again. If the window left out a reading of either
+sweep in a refused pair, that pair's advice is "Try a wider window first.", whatever the reason.
 
 ## A result
 Every logarithm is to base 10.
@@ -243,7 +244,7 @@ Stored data
 - That both of those hold with two moduli and with the correction, by the slow model, and that a
   `fit` of one modulus gives just what that modulus alone would, but for the doubts that look at both.
 - That a pair inside a window agrees with the slow model, that a window gives just what editing the
-  files would, and which bounds get 400.
+  files would but for a refusal's advice, and which bounds get 400.
 - That a curve from before pairs were checked, or from before there were loss moduli or windows, keeps
   its values and files, and that building it again gives those values. The test opens data folders
   that the earlier releases wrote.

@@ -2,6 +2,7 @@
 import error
 import json { Json }
 import server/http { Created, Reply, Response }
+import ./alignment { Mismatch }
 import ./master_curve { DoubtfulPair, Gap, Link, ReducedPoint, Refusal }
 import ./method { FittedModuli }
 import ./state { StoredCurve }
@@ -151,13 +152,22 @@ pub fn created(id: Str, stored: StoredCurve) -> Response {
 
 // These have the members of every other error, and what was at fault as well.
 data TooFewView is Json { error: Text, message: Text, temperatures: List<Celsius> }
-data GapsView is Json { error: Text, message: Text, pairs: List<Gap> }
+data GapsView is Json { error: Text, message: Text, pairs: List<GapView> }
+
+data GapView { colder: Celsius, warmer: Celsius, reason: Mismatch }
 
 // Whether the reply is a refusal whose JSON has just these pairs.
 pub spec fn lists_gaps(reply: Response, gaps: [Gap]) -> Bool {
   opaque
   reply.status == 422 and reply.bytes() is some(body) and any view: GapsView {
-    json.spells(body, view) and view.error == "no_overlap" and view.pairs == gaps
+    json.spells(body, view)
+      and view.error == "no_overlap"
+      and view.pairs.size == gaps.size
+      and every i, gap in gaps {
+        view.pairs[i].colder == gap.colder
+          and view.pairs[i].warmer == gap.warmer
+          and view.pairs[i].reason == gap.reason
+      }
   }
 }
 
@@ -192,8 +202,10 @@ pub fn refusal(reason: Refusal) -> Response {
       message = "A sweep needs at least {min_points} points, and the window leaves fewer at {named}. Widen it."
       http.json(422, json.encode(TooFewView { error: "too_few_points", message, temperatures }))
     }
-    :gaps(pairs) => {
-      message = pairs.map(advice).join(" ")
+    :gaps(gaps) => {
+      message = gaps.map(advice).join(" ")
+      pairs =
+        gaps.map(gap => GapView { colder: gap.colder, warmer: gap.warmer, reason: gap.reason })
       http.json(422, json.encode(GapsView { error: "no_overlap", message, pairs }))
     }
   }
@@ -203,6 +215,7 @@ fn advice(gap: Gap) -> Text {
   (colder, warmer) =
     (gap.colder.text().without_trailing_zeros(), gap.warmer.text().without_trailing_zeros())
   remedy = match gap.reason {
+    _ if gap.is_cropped => "Try a wider window first."
     :no_common_modulus | :too_few_shared_points => "Add a sweep between them."
     :flat => "Delete the flat sweep, or measure it over more frequencies."
   }

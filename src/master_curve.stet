@@ -84,8 +84,9 @@ pub type MasterCurve {
 
 pub MasterCurve is store.Row
 
-// Two adjacent temperatures that couldn't be joined.
-pub data Gap { colder: Celsius, warmer: Celsius, reason: Mismatch }
+// Two adjacent temperatures that couldn't be joined. `is_cropped` is whether the window left out a
+// reading of either sweep, which only changes the advice.
+pub data Gap { colder: Celsius, warmer: Celsius, reason: Mismatch, is_cropped: Bool }
 
 // `too_few_points` has the temperatures at which the window leaves too little of a sweep.
 pub type Refusal =
@@ -126,22 +127,28 @@ spec fn can_join(colder: Sweep, warmer: Sweep, how: Method) -> Bool {
   alignment.align(colder, warmer, how) succeeds
 }
 
-// Whether these two can't be joined, and `gap` has their temperatures and the reason.
-spec fn is_between(gap: Gap, colder: Sweep, warmer: Sweep, how: Method) -> Bool {
-  gap.colder == colder.temperature
-    and gap.warmer == warmer.temperature
-    and alignment.align(colder, warmer, how) fails reason
+// Whether sweep `i` of `kept` and the one before it can't be joined, and `gap` has their
+// temperatures, the reason, and whether either has lost any readings.
+spec fn is_gap_before(gap: Gap, i: Int, measured: [Sweep], kept: [Sweep], how: Method) -> Bool {
+  1 <= i < kept.size
+    and kept.size == measured.size
+    and gap.colder == kept[i - 1].temperature
+    and gap.warmer == kept[i].temperature
+    and alignment.align(kept[i - 1], kept[i], how) fails reason
     and gap.reason == reason
+    and gap.is_cropped
+      == (kept[i - 1].points.size < measured[i - 1].points.size
+        or kept[i].points.size < measured[i].points.size)
 }
 
-// Whether `gaps` has each adjacent pair that can't be joined, and no other.
-spec fn names_every_gap(gaps: [Gap], sweeps: [Sweep], how: Method) -> Bool {
-  (every i in 1..sweeps.size {
-    can_join(sweeps[i - 1], sweeps[i], how)
-      or any gap in gaps { is_between(gap, sweeps[i - 1], sweeps[i], how) }
+// Whether `gaps` has each adjacent pair of `kept` that can't be joined, and no other.
+spec fn names_every_gap(gaps: [Gap], measured: [Sweep], kept: [Sweep], how: Method) -> Bool {
+  (every i in 1..kept.size {
+    can_join(kept[i - 1], kept[i], how)
+      or any gap in gaps { is_gap_before(gap, i, measured, kept, how) }
   })
     and every gap in gaps {
-      any i in 1..sweeps.size { is_between(gap, sweeps[i - 1], sweeps[i], how) }
+      any i in 1..kept.size { is_gap_before(gap, i, measured, kept, how) }
     }
 }
 
@@ -309,7 +316,7 @@ pub fn build(
   claim if fails Refusal.too_few_points(named) { names_every_short_sweep(named, sweeps, window) }
   claim if fails Refusal.gaps(gaps) {
     not gaps.is_empty()
-      and names_every_gap(gaps, crop_all(sweeps, window), asked.for_sweeps(sweeps))
+      and names_every_gap(gaps, sweeps, crop_all(sweeps, window), asked.for_sweeps(sweeps))
   }
 
   reference_at =
@@ -318,7 +325,7 @@ pub fn build(
 
   how = asked.for_sweeps(sweeps)
   kept = crop_all(sweeps, window)
-  pairs = align_neighbors(kept, how)
+  pairs = align_neighbors(sweeps, kept, how)
   shifts = chain(pairs, reference_at)
   placed = List.filled_by(sweeps.size, at => Placed {
     sweep: kept[at],
@@ -464,32 +471,36 @@ fn crop_all(sweeps: [Sweep], window: Window) -> List<Sweep> {
 }
 
 // Item i is the shift of sweep i + 1 against sweep i. A pair is always aligned that way round, so
-// that another reference moves the master curve without changing its shape.
-fn align_neighbors(sweeps: [Sweep], how: Method) -> List<Alignment> {
+// that another reference moves the master curve without changing its shape. `kept` is what the
+// window leaves of `measured`.
+fn align_neighbors(measured: [Sweep], kept: [Sweep], how: Method) -> List<Alignment> {
+  require kept.size == measured.size
   claim if fails {
-    fails Refusal.gaps(gaps) and not gaps.is_empty() and names_every_gap(gaps, sweeps, how)
+    fails Refusal.gaps(gaps) and not gaps.is_empty() and names_every_gap(gaps, measured, kept, how)
   }
 
   claim if succeeds {
-    every i in 1..sweeps.size {
+    every i in 1..kept.size {
       i <= result.size
-        and identical(result[i - 1], alignment.align(sweeps[i - 1], sweeps[i], how))
-        and alignment.share_three_points(sweeps[i - 1], sweeps[i], result[i - 1].log_shift.units)
+        and identical(result[i - 1], alignment.align(kept[i - 1], kept[i], how))
+        and alignment.share_three_points(kept[i - 1], kept[i], result[i - 1].log_shift.units)
     }
   }
 
   var pairs = List<Alignment>(), gaps = List<Gap>()
-  for i in 1..sweeps.size {
+  for i in 1..kept.size {
     invariant if gaps.is_empty() {
       every k in 1..i {
-        identical(pairs[k - 1], alignment.align(sweeps[k - 1], sweeps[k], how))
-          and alignment.share_three_points(sweeps[k - 1], sweeps[k], pairs[k - 1].log_shift.units)
+        identical(pairs[k - 1], alignment.align(kept[k - 1], kept[k], how))
+          and alignment.share_three_points(kept[k - 1], kept[k], pairs[k - 1].log_shift.units)
       }
     }
 
-    (colder, warmer) = (sweeps[i - 1], sweeps[i])
+    (colder, warmer) = (kept[i - 1], kept[i])
     pair = alignment.align(colder, warmer, how) catch reason {
-      gaps.push(Gap { colder: colder.temperature, warmer: warmer.temperature, reason })
+      is_cropped = colder.points.size < measured[i - 1].points.size
+        or warmer.points.size < measured[i].points.size
+      gaps.push(Gap { colder: colder.temperature, warmer: warmer.temperature, reason, is_cropped })
       continue
     }
 

@@ -84,8 +84,8 @@ test "another reference moves the whole curve by one amount" {
 test "every gap is named by its two temperatures" {
   sweeps = [ramp(0, 20.0), ramp(10, 9.0), ramp(20, 8.0), ramp(30, 5.0)]
   expect build(sweeps, each(0, 10, 20, 30)) fails Refusal.gaps([
-    Gap { colder: 0, warmer: 10, reason: :no_common_modulus },
-    Gap { colder: 20, warmer: 30, reason: :too_few_shared_points },
+    Gap { colder: 0, warmer: 10, reason: :no_common_modulus, is_cropped: false },
+    Gap { colder: 20, warmer: 30, reason: :too_few_shared_points, is_cropped: false },
   ])
 }
 
@@ -187,8 +187,8 @@ test "plateaus that just meet once they're corrected meet at every reference" {
 
   for reference in sweeps {
     expect build(sweeps, reference.temperature, corrected) fails Refusal.gaps([
-      Gap { colder: 26.85, warmer: 126.85, reason: :flat },
-      Gap { colder: 126.85, warmer: third, reason: :flat },
+      Gap { colder: 26.85, warmer: 126.85, reason: :flat, is_cropped: false },
+      Gap { colder: 126.85, warmer: third, reason: :flat, is_cropped: false },
     ])
   }
 }
@@ -248,7 +248,9 @@ test "a window gives just what editing the files would, whatever is outside it" 
   reference = sweeps[rng.below(sweeps.size)].temperature
 
   expected = build(edited, reference, how) catch reason {
-    expect build(spoiled, reference, how, window) fails refusal and refusal == reason
+    :gaps(gaps) = reason else panic("these sweeps can only be refused for their gaps")
+    expect build(spoiled, reference, how, window) fails Refusal.gaps(found)
+      and found == gaps.map(gap => Gap { ..gap, is_cropped: below + above > 0 })
     return
   }
 
