@@ -75,10 +75,11 @@ pub spec fn is_wholly_softer(a: Sweep, b: Sweep, modulus: Modulus, how: Method) 
 }
 
 pub spec fn ranges_meet(a: Sweep, b: Sweep, modulus: Modulus, how: Method) -> Bool {
+  opaque
   not is_wholly_softer(a, b, modulus, how) and not is_wholly_softer(b, a, modulus, how)
 }
 
-spec fn have_common_modulus(a: Sweep, b: Sweep, how: Method) -> Bool {
+pub spec fn have_common_modulus(a: Sweep, b: Sweep, how: Method) -> Bool {
   match how.fit {
     none | some(:storage) => ranges_meet(a, b, :storage, how)
     some(:loss) => ranges_meet(a, b, :loss, how)
@@ -200,6 +201,8 @@ table doubt_of(rival: Finding, is_best_certain: Bool) -> Doubt? {
 }
 
 fn are_apart(a: Sweep, b: Sweep, modulus: Modulus, how: Method) -> Bool {
+  claim result == not ranges_meet(a, b, modulus, how)
+
   stays_below(a, b, modulus, how) or stays_below(b, a, modulus, how)
 }
 

@@ -192,6 +192,11 @@ spec fn MasterCurve.doubts_pair(self, i: Int) -> Bool {
   }
 }
 
+spec fn both_moduli_meet(a: Sweep, b: Sweep, how: Method) -> Bool {
+  opaque
+  alignment.ranges_meet(a, b, :storage, how) and alignment.ranges_meet(a, b, :loss, how)
+}
+
 // A sweep's shift, and how far its temperature is above the reference.
 pub spec fn observation(placed: Placed, reference: Celsius) -> Observed {
   Observed { offset: F64(placed.sweep.temperature - reference), log_shift: F64(placed.log_shift) }
@@ -297,10 +302,8 @@ pub fn build(
   // If one of two moduli decided a pair with no doubt, the sweeps' ranges meet for both.
   claim if succeeds and asked.fit is some(:storage | :loss) {
     every i in 1..sweeps.size {
-      (colder, warmer) = (result.placed[i - 1].sweep, result.placed[i].sweep)
       result.doubts_pair(i)
-        or (alignment.ranges_meet(colder, warmer, :storage, asked)
-          and alignment.ranges_meet(colder, warmer, :loss, asked))
+        or both_moduli_meet(result.placed[i - 1].sweep, result.placed[i].sweep, result.method)
     }
   }
 
@@ -335,6 +338,7 @@ pub fn build(
     points_left_out: sweeps[at].points.size - kept[at].points.size,
   })
 
+  prove every i in 0..sweeps.size { placed[i].sweep == kept[i] }
   MasterCurve {
     reference,
     placed,
@@ -484,6 +488,7 @@ fn align_neighbors(measured: [Sweep], kept: [Sweep], how: Method) -> List<Alignm
       i <= result.size
         and identical(result[i - 1], alignment.align(kept[i - 1], kept[i], how))
         and alignment.share_three_points(kept[i - 1], kept[i], result[i - 1].log_shift.units)
+        and alignment.have_common_modulus(kept[i - 1], kept[i], how)
     }
   }
 
@@ -493,6 +498,7 @@ fn align_neighbors(measured: [Sweep], kept: [Sweep], how: Method) -> List<Alignm
       every k in 1..i {
         identical(pairs[k - 1], alignment.align(kept[k - 1], kept[k], how))
           and alignment.share_three_points(kept[k - 1], kept[k], pairs[k - 1].log_shift.units)
+          and alignment.have_common_modulus(kept[k - 1], kept[k], how)
       }
     }
 
@@ -558,12 +564,28 @@ fn doubts_among(sweeps: [Sweep], pairs: [Alignment], how: Method) -> List<Doubtf
     i <= pairs.size
       and alignment.align(sweeps[i - 1], sweeps[i], how) returns found
       and identical(found, pairs[i - 1])
+      and alignment.have_common_modulus(sweeps[i - 1], sweeps[i], how)
   }
 
   claim names_every_doubt(result, sweeps, how)
+  claim if how.fit is some(:storage | :loss) {
+    every i in 1..sweeps.size {
+      both_moduli_meet(sweeps[i - 1], sweeps[i], how) or any pair in result {
+        pair.colder == sweeps[i - 1].temperature and pair.warmer == sweeps[i].temperature
+      }
+    }
+  }
 
   var doubts = List<DoubtfulPair>()
   for i in 1..sweeps.size {
+    invariant if how.fit is some(:storage | :loss) {
+      every k in 1..i {
+        both_moduli_meet(sweeps[k - 1], sweeps[k], how) or any pair in doubts {
+          pair.colder == sweeps[k - 1].temperature and pair.warmer == sweeps[k].temperature
+        }
+      }
+    }
+
     reason = alignment.doubt_about(sweeps[i - 1], sweeps[i], how, pairs[i - 1]) else continue
     (colder, warmer) = (sweeps[i - 1].temperature, sweeps[i].temperature)
     doubts.push(DoubtfulPair { colder, warmer, reason })
