@@ -247,7 +247,8 @@ Stored data
   files would but for a refusal's advice, and which bounds get 400.
 - That a curve from before pairs were checked, or from before there were loss moduli or windows, keeps
   its values and files, and that building it again gives those values. The test opens data folders
-  that the earlier releases wrote.
+  that the earlier releases wrote. So too that a curve from before the last three doubts keeps its
+  list, and that a sweep which was stored with ditto marks still builds and downloads as it did.
 - A pair's residuals, that the WLF constants fit best, and when they're refused as `not_wlf_shaped`.
 - That each line below a file's header is one reading with its own numbers, or the file is refused. It's
   tried on files whose notes have stray quotes.

@@ -1,6 +1,6 @@
 // A check that the built server opens data from before pairs were doubted, from before there were
-// loss moduli, and from before windows. The release of each time made a folder in fixtures/: its
-// data, and its reply when it built the one curve there.
+// loss moduli, from before windows, and from before mixed-up files were doubted. The release of
+// each time made a folder in fixtures/: its data, and its reply when it built each curve there.
 import codec
 import exec
 import io
@@ -15,6 +15,9 @@ const files_before_loss = embed "../fixtures/before_loss/data/"
 const reply_before_loss: Str = embed "../fixtures/before_loss/curve.json"
 const files_before_windows = embed "../fixtures/before_windows/data/"
 const reply_before_windows: Str = embed "../fixtures/before_windows/curve.json"
+const files_before_mix_ups = embed "../fixtures/before_mix_ups/data/"
+const reply_before_mix_ups: Str = embed "../fixtures/before_mix_ups/curve.json"
+const reply_with_dittos: Str = embed "../fixtures/before_mix_ups/ditto_curve.json"
 
 data LoggedIn is Json { token: Text }
 
@@ -71,7 +74,7 @@ fn expect_same_values(rebuilt: Str, expected: Str) {
   if not rebuilt.ends_with(values) { panic("the new curve is wrong") }
 }
 
-// Opens an old data folder, and checks its one curve before `work` and again after a crash.
+// Opens an old data folder, and checks its first curve before `work` and again after a crash.
 fn with_old_data<E>(files: [(Str, [u8])], expected: Str, work: fn(web.Client, Str) fails E) {
   io.make_folders("data/blobs")
   for (name, contents) in files {
@@ -133,8 +136,35 @@ fn check_before_windows() {
   })
 }
 
+// A file of nine rows with ditto marks, which would be refused today, was stored as five points.
+fn expect_old_ditto_sweep(api: web.Client) {
+  sample = json.parse(api.get("/samples").body).at("items").item(1).at("id").text()
+  expect_old_curve(api, sample, reply_with_dittos)
+  expect_same_values(build(api, sample, `{"reference":20}`), reply_with_dittos)
+
+  listed = json.parse(api.get("/samples/{sample}/sweeps").body)
+  stored = listed.at("items").item(0)
+  if stored.at("points").int() != 5 { panic("the old sweep's points have changed") }
+
+  sent =
+    "frequency,note,modulus\n1,dry,10\n" + List.filled_by(8, i => "{i + 2},\",{i + 2}0\n").join("")
+  file = api.get("/samples/{sample}/sweeps/{stored.at("id").text()}").body
+  if file.utf8_lossy() != sent { panic("the old sweep's file has changed") }
+}
+
+// The first sample has the files for 35 °C and 45 °C swapped, and its curve has no doubts.
+fn check_before_mix_ups() {
+  with_old_data(files_before_mix_ups, reply_before_mix_ups, (api, sample) => {
+    doubts = `"doubtful_pairs":[{"colder":35.000,"warmer":45.000,"reason":"wrong_direction"}]`
+    rebuilt = build(api, sample, `{"reference":25}`)
+    expect_same_values(rebuilt, reply_before_mix_ups.replace(`"doubtful_pairs":[]`, doubts))
+    expect_old_ditto_sweep(api)
+  })
+}
+
 fn main() {
   check_before_doubts()
   check_before_loss()
   check_before_windows()
+  check_before_mix_ups()
 }
