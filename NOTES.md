@@ -1,9 +1,9 @@
 # Notes
 
 ## Open questions
-- Should a window be allowed to leave a sweep with only three or four readings? The ticket for windows
-  doesn't say. Rule 4 refuses a sweep of under five points, as it would a file that was edited down to
-  those readings. So the build is refused, and the sweep is neither used nor dropped.
+- Should a header's cell be allowed to span a line that looks like a reading? If the last heading is a
+  lone `"`, and so is the first row's last cell, that row is read as part of the heading, and the file is
+  accepted without it. The ticket lets a header's cell span lines, so rule 16 only starts below that.
 
 ## Rules that must always hold
 1. My reference temperature's shift is exactly zero.

@@ -159,6 +159,14 @@ master curve either way.
 A stored curve keeps its doubts. One from before the last three reasons were added wasn't checked for
 them, even if its list is empty. Build it again to check it.
 
+## Known limits
+- A file that was cut inside its last number can't be told from a whole one.
+- A heading that begins with a quote runs to the next quote, even if that's in a row below. Compare a
+  sweep's `points` with its file's rows.
+- A window can't rescue a file with a zero or negative reading. The file is refused when it's uploaded.
+- A peak's two tails can match, so that a pair which overlaps is refused.
+- On a noisy plateau, or in a narrow window, a wrong shift can still go undoubted.
+
 ## How it's checked
 **Proved**
 
@@ -218,8 +226,9 @@ Stored data
   gives the same answer or refusal whatever other technicians have stored.
 
 **Where the proofs stop**
-- They don't show that a shift, a residual, a doubt or a WLF constant is right. The searches and the
-  residuals of pairs are only tested. So is giving them the moduli that `fit` names, with the correction.
+- They don't show that a shift, a residual, a WLF constant or the search's doubt is right. The searches
+  and the residuals of pairs are only tested. So is giving them the moduli that `fit` names, with the
+  correction.
 - Taking the logarithm of a reading, a bound or a temperature is only tested.
 - Those about builds and replies end at the functions that the handlers call. That a handler passes
   them the request's own sample, file, temperature, reference, window and options, and sends what they
@@ -249,6 +258,7 @@ Stored data
   its values and files, and that building it again gives those values. The test opens data folders
   that the earlier releases wrote. So too that a curve from before the last three doubts keeps its
   list, and that a sweep which was stored with ditto marks still builds and downloads as it did.
+- That a refused pair is told to try a wider window just if the window left out one of its readings.
 - A pair's residuals, that the WLF constants fit best, and when they're refused as `not_wlf_shaped`.
 - That each line below a file's header is one reading with its own numbers, or the file is refused. It's
   tried on files whose notes have stray quotes.

@@ -1,4 +1,6 @@
 # Reviews
+The owner has since decided every case below. The first review's cases 2 and 5, and the second's 2 and
+3, are fixed. The rest get no rule of their own.
 
 ## 2027-01-07, after windows were added (59af40d)
 **No bug found.** Six cases could hurt a technician, and are listed below for the owner to decide.
