@@ -150,8 +150,8 @@ The list doesn't depend on the reference.
 | `wrong_direction` | The warmer sweep's `log_shift` isn't below the colder's | Check whether two files were swapped, or a temperature was mistyped. If not, noise may be larger than the true shift, so measure over more frequencies, or at temperatures further apart |
 | `other_modulus_apart` | `fit` is `storage` or `loss`, and the ranges of the modulus that's carried along don't meet, inside the window and after any correction. Ranges that touch do meet | The sweeps may not overlap at all, as on either side of a loss peak. Build with `both`, and add a sweep between them if that's refused or its residual is large. Drift on a plateau can cause this too, and the shift may then be right. For a rubber, try the correction |
 
-Then build again. Until then, don't rely on the WLF constants, or on any
-shift that's on the far side of that pair from the reference, since they inherit its error.
+Then build again. Until then, don't rely on the WLF constants, or on any shift that's on the far side of
+that pair from the reference, since they inherit its error.
 
 These are rules of thumb. They can miss a wrong shift, and they can doubt a right one, so look at the
 master curve either way.
@@ -161,8 +161,8 @@ them, even if its list is empty. Build it again to check it.
 
 ## Known limits
 - A file that was cut inside its last number can't be told from a whole one.
-- A heading that begins with a quote runs to the next quote, even if that's in a row below. Compare a
-  sweep's `points` with its file's rows.
+- A heading that begins with a quote runs to its closing quote, so a ditto mark there and another below
+  can hide the rows between. Compare a sweep's `points` with its file's rows.
 - A window can't rescue a file with a zero or negative reading. The file is refused when it's uploaded.
 - A peak's two tails can match, so that a pair which overlaps is refused.
 - On a noisy plateau, or in a narrow window, a wrong shift can still go undoubted.
