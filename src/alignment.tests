@@ -1,5 +1,5 @@
 import random
-import ./polymer { measure, sweep_of, true_shift, with_loss }
+import ./polymer { measure, sweep_from, sweep_of, true_shift, with_loss }
 
 // A sweep with these log moduli, a decade apart from 1 Hz.
 fn stepped(moduli: [F64]) -> Sweep {
@@ -126,7 +126,7 @@ fn sweep_along(knots: [(Int, Int)], shift: Int) -> Sweep {
     log_modulus: Decades.units(y * 1_000_000),
   })
 
-  Sweep(25, points) catch e { panic("a test's sweep is bad: {e}") }
+  sweep_from(25, points)
 }
 
 // The claims on `align` take the search's word for where a pair agrees best. Here that's known.
@@ -190,7 +190,7 @@ test "a narrow peak is slid onto itself" {
 fn with_near_repeat(measured: Sweep) -> Sweep {
   var points = copy measured.points
   points[1].log_frequency = points[0].log_frequency + 0.000000001
-  Sweep(measured.temperature, points) catch e { panic("a test's sweep is bad: {e}") }
+  sweep_from(measured.temperature, points)
 }
 
 test "a narrow peak is found though two readings have almost the same frequency" {
@@ -477,5 +477,5 @@ test "fitting one modulus gives just what that modulus alone would" (
 fn scrambled(measured: Sweep, edit rng: random.Rng) -> Sweep {
   var points = copy measured.points
   for edit point in points { point.log_modulus = sweep.Logarithm(rng.below(9)) }
-  Sweep(measured.temperature, points) catch e { panic("a test's sweep is bad: {e}") }
+  sweep_from(measured.temperature, points)
 }

@@ -154,7 +154,7 @@ fn drawn_sweep(
     hundredths += stride + rng.below(10) + if i == hole_at { 150 } else { 0 }
   }
 
-  Sweep(temperature, points) catch e { panic("a test's sweep is bad: {e}") }
+  polymer.sweep_from(temperature, points)
 }
 
 // The reasons that a technician is sent.

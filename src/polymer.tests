@@ -14,10 +14,15 @@ pub fn log_modulus(reduced_log_frequency: F64) -> F64 {
   7.5 + 1.5 * (reduced_log_frequency / 4.0).tanh()
 }
 
+// Makes a sweep from points that a test knows to be good.
+pub fn sweep_from(temperature: Celsius, points: [Point]) -> Sweep {
+  Sweep(temperature, points) catch e { panic("a test's sweep is bad: {e}") }
+}
+
 // Makes a sweep from (log frequency, log modulus) pairs.
 pub fn sweep_of(temperature: Celsius, logs: [(F64, F64)]) -> Sweep {
   points = logs.map(((x, y)) => Point.measured((10.0).pow(x), (10.0).pow(y)) else panic("in range"))
-  Sweep(temperature, points) catch e { panic("a test's sweep is bad: {e}") }
+  sweep_from(temperature, points)
 }
 
 // Makes a sweep with two moduli, from two that have one each at the same frequencies.
@@ -27,7 +32,7 @@ pub fn with_loss(storage: Sweep, loss: Sweep) -> Sweep {
     log_loss: loss.points[i].log_modulus,
   })
 
-  Sweep(storage.temperature, points) catch e { panic("a test's sweep is bad: {e}") }
+  sweep_from(storage.temperature, points)
 }
 
 // What an instrument reads from 0.1 to 100 Hz, at five points a decade.

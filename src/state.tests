@@ -2,6 +2,7 @@
 // would notice if a rule were weakened or removed.
 
 import ./master_curve
+import ./polymer { sweep_from }
 import ./sweep { Celsius, Point }
 import ./window { Window }
 
@@ -32,7 +33,7 @@ fn add_sample(edit state: State, owner: Str, number: Int) {
 fn upload_at(temperature: Celsius, size: Int = 5) -> Upload {
   points =
     List.filled_by(size, i => Point { log_frequency: sweep.Decades.units(i), log_modulus: 6 })
-  measured = Sweep(temperature, points) catch e { panic("a test's sweep is bad: {e}") }
+  measured = sweep_from(temperature, points)
   Upload { sweep: measured, file: attachments.fake_file("sweep at {temperature}") }
 }
 

@@ -1,10 +1,11 @@
+import ./polymer { sweep_from }
 import ./sweep { Point }
 
 const frequencies: List<F64> = [0.1, 0.2, 0.5, 1.0, 2.0, 5.0, 10.0, 16.0, 50.0, 100.0]
 
 fn measured_at(at: [F64]) -> Sweep {
   points = at.map(frequency => Point.measured(frequency, frequency.sqrt()) else panic("in range"))
-  Sweep(25, points) catch e { panic("a test's sweep is bad: {e}") }
+  sweep_from(25, points)
 }
 
 fn cropped(window: Window) -> Sweep? { window.crop(measured_at(frequencies)) }
