@@ -2,7 +2,9 @@ import tasks
 import server/scenarios {
   set_disk_fault, Reply, becomes_true, count_files_containing, kill, start, wait,
 }
-import ./lab { add_measured_sample, add_sample, build, sign_up, upload, upload_file }
+import ./lab {
+  add_measured_sample, add_sample, add_sample_of, build, one_modulus, sign_up, upload, upload_file,
+}
 import ./main
 import ./polymer
 import ./sweep
@@ -17,10 +19,8 @@ test "a build returns each shift with its upload and residual, and every point" 
   scenarios.run(main.main, () => {
     ann = sign_up("ann")
     sample = add_sample(ann)
-    warm =
-      upload_file(ann, sample, "30", "frequency,modulus\n1,1\n10,10\n100,100\n1e3,1e3\n1e4,1e4")
-    cold =
-      upload_file(ann, sample, "20", "frequency,modulus\n1,10\n10,100\n100,1e3\n1e3,1e4\n1e4,1e5")
+    warm = upload_file(ann, sample, "30", one_modulus("1 10 100 1e3 1e4"))
+    cold = upload_file(ann, sample, "20", one_modulus("10 100 1e3 1e4 1e5"))
     built = build(ann, sample, 30)
     expect built.status() == 201 and built.json_at("reference") == "30.000"
 
@@ -78,21 +78,16 @@ test "a gap is named by its temperatures, and a sweep between them closes it" {
 
 // A line with a slope of 1 that's at log modulus `from` at 1 Hz, and zigzags by `wobble`.
 fn line_file(from: F64, wobble: F64 = 0.0) -> Text {
-  rows = List.filled_by(9, i => {
-    "1e{i},{(10.0).pow(from + F64(i) + wobble * (-1.0).powi(i))}\n"
-  })
-
-  "frequency,modulus\n" + rows.join("")
+  moduli = List.filled_by(9, i => "{(10.0).pow(from + F64(i) + wobble * (-1.0).powi(i))}")
+  one_modulus(moduli.join(" "))
 }
 
 test "a reply gives each sweep its own pair's residual and its own WLF residual" {
   scenarios.run(main.main, () => {
     ann = sign_up("ann")
-    sample = add_sample(ann)
-    for i, (from, wobble) in [(9.0, 0.0), (7.0, 0.01), (5.0, 0.03), (5.0, 0.06), (5.0, 0.1)] {
-      expect upload_file(ann, sample, "{i * 10}", line_file(from, wobble)).status() == 201
-    }
-
+    lines = [(9.0, 0.0), (7.0, 0.01), (5.0, 0.03), (5.0, 0.06), (5.0, 0.1)]
+    files = lines[..].map(((from, wobble)) => line_file(from, wobble))
+    sample = add_sample_of(ann, files, at: [0, 10, 20, 30, 40])
     built = build(ann, sample, 20)
     for (i, gap) in [(0, 0.01), (1, 0.02), (3, 0.03), (4, 0.04)] {
       expect float_at(built, "shifts.{i}.pair.residual").is_near(gap / (3.0).sqrt(), 1e-4)
@@ -114,12 +109,9 @@ test "a reply gives each sweep its own pair's residual and its own WLF residual"
 test "a refusal names every gap with its reason, and stores nothing" {
   scenarios.run(main.main, () => {
     ann = sign_up("ann")
-    sample = add_sample(ann)
-    flat = "frequency,modulus\n1,1e3\n2,1e3\n3,1e3\n4,1e3\n5,1e3\n"
-    for i, file in [line_file(30.0), line_file(9.0), line_file(8.0), line_file(1.0), flat] {
-      expect upload_file(ann, sample, "{i * 10}", file).status() == 201
-    }
-
+    flat = one_modulus("1e3 1e3 1e3 1e3 1e3", frequencies: "1 2 3 4 5")
+    files = [line_file(30.0), line_file(9.0), line_file(8.0), line_file(1.0), flat]
+    sample = add_sample_of(ann, files, at: [0, 10, 20, 30, 40])
     refused = build(ann, sample, 10)
     expect refused.status() == 422
     expect refused.json_at("pairs")

@@ -1,27 +1,9 @@
 import server/scenarios { Reply, TestClient, kill, start }
-import ./lab { add_sample, build, numbers, sign_up, upload_file }
+import ./lab { add_sample_of, build, numbers, one_modulus, sign_up, two_moduli }
 import ./main
-import ./sweep
+import ./sweep { Celsius }
 
 with scenarios
-
-// The readings are separated by spaces.
-fn file_of(frequencies: Str, moduli: Str) -> Text {
-  values = moduli.words().list()
-  var file = "frequency,modulus\n"
-  for i, frequency in frequencies.words().list() { file.add("{frequency},{values[i]}\n") }
-  file
-}
-
-// Returns the path of a new sample that has these files, at 20 °C, 30 °C and so on.
-fn add_sample_of(client: TestClient, files: [Text]) -> Text {
-  sample = add_sample(client)
-  for i, file in files {
-    expect upload_file(client, sample, "{20 + i * 10}", file).status() == 201
-  }
-
-  sample
-}
 
 fn four_places(reply: Reply, path: Str) -> Text {
   (reply.json_at(path).to_float() else panic("{path} isn't a number")).to_fixed(4)
@@ -33,7 +15,7 @@ fn melt_files() -> List<Text> {
     "194 199 204 204 202 213 220 217 243 254",
     "125 148 189 197 202 201 196 204 202 210",
     "12 30 75 125 148 189 197 202 201 196",
-  ][..].map(moduli => file_of("0.1 0.2 0.5 1 2 5 10 20 50 100", moduli))
+  ][..].map(moduli => one_modulus(moduli, frequencies: "0.1 0.2 0.5 1 2 5 10 20 50 100"))
 }
 
 const first_is_ambiguous = `[{"colder":20.000,"warmer":30.000,"reason":"ambiguous"}]`
@@ -57,21 +39,20 @@ test "a noisy plateau keeps its shift and is doubted, at any reference and after
   })
 }
 
-const decades = "1 10 100 1000 10000"
+const from_1 = "1 10 100 1000 10000"
 
 test "a pair is ambiguous just if a distant shift that's allowed fits within three times as well" {
   scenarios.run(main.main, () => {
     ann = sign_up("ann")
     for (colder, warmer, shift, residual, doubts) in [
-      ("10 100 1000 10000 100000", decades, "-1.0000", "0.0000", "[]"),
-      (decades, "1 10 300 1000 10000", "0.1218", "0.1549", first_is_backward),
-      (decades, "1 10 400 1000 10000", "0.1547", "0.1958", first_is_ambiguous),
+      ("10 100 1000 10000 100000", from_1, "-1.0000", "0.0000", "[]"),
+      (from_1, "1 10 300 1000 10000", "0.1218", "0.1549", first_is_backward),
+      (from_1, "1 10 400 1000 10000", "0.1547", "0.1958", first_is_ambiguous),
 
       // At -3 the residual is 0.0721, but there they share only two points of each.
       ("10 1000 100 10 500", "10 1000 100 10 750", "0.0176", "0.0432", first_is_backward),
     ] {
-      built =
-        build(ann, add_sample_of(ann, [file_of(decades, colder), file_of(decades, warmer)]), 20)
+      built = build(ann, add_sample_of(ann, [one_modulus(colder), one_modulus(warmer)]), 20)
       expect built.status() == 201 and four_places(built, "shifts.1.log_shift") == shift
       expect four_places(built, "shifts.1.pair.residual") == residual
       expect built.json_at("doubtful_pairs") == doubts
@@ -82,7 +63,7 @@ test "a pair is ambiguous just if a distant shift that's allowed fits within thr
 test "one sweep has no pair to doubt" {
   scenarios.run(main.main, () => {
     ann = sign_up("ann")
-    sample = add_sample_of(ann, [file_of(decades, decades)])
+    sample = add_sample_of(ann, [one_modulus(from_1)])
     expect build(ann, sample, 20).json_at("doubtful_pairs") == "[]"
   })
 }
@@ -91,16 +72,16 @@ test "doubted pairs are listed coldest first, each with its own reason" {
   scenarios.run(main.main, () => {
     ann = sign_up("ann")
     sample = add_sample_of(ann, [
-      file_of(decades, "1 10 400 1000 10000"),
-      file_of(decades, decades),
-      file_of(decades, decades),
+      one_modulus("1 10 400 1000 10000"),
+      one_modulus(from_1),
+      one_modulus(from_1),
 
       // Two readings are at almost the same frequency.
-      file_of("1 1.00000001 10 100 1000 10000", "2 1 10 100 1000 10000"),
+      one_modulus("2 1 10 100 1000 10000", frequencies: "1 1.00000001 10 100 1000 10000"),
     ])
 
     for reference in [20, 40, 50] {
-      expect build(ann, sample, sweep.Celsius(reference)).json_at("doubtful_pairs")
+      expect build(ann, sample, Celsius(reference)).json_at("doubtful_pairs")
         == `[{"colder":20.000,"warmer":30.000,"reason":"ambiguous"},`
           + `{"colder":30.000,"warmer":40.000,"reason":"same_readings"},`
           + `{"colder":40.000,"warmer":50.000,"reason":"search_cut_short"}]`
@@ -113,23 +94,15 @@ const at_15: Str = embed "../examples/15.csv"
 const at_25: Str = embed "../examples/25.csv"
 const at_35: Str = embed "../examples/35.csv"
 const at_45: Str = embed "../examples/45.csv"
-
-// Returns the path of a new sample that's that example, with these files at 35 °C and 45 °C.
-fn add_example(client: TestClient, third: Str, fourth: Str) -> Text {
-  sample = add_sample(client)
-  for i, file in [at_15, at_25, third, fourth] {
-    expect upload_file(client, sample, "{15 + i * 10}", file).status() == 201
-  }
-
-  sample
-}
+const example_temperatures: List<Celsius> = [15, 25, 35, 45]
 
 test "two swapped files keep their shifts and are doubted, at any reference and after a restart" {
   scenarios.run(main.main, () => {
     ann = sign_up("ann")
-    expect build(ann, add_example(ann, at_35, at_45), 25).json_at("doubtful_pairs") == "[]"
+    in_order = add_sample_of(ann, [at_15, at_25, at_35, at_45], at: example_temperatures)
+    expect build(ann, in_order, 25).json_at("doubtful_pairs") == "[]"
 
-    sample = add_example(ann, at_45, at_35)
+    sample = add_sample_of(ann, [at_15, at_25, at_45, at_35], at: example_temperatures)
     built = build(ann, sample, 25)
     expect numbers(built, "shifts", "0.log_shift 1.log_shift 2.log_shift 3.log_shift")
       == "0.9673 0.0000 -1.4573 -0.7938"
@@ -148,7 +121,8 @@ test "one sweep at two temperatures is doubted, in any order and even with the c
   scenarios.run(main.main, () => {
     ann = sign_up("ann")
     lines = at_35.lines()
-    sample = add_example(ann, at_35, "{lines[0]}\n" + lines[1..].reversed().join("\n"))
+    reversed = "{lines[0]}\n" + lines[1..].reversed().join("\n")
+    sample = add_sample_of(ann, [at_15, at_25, at_35, reversed], at: example_temperatures)
     for (request, shift) in [
       (`{"reference":25}`, "0.0000"),
       (`{"reference":25,"correct_for_temperature":true}`, "-0.0388"),
@@ -179,14 +153,6 @@ test "readings are the same just if all that's inside the window is" {
   })
 }
 
-// The readings are separated by spaces.
-fn two_moduli(frequencies: Str, storage: Str, loss: Str) -> Text {
-  losses = loss.words().list()
-  var file = "frequency,storage,loss\n"
-  for i, row in file_of(frequencies, storage).lines()[1..] { file.add("{row},{losses[i]}\n") }
-  file
-}
-
 // The second sweep's shift in a new curve, and then any doubts.
 fn shift_and_doubts(client: TestClient, sample: Str, request: Str) -> Text {
   built = client.post("{sample}/curves", request)
@@ -208,11 +174,11 @@ test "a pair that's joined by one modulus is doubted if the other's ranges don't
     ]
 
     frequencies = "1 2 5 10 20 50 100"
-    sample = add_sample_of(ann, columns[..].map(((a, b)) => two_moduli(frequencies, a, b)))
+    sample = add_sample_of(ann, columns[..].map(((a, b)) => two_moduli(a, b, frequencies)))
     expect shift_and_doubts(ann, sample, `{"reference":20,"fit":"loss"}`)
       == "-0.9814 other_modulus_apart"
 
-    exchanged = add_sample_of(ann, columns[..].map(((a, b)) => two_moduli(frequencies, b, a)))
+    exchanged = add_sample_of(ann, columns[..].map(((a, b)) => two_moduli(b, a, frequencies)))
     expect shift_and_doubts(ann, exchanged, `{"reference":20,"fit":"storage"}`)
       == "-0.9814 other_modulus_apart"
   })
@@ -221,14 +187,12 @@ test "a pair that's joined by one modulus is doubted if the other's ranges don't
 test "the other modulus is compared after any correction, and only if it's carried along" {
   scenarios.run(main.main, () => {
     ann = sign_up("ann")
-    sample = add_sample(ann)
-    for (temperature, file) in [
-      ("26.85", two_moduli(decades, "303 306 309 312 315", "30 300 3000 3e4 3e5")),
-      ("126.85", two_moduli(decades, "400 404 408 412 416", "4 40 400 4000 4e4")),
-    ] {
-      expect upload_file(ann, sample, temperature, file).status() == 201
-    }
+    files = [
+      two_moduli("303 306 309 312 315", "30 300 3000 3e4 3e5"),
+      two_moduli("400 404 408 412 416", "4 40 400 4000 4e4"),
+    ]
 
+    sample = add_sample_of(ann, files, at: [26.85, 126.85])
     for (request, expected) in [
       (`{"reference":26.85,"fit":"loss"}`, "-0.8751 other_modulus_apart"),
       (`{"reference":26.85,"fit":"loss","correct_for_temperature":true}`, "-1.0000"),
@@ -251,7 +215,7 @@ test "ranges that touch inside the window meet, and a wrong direction comes firs
       ("1 2 3 4 5 6", (high, low), cropped, "-1.0000 other_modulus_apart"),
       ("1 2 3 4 5 6", (low, high), cropped, "1.0000 wrong_direction"),
     ] {
-      files = [two_moduli(low, "6 7 8 9 10 11", losses.0), two_moduli(low, storage, losses.1)]
+      files = [two_moduli("6 7 8 9 10 11", losses.0), two_moduli(storage, losses.1)]
       expect shift_and_doubts(ann, add_sample_of(ann, files), request) == expected
     }
   })

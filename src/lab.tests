@@ -4,6 +4,29 @@ import server/scenarios { Reply, TestClient, anonymous, as_user }
 import ./polymer
 import ./sweep { Celsius }
 
+// A sweep's file. Each argument is a column, with spaces between its readings. If `frequencies` is
+// left out, they're a decade apart from 1 Hz.
+pub fn one_modulus(moduli: Str, frequencies: Str = "") -> Text {
+  file_of("frequency,modulus", frequencies, [moduli])
+}
+
+pub fn two_moduli(storage: Str, loss: Str, frequencies: Str = "") -> Text {
+  file_of("frequency,storage,loss", frequencies, [storage, loss])
+}
+
+fn file_of(header: Str, frequencies: Str, columns: [Str]) -> Text {
+  rows = List.filled_by(columns[0].words().count(), i => {
+    frequency = if frequencies.is_empty() { "1e{i}" } else { reading(frequencies, i) }
+    "{frequency},{columns.map(column => reading(column, i)).join(",")}\n"
+  })
+
+  "{header}\n{rows.join("")}"
+}
+
+fn reading(column: Str, row: Int) -> Text {
+  copy (column.words().get(row) else panic("a column is too short"))
+}
+
 pub fn sign_up(name: Str) -> TestClient {
   as_user(name).with_login(anonymous().post("/join", "name={name}&password={name}+password", :form))
 }
@@ -23,11 +46,23 @@ pub fn upload(client: TestClient, sample: Str, temperature: Celsius) -> Reply {
   upload_file(client, sample, "{temperature}", polymer.file_at(temperature))
 }
 
+// Returns the path of a new sample that has these files. They're at 20 °C, 30 °C and so on, unless
+// `at` has their temperatures.
+pub fn add_sample_of(client: TestClient, files: [Text], at: [Celsius] = []) -> Text {
+  sample = add_sample(client)
+  for i, file in files {
+    temperature = if at.is_empty() { Celsius(20 + i * 10) } else { at[i] }
+    added = upload_file(client, sample, "{temperature}", file)
+    expect added.status() == 201 and added.int_at("points") == file.lines().size - 1
+    expect added.json_at("has_loss") == "{file.contains("loss")}"
+  }
+
+  sample
+}
+
 // Returns the path of a new sample that has the test polymer's sweeps at these temperatures.
 pub fn add_measured_sample(client: TestClient, temperatures: [Celsius]) -> Text {
-  sample = add_sample(client)
-  for temperature in temperatures { expect upload(client, sample, temperature).status() == 201 }
-  sample
+  add_sample_of(client, temperatures.map(polymer.file_at), at: temperatures)
 }
 
 pub fn build(client: TestClient, sample: Str, reference: Celsius) -> Reply {

@@ -1,38 +1,12 @@
 // Builds from storage and loss moduli, and with the correction for temperature.
 import server/scenarios { Reply, TestClient, kill, start }
-import ./lab { add_sample, gap_reason, numbers, pair_of, sign_up, upload_file }
+import ./lab {
+  add_sample_of, gap_reason, numbers, one_modulus, pair_of, sign_up, two_moduli, upload_file,
+}
 import ./main
-import ./sweep { Decades }
+import ./sweep { Celsius, Decades }
 
 with scenarios
-
-// Each column is five readings with spaces between them, a decade apart from 1 Hz.
-fn file_of(header: Str, columns: [Str]) -> Text {
-  rows = List.filled_by(5, i => {
-    cells = columns.map(column => copy (column.words().get(i) else panic("there are five")))
-    "1e{i},{cells.join(",")}\n"
-  })
-
-  "{header}\n{rows.join("")}"
-}
-
-fn one_modulus(modulus: Str) -> Text { file_of("frequency,modulus", [modulus]) }
-
-fn two_moduli(storage: Str, loss: Str) -> Text {
-  file_of("frequency,storage,loss", [storage, loss])
-}
-
-// Returns the path of a new sample that has these two files.
-fn add_pair(client: TestClient, colder: Str, warmer: Str, at: [Str; 2] = ["20", "30"]) -> Text {
-  sample = add_sample(client)
-  for (temperature, file) in [(at[0], colder), (at[1], warmer)] {
-    added = upload_file(client, sample, temperature, file)
-    expect added.status() == 201 and added.int_at("points") == 5
-    expect added.json_at("has_loss") == "{file.contains("loss")}"
-  }
-
-  sample
-}
 
 fn build_by(client: TestClient, sample: Str, fit: Str) -> Reply {
   client.post("{sample}/curves", "\{\"reference\":20,\"fit\":\"{fit}\"}")
@@ -45,7 +19,7 @@ const from_10 = "10 100 1000 1e4 1e5"
 test "the loss modulus places a sweep on a plateau" {
   scenarios.run(main.main, () => {
     ann = sign_up("ann")
-    sample = add_pair(ann, two_moduli(plateau, from_10), two_moduli(plateau, from_1))
+    sample = add_sample_of(ann, [two_moduli(plateau, from_10), two_moduli(plateau, from_1)])
     built = lab.build(ann, sample, 20)
     expect built.status() == 201 and built.text_at("fit") == "both"
     expect pair_of(built) == "-1.0000 0.0000 0.0000 0.0000"
@@ -64,11 +38,11 @@ test "a little drift between two plateaus doesn't part a pair whose losses meet"
   scenarios.run(main.main, () => {
     ann = sign_up("ann")
     (colder, drifted) = (two_moduli(plateau, from_10), "102 102 102 102 102")
-    sample = add_pair(ann, colder, two_moduli(drifted, from_1))
+    sample = add_sample_of(ann, [colder, two_moduli(drifted, from_1)])
     expect pair_of(build_by(ann, sample, "both")) == "-1.0000 0.0061 0.0086 0.0000"
     expect gap_reason(build_by(ann, sample, "storage")) == "no_common_modulus"
 
-    apart = add_pair(ann, colder, two_moduli(drifted, "1 2 3 4 5"))
+    apart = add_sample_of(ann, [colder, two_moduli(drifted, "1 2 3 4 5")])
     expect gap_reason(build_by(ann, apart, "both")) == "no_common_modulus"
   })
 }
@@ -76,11 +50,10 @@ test "a little drift between two plateaus doesn't part a pair whose losses meet"
 test "each modulus's own residual shows when one shift can't suit both" {
   scenarios.run(main.main, () => {
     ann = sign_up("ann")
-    sample = add_pair(
-      ann,
+    sample = add_sample_of(ann, [
       two_moduli(from_10, "1e4 1e6 1e8 1e10 1e12"),
       two_moduli(from_1, "1 100 1e4 1e6 1e8"),
-    )
+    ])
 
     for (fit, pair, doubts) in [
       (
@@ -102,7 +75,7 @@ test "each modulus's own residual shows when one shift can't suit both" {
 test "a sample can change its kind, which keeps its curves and decides whether it takes a fit" {
   scenarios.run(main.main, () => {
     ann = sign_up("ann")
-    sample = add_pair(ann, two_moduli(plateau, from_10), two_moduli(plateau, from_1))
+    sample = add_sample_of(ann, [two_moduli(plateau, from_10), two_moduli(plateau, from_1)])
     built = lab.build(ann, sample, 20)
     for (temperature, code) in [("40", "mixed_sweeps"), ("30", "duplicate_temperature")] {
       refused = upload_file(ann, sample, temperature, one_modulus(from_1))
@@ -133,14 +106,14 @@ test "a sample can change its kind, which keeps its curves and decides whether i
 }
 
 // These are 300 K and 400 K.
-const round_kelvins: [Str; 2] = ["26.85", "126.85"]
+const round_kelvins: List<Celsius> = [26.85, 126.85]
 const at_300 = "30 300 3000 3e4 3e5"
 const at_400 = "4 40 400 4000 4e4"
 
 test "the correction moves each sweep by its temperature, and leaves the reference alone" {
   scenarios.run(main.main, () => {
     ann = sign_up("ann")
-    sample = add_pair(ann, one_modulus(at_300), one_modulus(at_400), round_kelvins)
+    sample = add_sample_of(ann, [one_modulus(at_300), one_modulus(at_400)], at: round_kelvins)
     curves = "{sample}/curves"
     shifts = "0.log_shift 1.log_shift 0.log_vertical_shift 1.log_vertical_shift"
     for request in [`{"reference":26.85}`, `{"reference":26.85,"correct_for_temperature":false}`] {
@@ -169,7 +142,7 @@ test "both moduli are corrected before any rule about pairs, and stay so after a
   scenarios.run(main.main, () => {
     ann = sign_up("ann")
     files = [two_moduli("303 306 309 312 315", at_300), two_moduli("400 404 408 412 416", at_400)]
-    sample = add_pair(ann, files[0], files[1], round_kelvins)
+    sample = add_sample_of(ann, files, at: round_kelvins)
     expect gap_reason(ann.post("{sample}/curves", `{"reference":26.85,"fit":"storage"}`))
       == "no_common_modulus"
 

@@ -3,29 +3,14 @@ import codec
 import sha256
 import tasks
 import server/scenarios { Reply, TestClient, kill, start, wait }
-import ./lab { add_sample, gap_reason, numbers, pair_of, sign_up, upload_file }
+import ./lab { add_sample_of, gap_reason, numbers, one_modulus, pair_of, sign_up, two_moduli }
 import ./main
 
 with scenarios
 
-// `rows` has spaces between its rows, which are a decade apart from 1 Hz.
-fn file_of(rows: Str, columns: Str = "modulus") -> Text {
-  var file = "frequency,{columns}\n"
-  for i, row in rows.words().list() { file.add("1e{i},{row}\n") }
-  file
-}
-
 // The last reading of each is spoiled.
-const at_20 = file_of("10 100 1000 1e4 1e5 1e6 1e8")
-const at_30 = file_of("1 10 100 1000 1e4 1e5 1e7")
-
-// Returns the path of a new sample that has these two files.
-fn add_pair(client: TestClient, colder: Str, warmer: Str, at: [Str; 2] = ["20", "30"]) -> Text {
-  sample = add_sample(client)
-  expect upload_file(client, sample, at[0], colder).status() == 201
-  expect upload_file(client, sample, at[1], warmer).status() == 201
-  sample
-}
+const at_20 = one_modulus("10 100 1000 1e4 1e5 1e6 1e8")
+const at_30 = one_modulus("1 10 100 1000 1e4 1e5 1e7")
 
 fn build_with(client: TestClient, sample: Str, options: Str, reference: Str = "20") -> Reply {
   client.post("{sample}/curves", "\{\"reference\":{reference},{options}}")
@@ -42,7 +27,7 @@ fn left_out(built: Reply) -> (Int, Int) {
 test "a window leaves out the spoiled readings, for its own build alone" {
   scenarios.run(main.main, () => {
     ann = sign_up("ann")
-    sample = add_pair(ann, at_20, at_30)
+    sample = add_sample_of(ann, [at_20, at_30])
     built = build_with(ann, sample, `"max_frequency":100000`)
     expect built.status() == 201 and built.json_at("doubtful_pairs") == "[]"
     expect numbers(built, "shifts.1", "log_shift pair.residual") == "-1.0000 0.0000"
@@ -62,7 +47,7 @@ test "a window leaves out the spoiled readings, for its own build alone" {
 test "the bounds are on the frequency as measured, and a reading at one is kept" {
   scenarios.run(main.main, () => {
     ann = sign_up("ann")
-    sample = add_pair(ann, at_20, at_30)
+    sample = add_sample_of(ann, [at_20, at_30])
     for (window, bounds, shift, left, count, ends) in [
       (`"max_frequency":99999`, "null to 99999", "-1.0000", 2, 10, "-1.0000 4.0000"),
       (
@@ -95,7 +80,7 @@ test "the bounds are on the frequency as measured, and a reading at one is kept"
 test "each sweep has its own count of readings left out" {
   scenarios.run(main.main, () => {
     ann = sign_up("ann")
-    sample = add_pair(ann, at_20, file_of("1 10 100 1000 1e4 1e5"))
+    sample = add_sample_of(ann, [at_20, one_modulus("1 10 100 1000 1e4 1e5")])
     built = build_with(ann, sample, `"max_frequency":100000`)
     expect numbers(built, "shifts.1", "log_shift") == "-1.0000"
     expect built.int_at("points.size") == 12 and left_out(built) == (1, 0)
@@ -105,8 +90,8 @@ test "each sweep has its own count of readings left out" {
 test "a pair is refused for the readings that remain" {
   scenarios.run(main.main, () => {
     ann = sign_up("ann")
-    plateau = file_of("100 100 100 100 100 100 1000")
-    sample = add_pair(ann, plateau, plateau)
+    plateau = one_modulus("100 100 100 100 100 100 1000")
+    sample = add_sample_of(ann, [plateau, plateau])
     whole = lab.build(ann, sample, 20)
     expect numbers(whole, "shifts.1", "log_shift") == "0.0000"
     expect whole.text_at("doubtful_pairs.0.reason") == "same_readings"
@@ -117,14 +102,15 @@ test "a pair is refused for the readings that remain" {
 test "a refused pair is told to try a wider window just if that left out one of its readings" {
   scenarios.run(main.main, () => {
     ann = sign_up("ann")
-    (seven, six) = (file_of("100 100 100 100 100 100 1000"), file_of("100 100 100 100 100 100"))
+    (seven, six) =
+      (one_modulus("100 100 100 100 100 100 1000"), one_modulus("100 100 100 100 100 100"))
     for (colder, warmer, advice) in [
       (seven, seven, "Try a wider window first."),
       (seven, six, "Try a wider window first."),
       (six, seven, "Try a wider window first."),
       (six, six, "Delete the flat sweep, or measure it over more frequencies."),
     ] {
-      refused = build_with(ann, add_pair(ann, colder, warmer), `"max_frequency":100000`)
+      refused = build_with(ann, add_sample_of(ann, [colder, warmer]), `"max_frequency":100000`)
       expect refused.status() == 422
       expect refused.body
         == `{"error":"no_overlap","message":"20 °C and 30 °C can't be joined: a curve is flat, so `
@@ -137,13 +123,12 @@ test "a refused pair is told to try a wider window just if that left out one of 
 test "a window works with two moduli, any fit and the correction" {
   scenarios.run(main.main, () => {
     ann = sign_up("ann")
-    sample = add_pair(
-      ann,
-      file_of("7,7 300,30 3e3,300 3e4,3e3 3e5,3e4 3e6,3e5 3e7,3e6", "storage,loss"),
-      file_of("7,7 40,4 400,40 4e3,400 4e4,4e3 4e5,4e4 4e6,4e5", "storage,loss"),
-      ["26.85", "126.85"],
-    )
+    files = [
+      two_moduli("7 300 3e3 3e4 3e5 3e6 3e7", "7 30 300 3e3 3e4 3e5 3e6"),
+      two_moduli("7 40 400 4e3 4e4 4e5 4e6", "7 4 40 400 4e3 4e4 4e5"),
+    ]
 
+    sample = add_sample_of(ann, files, at: [26.85, 126.85])
     for fit in ["", `,"fit":"both"`, `,"fit":"storage"`, `,"fit":"loss"`] {
       options = `"min_frequency":10,"correct_for_temperature":true` + fit
       cold = build_with(ann, sample, options, "26.85")
@@ -161,7 +146,7 @@ test "a window works with two moduli, any fit and the correction" {
 test "a bound that isn't a positive number gets 400, and so does a minimum above the maximum" {
   scenarios.run(main.main, () => {
     ann = sign_up("ann")
-    sample = add_pair(ann, at_20, at_30)
+    sample = add_sample_of(ann, [at_20, at_30])
     for name in ["min_frequency", "max_frequency"] {
       for value in `0 -0.0 -1 1e999 null true [10] "high" "10" "NaN" "Infinity"`.words() {
         expect build_with(ann, sample, "\"{name}\":{value}").status() == 400
@@ -179,7 +164,7 @@ test "a bound that isn't a positive number gets 400, and so does a minimum above
 test "a window that leaves a sweep under five readings names it, and stores nothing" {
   scenarios.run(main.main, () => {
     ann = sign_up("ann")
-    sample = add_pair(ann, at_20, file_of("1 10 100 1000 1e4 1e5"))
+    sample = add_sample_of(ann, [at_20, one_modulus("1 10 100 1000 1e4 1e5")])
     for (window, temperatures, named) in [
       (`"min_frequency":100`, "[30.000]", "30 °C"),
       (`"max_frequency":1000`, "[20.000,30.000]", "20 °C, 30 °C"),
@@ -200,7 +185,7 @@ test "a window that leaves a sweep under five readings names it, and stores noth
 test "sweeps and files stay whole, and a windowed curve outlasts them" {
   scenarios.run(main.main, () => {
     ann = sign_up("ann")
-    sample = add_pair(ann, at_20, at_30)
+    sample = add_sample_of(ann, [at_20, at_30])
     built = build_with(ann, sample, `"max_frequency":100000`)
     listed = ann.get("{sample}/sweeps")
     for i in 0..2 {
@@ -223,7 +208,7 @@ test "sweeps and files stay whole, and a windowed curve outlasts them" {
 test "builds at the same time each get their own window" {
   scenarios.run(main.main, () => {
     ann = sign_up("ann")
-    sample = add_pair(ann, at_20, at_30)
+    sample = add_sample_of(ann, [at_20, at_30])
     (low, high, whole) = simulate(
       only: [],
       () => tasks.all(
