@@ -3,17 +3,14 @@ import server/scenarios {
   set_disk_fault, Reply, becomes_true, count_files_containing, kill, start, wait,
 }
 import ./lab {
-  add_measured_sample, add_sample, add_sample_of, build, one_modulus, sign_up, upload, upload_file,
+  add_measured_sample, add_sample, add_sample_of, build, float_at, one_modulus, sign_up, upload,
+  upload_file,
 }
 import ./main
 import ./polymer
 import ./sweep
 
 with scenarios
-
-fn float_at(reply: Reply, path: Str) -> F64 {
-  reply.json_at(path).to_float() else panic("{path} isn't a number")
-}
 
 test "a build returns each shift with its upload and residual, and every point" {
   scenarios.run(main.main, () => {

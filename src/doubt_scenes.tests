@@ -1,13 +1,9 @@
-import server/scenarios { Reply, TestClient, kill, start }
-import ./lab { add_sample_of, build, numbers, one_modulus, sign_up, two_moduli }
+import server/scenarios { Reply, kill, start }
+import ./lab { Options, add_sample_of, build, numbers, one_modulus, sign_up, two_moduli }
 import ./main
 import ./sweep { Celsius }
 
 with scenarios
-
-fn four_places(reply: Reply, path: Str) -> Text {
-  (reply.json_at(path).to_float() else panic("{path} isn't a number")).to_fixed(4)
-}
 
 // A melt's plateau with 2% of noise. Each sweep truly lies one decade from the next.
 fn melt_files() -> List<Text> {
@@ -27,9 +23,9 @@ test "a noisy plateau keeps its shift and is doubted, at any reference and after
     sample = add_sample_of(ann, melt_files())
     built = build(ann, sample, 20)
     expect built.status() == 201
-    expect List.filled_by(3, i => four_places(built, "shifts.{i}.log_shift"))
-      == ["0.0000", "-1.8474", "-2.8474"]
-    expect four_places(built, "shifts.1.pair.residual") == "0.0049"
+    expect numbers(built, "shifts", "0.log_shift 1.log_shift 2.log_shift")
+      == "0.0000 -1.8474 -2.8474"
+    expect numbers(built, "shifts.1", "pair.residual") == "0.0049"
     expect built.json_at("doubtful_pairs") == first_is_ambiguous
     expect build(ann, sample, 40).json_at("doubtful_pairs") == first_is_ambiguous
 
@@ -53,8 +49,8 @@ test "a pair is ambiguous just if a distant shift that's allowed fits within thr
       ("10 1000 100 10 500", "10 1000 100 10 750", "0.0176", "0.0432", first_is_backward),
     ] {
       built = build(ann, add_sample_of(ann, [one_modulus(colder), one_modulus(warmer)]), 20)
-      expect built.status() == 201 and four_places(built, "shifts.1.log_shift") == shift
-      expect four_places(built, "shifts.1.pair.residual") == residual
+      expect built.status() == 201 and numbers(built, "shifts.1", "log_shift") == shift
+      expect numbers(built, "shifts.1", "pair.residual") == residual
       expect built.json_at("doubtful_pairs") == doubts
     }
   })
@@ -123,12 +119,12 @@ test "one sweep at two temperatures is doubted, in any order and even with the c
     lines = at_35.lines()
     reversed = "{lines[0]}\n" + lines[1..].reversed().join("\n")
     sample = add_sample_of(ann, [at_15, at_25, at_35, reversed], at: example_temperatures)
-    for (request, shift) in [
-      (`{"reference":25}`, "0.0000"),
-      (`{"reference":25,"correct_for_temperature":true}`, "-0.0388"),
+    for (options, shift) in [
+      (Options {}, "0.0000"),
+      (Options { correct_for_temperature: true }, "-0.0388"),
     ] {
-      built = ann.post("{sample}/curves", request)
-      expect four_places(built, "shifts.3.pair.log_shift") == shift
+      built = build(ann, sample, 25, options)
+      expect numbers(built, "shifts.3", "pair.log_shift") == shift
       expect built.json_at("doubtful_pairs")
         == `[{"colder":35.000,"warmer":45.000,"reason":"same_readings"}]`
     }
@@ -139,28 +135,27 @@ test "readings are the same just if all that's inside the window is" {
   scenarios.run(main.main, () => {
     ann = sign_up("ann")
     rows = "frequency,storage,loss\n1,1,2\n10,10,20\n100,100,200\n1e3,1e3,2e3\n1e4,1e4,2e4\n"
-    for (last, window, reason) in [
-      ("1e5,1e5,2e5", "", "same_readings"),
-      ("1e5,1.00000000001e5,2e5", "", "same_readings"),
-      ("1e5,1e5,3e5", "", "wrong_direction"),
-      ("2e5,2e5,2e5", "", "wrong_direction"),
-      ("1e5,1e5,3e5", `,"max_frequency":1e4`, "same_readings"),
+    for (last, max_frequency, reason) in [
+      ("1e5,1e5,2e5", none, "same_readings"),
+      ("1e5,1.00000000001e5,2e5", none, "same_readings"),
+      ("1e5,1e5,3e5", none, "wrong_direction"),
+      ("2e5,2e5,2e5", none, "wrong_direction"),
+      ("1e5,1e5,3e5", some(1e4), "same_readings"),
     ] {
       sample = add_sample_of(ann, [rows + "1e5,1e5,2e5", rows + last])
-      built = ann.post("{sample}/curves", "\{\"reference\":20,\"fit\":\"storage\"{window}}")
+      built = build(ann, sample, 20, Options { fit: "storage", max_frequency })
       expect built.text_at("doubtful_pairs.0.reason") == reason
     }
   })
 }
 
-// The second sweep's shift in a new curve, and then any doubts.
-fn shift_and_doubts(client: TestClient, sample: Str, request: Str) -> Text {
-  built = client.post("{sample}/curves", request)
+// The second sweep's shift, and then any doubts.
+fn shift_and_doubts(built: Reply) -> Text {
   reasons = List.filled_by(built.int_at("doubtful_pairs.size"), i => {
     built.text_at("doubtful_pairs.{i}.reason")
   })
 
-  "{four_places(built, "shifts.1.log_shift")} {reasons.join(" ")}".trim()
+  "{numbers(built, "shifts.1", "log_shift")} {reasons.join(" ")}".trim()
 }
 
 test "a pair that's joined by one modulus is doubted if the other's ranges don't meet" {
@@ -175,11 +170,11 @@ test "a pair that's joined by one modulus is doubted if the other's ranges don't
 
     frequencies = "1 2 5 10 20 50 100"
     sample = add_sample_of(ann, columns[..].map(((a, b)) => two_moduli(a, b, frequencies)))
-    expect shift_and_doubts(ann, sample, `{"reference":20,"fit":"loss"}`)
+    expect shift_and_doubts(build(ann, sample, 20, Options { fit: "loss" }))
       == "-0.9814 other_modulus_apart"
 
     exchanged = add_sample_of(ann, columns[..].map(((a, b)) => two_moduli(b, a, frequencies)))
-    expect shift_and_doubts(ann, exchanged, `{"reference":20,"fit":"storage"}`)
+    expect shift_and_doubts(build(ann, exchanged, 20, Options { fit: "storage" }))
       == "-0.9814 other_modulus_apart"
   })
 }
@@ -193,12 +188,12 @@ test "the other modulus is compared after any correction, and only if it's carri
     ]
 
     sample = add_sample_of(ann, files, at: [26.85, 126.85])
-    for (request, expected) in [
-      (`{"reference":26.85,"fit":"loss"}`, "-0.8751 other_modulus_apart"),
-      (`{"reference":26.85,"fit":"loss","correct_for_temperature":true}`, "-1.0000"),
-      (`{"reference":26.85,"fit":"both"}`, "-0.8745"),
+    for (options, expected) in [
+      (Options { fit: "loss" }, "-0.8751 other_modulus_apart"),
+      (Options { fit: "loss", correct_for_temperature: true }, "-1.0000"),
+      (Options { fit: "both" }, "-0.8745"),
     ] {
-      expect shift_and_doubts(ann, sample, request) == expected
+      expect shift_and_doubts(build(ann, sample, 26.85, options)) == expected
     }
   })
 }
@@ -207,16 +202,15 @@ test "ranges that touch inside the window meet, and a wrong direction comes firs
   scenarios.run(main.main, () => {
     ann = sign_up("ann")
     (low, high) = ("1 10 100 1e3 1e4 1e5", "10 100 1e3 1e4 1e5 1e6")
-    (whole, cropped) =
-      (`{"reference":20,"fit":"loss"}`, `{"reference":20,"fit":"loss","max_frequency":1e4}`)
-    for (storage, losses, request, expected) in [
+    (whole, cropped) = (Options { fit: "loss" }, Options { fit: "loss", max_frequency: 1e4 })
+    for (storage, losses, options, expected) in [
       ("1 2 3 4 5 6", (high, low), whole, "-1.0000"),
       ("1 2 3 4 5 5.9999999", (high, low), whole, "-1.0000 other_modulus_apart"),
       ("1 2 3 4 5 6", (high, low), cropped, "-1.0000 other_modulus_apart"),
       ("1 2 3 4 5 6", (low, high), cropped, "1.0000 wrong_direction"),
     ] {
       files = [two_moduli("6 7 8 9 10 11", losses.0), two_moduli(storage, losses.1)]
-      expect shift_and_doubts(ann, add_sample_of(ann, files), request) == expected
+      expect shift_and_doubts(build(ann, add_sample_of(ann, files), 20, options)) == expected
     }
   })
 }

@@ -1,5 +1,6 @@
 // What a technician does, for the tests that run the whole server.
-import json
+import format
+import json { Json }
 import server/scenarios { Reply, TestClient, anonymous, as_user }
 import ./polymer
 import ./sweep { Celsius }
@@ -65,24 +66,57 @@ pub fn add_measured_sample(client: TestClient, temperatures: [Celsius]) -> Text 
   add_sample_of(client, temperatures.map(polymer.file_at), at: temperatures)
 }
 
-pub fn build(client: TestClient, sample: Str, reference: Celsius) -> Reply {
-  client.post("{sample}/curves", json.object().put("reference", reference).finish())
+// What a build may ask for. Whatever is none is left out of the request.
+pub data Options {
+  fit: Text? = none,
+  correct_for_temperature: Bool? = none,
+  min_frequency: F64? = none,
+  max_frequency: F64? = none,
 }
 
-// The numbers under `path` with these names, to four places.
+data BuildRequest is Json { reference: Celsius, options: format.Flat<Options> }
+
+pub fn build(
+  client: TestClient,
+  sample: Str,
+  reference: Celsius,
+  options: Options = Options {},
+) -> Reply {
+  client.post("{sample}/curves", json.encode(BuildRequest {
+    reference,
+    options: format.Flat(options),
+  }))
+}
+
+// Asks for a build with one option whose value is any JSON, to try those that `Options` can't hold.
+pub fn build_raw(
+  client: TestClient,
+  sample: Str,
+  reference: Celsius,
+  option: Str,
+  value: Str,
+) -> Reply {
+  client.post(
+    "{sample}/curves",
+    json.object().put("reference", reference).raw(option, value).finish(),
+  )
+}
+
+pub fn float_at(reply: Reply, path: Str) -> F64 {
+  reply.json_at(path).to_float() else panic("{path} isn't a number")
+}
+
+// The numbers under `path` with these names, to four places and with spaces between them.
 pub fn numbers(reply: Reply, path: Str, names: Str) -> Text {
-  names.words()
-    .map(name => {
-      value = reply.json_at("{path}.{name}").to_float() else panic("{path}.{name} isn't a number")
-      value.to_fixed(4)
-    })
-    .join(" ")
+  names.words().map(name => float_at(reply, "{path}.{name}").to_fixed(4)).join(" ")
 }
 
+// The second sweep's shift against the first, and that pair's three residuals.
 pub fn pair_of(reply: Reply) -> Text {
   numbers(reply, "shifts.1.pair", "log_shift residual storage_residual loss_residual")
 }
 
+// Why the coldest pair that was refused couldn't be joined.
 pub fn gap_reason(reply: Reply) -> Text {
   expect reply.status() == 422 and reply.text_at("error") == "no_overlap"
   reply.text_at("pairs.0.reason")

@@ -6,7 +6,7 @@ import server/scenarios {
   start, wait,
 }
 import server/two_worlds
-import ./lab { add_sample, build, sign_up, upload_file }
+import ./lab { Options, add_sample, build, sign_up, upload_file }
 
 fn with_server(scenario: fn()) { scenarios.run(main, scenario) }
 
@@ -45,9 +45,14 @@ fn set_up_customer(name: Str) -> Customer {
   melt = add_sample(owner, "{name}'s melt")
   with_loss = "frequency,storage,loss,{name}\n1,1,5,\n2,2,4,\n3,3,3,\n4,4,2,\n5,5,1,\n"
   expect upload_file(owner, melt, "25.000", with_loss).status() == 201
-  request = `{"reference":25,"fit":"loss","correct_for_temperature":true,`
-    + `"min_frequency":0.5,"max_frequency":5}`
-  expect owner.post("{melt}/curves", request).status() == 201
+  options = Options {
+    fit: "loss",
+    correct_for_temperature: true,
+    min_frequency: 0.5,
+    max_frequency: 5.0,
+  }
+
+  expect build(owner, melt, 25, options).status() == 201
   expect owner.delete(add_sample(owner, "{name}'s glass")).status() == 204
   Customer { people: [owner], leavers: [(spare, spare.new_request("POST", "/logout", ""))] }
 }

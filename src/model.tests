@@ -4,6 +4,7 @@ import sha256
 import server/scenarios { TestClient, kill, start, wait }
 import ./lab { add_sample, sign_up, upload_file }
 import ./main
+import ./sweep { Celsius }
 
 with scenarios
 
@@ -44,7 +45,7 @@ fn Model.gaps(self) -> List<Text> {
 }
 
 fn Model.build(edit self, ann: TestClient, reference: Degree) {
-  reply = ann.post("{@sample}/curves", "\{\"reference\":{reference}}")
+  reply = lab.build(ann, @sample, Celsius(reference))
   if not @sweeps.any(each => each.degree == reference) {
     expect reply.status() == 422 and reply.text_at("error") == "unknown_reference"
   } else if not @gaps().is_empty() {

@@ -1,16 +1,13 @@
 // Builds from storage and loss moduli, and with the correction for temperature.
-import server/scenarios { Reply, TestClient, kill, start }
+import server/scenarios { kill, start }
 import ./lab {
-  add_sample_of, gap_reason, numbers, one_modulus, pair_of, sign_up, two_moduli, upload_file,
+  Options, add_sample_of, build, build_raw, gap_reason, numbers, one_modulus, pair_of, sign_up,
+  two_moduli, upload_file,
 }
 import ./main
 import ./sweep { Celsius, Decades }
 
 with scenarios
-
-fn build_by(client: TestClient, sample: Str, fit: Str) -> Reply {
-  client.post("{sample}/curves", "\{\"reference\":20,\"fit\":\"{fit}\"}")
-}
 
 const plateau = "100 100 100 100 100"
 const from_1 = "1 10 100 1000 1e4"
@@ -20,17 +17,17 @@ test "the loss modulus places a sweep on a plateau" {
   scenarios.run(main.main, () => {
     ann = sign_up("ann")
     sample = add_sample_of(ann, [two_moduli(plateau, from_10), two_moduli(plateau, from_1)])
-    built = lab.build(ann, sample, 20)
+    built = build(ann, sample, 20)
     expect built.status() == 201 and built.text_at("fit") == "both"
     expect pair_of(built) == "-1.0000 0.0000 0.0000 0.0000"
     expect built.json_at("doubtful_pairs") == "[]" and built.int_at("points.size") == 10
     expect numbers(built, "points.0", "log_frequency log_modulus log_loss")
       == "-1.0000 2.0000 0.0000"
 
-    by_loss = build_by(ann, sample, "loss")
+    by_loss = build(ann, sample, 20, Options { fit: "loss" })
     expect pair_of(by_loss) == pair_of(built)
       and by_loss.json_at("points") == built.json_at("points")
-    expect gap_reason(build_by(ann, sample, "storage")) == "flat"
+    expect gap_reason(build(ann, sample, 20, Options { fit: "storage" })) == "flat"
   })
 }
 
@@ -39,11 +36,12 @@ test "a little drift between two plateaus doesn't part a pair whose losses meet"
     ann = sign_up("ann")
     (colder, drifted) = (two_moduli(plateau, from_10), "102 102 102 102 102")
     sample = add_sample_of(ann, [colder, two_moduli(drifted, from_1)])
-    expect pair_of(build_by(ann, sample, "both")) == "-1.0000 0.0061 0.0086 0.0000"
-    expect gap_reason(build_by(ann, sample, "storage")) == "no_common_modulus"
+    expect pair_of(build(ann, sample, 20, Options { fit: "both" }))
+      == "-1.0000 0.0061 0.0086 0.0000"
+    expect gap_reason(build(ann, sample, 20, Options { fit: "storage" })) == "no_common_modulus"
 
     apart = add_sample_of(ann, [colder, two_moduli(drifted, "1 2 3 4 5")])
-    expect gap_reason(build_by(ann, apart, "both")) == "no_common_modulus"
+    expect gap_reason(build(ann, apart, 20, Options { fit: "both" })) == "no_common_modulus"
   })
 }
 
@@ -64,7 +62,7 @@ test "each modulus's own residual shows when one shift can't suit both" {
       ("storage", "-1.0000 0.0000 0.0000 2.0000", "[]"),
       ("loss", "-2.0000 0.0000 1.0000 0.0000", "[]"),
     ] {
-      built = build_by(ann, sample, fit)
+      built = build(ann, sample, 20, Options { fit })
       expect built.text_at("fit") == fit and pair_of(built) == pair
       expect built.json_at("doubtful_pairs") == doubts
       expect ann.get("{sample}/curves/{built.text_at("id")}").body == built.body
@@ -76,7 +74,7 @@ test "a sample can change its kind, which keeps its curves and decides whether i
   scenarios.run(main.main, () => {
     ann = sign_up("ann")
     sample = add_sample_of(ann, [two_moduli(plateau, from_10), two_moduli(plateau, from_1)])
-    built = lab.build(ann, sample, 20)
+    built = build(ann, sample, 20)
     for (temperature, code) in [("40", "mixed_sweeps"), ("30", "duplicate_temperature")] {
       refused = upload_file(ann, sample, temperature, one_modulus(from_1))
       expect refused.status() == 409 and refused.text_at("error") == code
@@ -86,21 +84,21 @@ test "a sample can change its kind, which keeps its curves and decides whether i
       expect ann.delete("{sample}/sweeps/{built.text_at("shifts.{i}.sweep_id")}").status() == 204
     }
 
-    expect build_by(ann, sample, "both").text_at("error") == "unknown_reference"
+    expect build(ann, sample, 20, Options { fit: "both" }).text_at("error") == "unknown_reference"
     expect upload_file(ann, sample, "40", one_modulus(from_1)).status() == 201
     expect ann.get("{sample}/curves/{built.text_at("id")}").body == built.body
 
     for fit in ["storage", "loss", "both"] {
-      refused = ann.post("{sample}/curves", "\{\"reference\":40,\"fit\":\"{fit}\"}")
+      refused = build(ann, sample, 40, Options { fit })
       expect refused.status() == 422 and refused.text_at("error") == "no_loss_modulus"
-      expect build_by(ann, sample, fit).text_at("error") == "unknown_reference"
+      expect build(ann, sample, 20, Options { fit }).text_at("error") == "unknown_reference"
     }
 
     for fit in [`"tan"`, `"Both"`, `""`, "null", "0", `["both"]`, `{"both":null}`, `{"both":[]}`] {
-      expect ann.post("{sample}/curves", "\{\"reference\":40,\"fit\":{fit}}").status() == 400
+      expect build_raw(ann, sample, 40, "fit", fit).status() == 400
     }
 
-    expect lab.build(ann, sample, 40).status() == 201
+    expect build(ann, sample, 40).status() == 201
     expect ann.get("{sample}/curves").int_at("items.size") == 2
   })
 }
@@ -114,26 +112,24 @@ test "the correction moves each sweep by its temperature, and leaves the referen
   scenarios.run(main.main, () => {
     ann = sign_up("ann")
     sample = add_sample_of(ann, [one_modulus(at_300), one_modulus(at_400)], at: round_kelvins)
-    curves = "{sample}/curves"
     shifts = "0.log_shift 1.log_shift 0.log_vertical_shift 1.log_vertical_shift"
-    for request in [`{"reference":26.85}`, `{"reference":26.85,"correct_for_temperature":false}`] {
-      plain = ann.post(curves, request)
+    for options in [Options {}, Options { correct_for_temperature: false }] {
+      plain = build(ann, sample, 26.85, options)
       expect plain.json_at("correct_for_temperature") == "false"
       expect numbers(plain, "shifts", shifts) == "0.0000 -0.8751 0.0000 0.0000"
     }
 
-    cold = ann.post(curves, `{"reference":26.85,"correct_for_temperature":true}`)
+    cold = build(ann, sample, 26.85, Options { correct_for_temperature: true })
     expect cold.json_at("correct_for_temperature") == "true" and cold.json_at("fit") == "null"
     expect numbers(cold, "shifts", shifts) == "0.0000 -1.0000 0.0000 -0.1249"
     expect numbers(cold, "points.0", "log_frequency log_modulus") == "-1.0000 0.4771"
     expect cold.json_at("points.0.log_loss") == "null"
 
-    warm = ann.post(curves, `{"reference":126.85,"correct_for_temperature":true}`)
+    warm = build(ann, sample, 126.85, Options { correct_for_temperature: true })
     expect numbers(warm, "shifts", shifts) == "1.0000 0.0000 0.1249 0.0000"
 
     for value in [`"true"`, "1", "null"] {
-      expect ann.post(curves, "\{\"reference\":26.85,\"correct_for_temperature\":{value}}").status()
-        == 400
+      expect build_raw(ann, sample, 26.85, "correct_for_temperature", value).status() == 400
     }
   })
 }
@@ -143,12 +139,10 @@ test "both moduli are corrected before any rule about pairs, and stay so after a
     ann = sign_up("ann")
     files = [two_moduli("303 306 309 312 315", at_300), two_moduli("400 404 408 412 416", at_400)]
     sample = add_sample_of(ann, files, at: round_kelvins)
-    expect gap_reason(ann.post("{sample}/curves", `{"reference":26.85,"fit":"storage"}`))
-      == "no_common_modulus"
+    expect gap_reason(build(ann, sample, 26.85, Options { fit: "storage" })) == "no_common_modulus"
 
     for fit in ["both", "storage", "loss"] {
-      request = "\{\"reference\":26.85,\"fit\":\"{fit}\",\"correct_for_temperature\":true}"
-      built = ann.post("{sample}/curves", request)
+      built = build(ann, sample, 26.85, Options { fit, correct_for_temperature: true })
       expect pair_of(built) == "-1.0000 0.0000 0.0000 0.0000"
       expect numbers(built, "points.0", "log_modulus") == "2.4771"
       storage = Decades.read(built.json_at("points.0.log_modulus")) else panic("a number")

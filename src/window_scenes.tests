@@ -2,8 +2,11 @@
 import codec
 import sha256
 import tasks
-import server/scenarios { Reply, TestClient, kill, start, wait }
-import ./lab { add_sample_of, gap_reason, numbers, one_modulus, pair_of, sign_up, two_moduli }
+import server/scenarios { Reply, kill, start, wait }
+import ./lab {
+  Options, add_sample_of, build, build_raw, gap_reason, numbers, one_modulus, pair_of, sign_up,
+  two_moduli,
+}
 import ./main
 
 with scenarios
@@ -12,9 +15,7 @@ with scenarios
 const at_20 = one_modulus("10 100 1000 1e4 1e5 1e6 1e8")
 const at_30 = one_modulus("1 10 100 1000 1e4 1e5 1e7")
 
-fn build_with(client: TestClient, sample: Str, options: Str, reference: Str = "20") -> Reply {
-  client.post("{sample}/curves", "\{\"reference\":{reference},{options}}")
-}
+const up_to_1e5 = Options { max_frequency: 1e5 }
 
 fn bounds_of(built: Reply) -> Text {
   "{built.json_at("min_frequency")} to {built.json_at("max_frequency")}"
@@ -28,7 +29,7 @@ test "a window leaves out the spoiled readings, for its own build alone" {
   scenarios.run(main.main, () => {
     ann = sign_up("ann")
     sample = add_sample_of(ann, [at_20, at_30])
-    built = build_with(ann, sample, `"max_frequency":100000`)
+    built = build(ann, sample, 20, up_to_1e5)
     expect built.status() == 201 and built.json_at("doubtful_pairs") == "[]"
     expect numbers(built, "shifts.1", "log_shift pair.residual") == "-1.0000 0.0000"
     expect bounds_of(built) == "null to 100000" and left_out(built) == (1, 1)
@@ -36,7 +37,7 @@ test "a window leaves out the spoiled readings, for its own build alone" {
     expect numbers(built, "points", "0.log_frequency 0.log_modulus 11.log_frequency 11.log_modulus")
       == "-1.0000 0.0000 5.0000 6.0000"
 
-    whole = lab.build(ann, sample, 20)
+    whole = build(ann, sample, 20)
     expect numbers(whole, "shifts.1", "log_shift pair.residual") == "-0.8822 0.2320"
     expect whole.text_at("doubtful_pairs.0.reason") == "ambiguous"
     expect bounds_of(whole) == "null to null" and left_out(whole) == (0, 0)
@@ -49,18 +50,18 @@ test "the bounds are on the frequency as measured, and a reading at one is kept"
     ann = sign_up("ann")
     sample = add_sample_of(ann, [at_20, at_30])
     for (window, bounds, shift, left, count, ends) in [
-      (`"max_frequency":99999`, "null to 99999", "-1.0000", 2, 10, "-1.0000 4.0000"),
+      (Options { max_frequency: 99_999.0 }, "null to 99999", "-1.0000", 2, 10, "-1.0000 4.0000"),
       (
-        `"min_frequency":10,"max_frequency":100000`,
+        Options { min_frequency: 10.0, max_frequency: 1e5 },
         "10 to 100000",
         "-1.0000",
         2,
         10,
         "0.0000 5.0000",
       ),
-      (`"min_frequency":100`, "100 to null", "-0.8065", 2, 10, "1.1935 6.0000"),
+      (Options { min_frequency: 100.0 }, "100 to null", "-0.8065", 2, 10, "1.1935 6.0000"),
       (
-        `"min_frequency":0.5,"max_frequency":2000000`,
+        Options { min_frequency: 0.5, max_frequency: 2e6 },
         "0.5 to 2000000",
         "-0.8822",
         0,
@@ -68,7 +69,7 @@ test "the bounds are on the frequency as measured, and a reading at one is kept"
         "-0.8822 6.0000",
       ),
     ] {
-      built = build_with(ann, sample, window)
+      built = build(ann, sample, 20, window)
       expect bounds_of(built) == bounds and numbers(built, "shifts.1", "log_shift") == shift
       expect left_out(built) == (left, left) and built.int_at("points.size") == count
       expect numbers(built, "points", "0.log_frequency {count - 1}.log_frequency") == ends
@@ -81,7 +82,7 @@ test "each sweep has its own count of readings left out" {
   scenarios.run(main.main, () => {
     ann = sign_up("ann")
     sample = add_sample_of(ann, [at_20, one_modulus("1 10 100 1000 1e4 1e5")])
-    built = build_with(ann, sample, `"max_frequency":100000`)
+    built = build(ann, sample, 20, up_to_1e5)
     expect numbers(built, "shifts.1", "log_shift") == "-1.0000"
     expect built.int_at("points.size") == 12 and left_out(built) == (1, 0)
   })
@@ -92,10 +93,10 @@ test "a pair is refused for the readings that remain" {
     ann = sign_up("ann")
     plateau = one_modulus("100 100 100 100 100 100 1000")
     sample = add_sample_of(ann, [plateau, plateau])
-    whole = lab.build(ann, sample, 20)
+    whole = build(ann, sample, 20)
     expect numbers(whole, "shifts.1", "log_shift") == "0.0000"
     expect whole.text_at("doubtful_pairs.0.reason") == "same_readings"
-    expect gap_reason(build_with(ann, sample, `"max_frequency":100000`)) == "flat"
+    expect gap_reason(build(ann, sample, 20, up_to_1e5)) == "flat"
   })
 }
 
@@ -110,7 +111,7 @@ test "a refused pair is told to try a wider window just if that left out one of 
       (six, seven, "Try a wider window first."),
       (six, six, "Delete the flat sweep, or measure it over more frequencies."),
     ] {
-      refused = build_with(ann, add_sample_of(ann, [colder, warmer]), `"max_frequency":100000`)
+      refused = build(ann, add_sample_of(ann, [colder, warmer]), 20, up_to_1e5)
       expect refused.status() == 422
       expect refused.body
         == `{"error":"no_overlap","message":"20 °C and 30 °C can't be joined: a curve is flat, so `
@@ -129,15 +130,15 @@ test "a window works with two moduli, any fit and the correction" {
     ]
 
     sample = add_sample_of(ann, files, at: [26.85, 126.85])
-    for fit in ["", `,"fit":"both"`, `,"fit":"storage"`, `,"fit":"loss"`] {
-      options = `"min_frequency":10,"correct_for_temperature":true` + fit
-      cold = build_with(ann, sample, options, "26.85")
+    for fit in [none, some("both"), some("storage"), some("loss")] {
+      options = Options { fit, correct_for_temperature: true, min_frequency: 10.0 }
+      cold = build(ann, sample, 26.85, options)
       expect pair_of(cold) == "-1.0000 0.0000 0.0000 0.0000" and cold.int_at("points.size") == 12
       expect numbers(cold, "shifts.1", "log_shift log_vertical_shift") == "-1.0000 -0.1249"
       expect numbers(cold, "points.0", "log_frequency log_modulus log_loss")
         == "0.0000 1.4771 0.4771"
 
-      warm = build_with(ann, sample, options, "126.85")
+      warm = build(ann, sample, 126.85, options)
       expect numbers(warm, "shifts", "0.log_shift 1.log_shift") == "1.0000 0.0000"
     }
   })
@@ -149,15 +150,17 @@ test "a bound that isn't a positive number gets 400, and so does a minimum above
     sample = add_sample_of(ann, [at_20, at_30])
     for name in ["min_frequency", "max_frequency"] {
       for value in `0 -0.0 -1 1e999 null true [10] "high" "10" "NaN" "Infinity"`.words() {
-        expect build_with(ann, sample, "\"{name}\":{value}").status() == 400
+        expect build_raw(ann, sample, 20, name, value).status() == 400
       }
     }
 
-    for low in ["1000", "10.00000000001"] {
-      expect build_with(ann, sample, "\"min_frequency\":{low},\"max_frequency\":10").status() == 400
+    for low in [1000.0, 10.00000000001] {
+      backward = Options { min_frequency: low, max_frequency: 10.0 }
+      expect build(ann, sample, 20, backward).status() == 400
     }
 
     expect ann.get("{sample}/curves").int_at("items.size") == 0
+    expect build_raw(ann, sample, 20, "min_frequency", "10").status() == 201
   })
 }
 
@@ -166,12 +169,12 @@ test "a window that leaves a sweep under five readings names it, and stores noth
     ann = sign_up("ann")
     sample = add_sample_of(ann, [at_20, one_modulus("1 10 100 1000 1e4 1e5")])
     for (window, temperatures, named) in [
-      (`"min_frequency":100`, "[30.000]", "30 °C"),
-      (`"max_frequency":1000`, "[20.000,30.000]", "20 °C, 30 °C"),
-      (`"min_frequency":10,"max_frequency":10`, "[20.000,30.000]", "20 °C, 30 °C"),
-      (`"min_frequency":1e300`, "[20.000,30.000]", "20 °C, 30 °C"),
+      (Options { min_frequency: 100.0 }, "[30.000]", "30 °C"),
+      (Options { max_frequency: 1000.0 }, "[20.000,30.000]", "20 °C, 30 °C"),
+      (Options { min_frequency: 10.0, max_frequency: 10.0 }, "[20.000,30.000]", "20 °C, 30 °C"),
+      (Options { min_frequency: 1e300 }, "[20.000,30.000]", "20 °C, 30 °C"),
     ] {
-      refused = build_with(ann, sample, window)
+      refused = build(ann, sample, 20, window)
       expect refused.status() == 422 and refused.text_at("error") == "too_few_points"
       expect refused.json_at("temperatures") == temperatures
       expect refused.text_at("message")
@@ -186,7 +189,7 @@ test "sweeps and files stay whole, and a windowed curve outlasts them" {
   scenarios.run(main.main, () => {
     ann = sign_up("ann")
     sample = add_sample_of(ann, [at_20, at_30])
-    built = build_with(ann, sample, `"max_frequency":100000`)
+    built = build(ann, sample, 20, up_to_1e5)
     listed = ann.get("{sample}/sweeps")
     for i in 0..2 {
       expect listed.int_at("items.{i}.points") == 7
@@ -212,9 +215,9 @@ test "builds at the same time each get their own window" {
     (low, high, whole) = simulate(
       only: [],
       () => tasks.all(
-        () => build_with(ann, sample, `"max_frequency":100000`),
-        () => build_with(ann, sample, `"min_frequency":100`),
-        () => lab.build(ann, sample, 20),
+        () => build(ann, sample, 20, up_to_1e5),
+        () => build(ann, sample, 20, Options { min_frequency: 100.0 }),
+        () => build(ann, sample, 20),
       ),
     )
 
