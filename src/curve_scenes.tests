@@ -3,8 +3,8 @@ import server/scenarios {
   set_disk_fault, Reply, becomes_true, count_files_containing, kill, start, wait,
 }
 import ./lab {
-  add_measured_sample, add_sample, add_sample_of, build, float_at, one_modulus, sign_up, upload,
-  upload_file,
+  add_measured_sample, add_sample, add_sample_of, build, float_at, numbers, one_modulus, sign_up,
+  upload, upload_file,
 }
 import ./main
 import ./polymer
@@ -100,6 +100,25 @@ test "a reply gives each sweep its own pair's residual and its own WLF residual"
     }
 
     expect squares > 0.01 and float_at(built, "wlf.residual").is_near((squares / 4.0).sqrt(), 1e-12)
+  })
+}
+
+test "shifts that lie straight are stored, with no WLF constants or residuals" {
+  scenarios.run(main.main, () => {
+    ann = sign_up("ann")
+    sample = add_sample_of(ann, [
+      one_modulus("1e3 1e4 1e5 1e6 1e7"),
+      one_modulus("100 1e3 1e4 1e5 1e6"),
+      one_modulus("10 100 1e3 1e4 1e5"),
+    ])
+
+    built = build(ann, sample, 20)
+    expect built.status() == 201 and built.json_at("doubtful_pairs") == "[]"
+    expect numbers(built, "shifts", "0.log_shift 1.log_shift 2.log_shift")
+      == "0.0000 -1.0000 -2.0000"
+    expect built.json_at("wlf") == "null" and built.text_at("no_wlf_reason") == "not_wlf_shaped"
+    for i in 0..3 { expect built.json_at("shifts.{i}.wlf_residual") == "null" }
+    expect ann.get("{sample}/curves/{built.text_at("id")}").body == built.body
   })
 }
 

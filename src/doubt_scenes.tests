@@ -17,6 +17,15 @@ fn melt_files() -> List<Text> {
 const first_is_ambiguous = `[{"colder":20.000,"warmer":30.000,"reason":"ambiguous"}]`
 const first_is_backward = `[{"colder":20.000,"warmer":30.000,"reason":"wrong_direction"}]`
 
+// The second sweep's shift, and then any doubts.
+fn shift_and_doubts(built: Reply) -> Text {
+  reasons = List.filled_by(built.int_at("doubtful_pairs.size"), i => {
+    built.text_at("doubtful_pairs.{i}.reason")
+  })
+
+  "{numbers(built, "shifts.1", "log_shift")} {reasons.join(" ")}".trim()
+}
+
 test "a noisy plateau keeps its shift and is doubted, at any reference and after a restart" {
   scenarios.run(main.main, () => {
     ann = sign_up("ann")
@@ -131,6 +140,19 @@ test "one sweep at two temperatures is doubted, in any order and even with the c
   })
 }
 
+test "one file at two temperatures is ambiguous instead, if it has a rival" {
+  scenarios.run(main.main, () => {
+    ann = sign_up("ann")
+    for (moduli, expected) in [
+      ("100 100.0001 100.0002 100.0003 100.0004", "0.0000 ambiguous"),
+      ("100 101 102 103 104", "0.0000 same_readings"),
+    ] {
+      sample = add_sample_of(ann, [one_modulus(moduli), one_modulus(moduli)])
+      expect shift_and_doubts(build(ann, sample, 20)) == expected
+    }
+  })
+}
+
 test "readings are the same just if all that's inside the window is" {
   scenarios.run(main.main, () => {
     ann = sign_up("ann")
@@ -147,15 +169,6 @@ test "readings are the same just if all that's inside the window is" {
       expect built.text_at("doubtful_pairs.0.reason") == reason
     }
   })
-}
-
-// The second sweep's shift, and then any doubts.
-fn shift_and_doubts(built: Reply) -> Text {
-  reasons = List.filled_by(built.int_at("doubtful_pairs.size"), i => {
-    built.text_at("doubtful_pairs.{i}.reason")
-  })
-
-  "{numbers(built, "shifts.1", "log_shift")} {reasons.join(" ")}".trim()
 }
 
 test "a pair that's joined by one modulus is doubted if the other's ranges don't meet" {

@@ -1,4 +1,5 @@
 // These tests run the real server on a simulated network, disk and clock.
+import json
 import server/access_test { Customer }
 import server/request_search
 import server/scenarios {
@@ -167,6 +168,35 @@ test "samples and curves are listed a page at a time, oldest first" with scenari
       expect [first.text_at("items.0.id"), first.text_at("items.1.id"), last.text_at("items.0.id")]
         == ids
       expect last.json_at("next") == "null"
+    }
+  })
+}
+
+test "a page has 50 items, or a limit from 1 to 200" with scenarios {
+  with_server(() => {
+    ann = sign_up("ann")
+    sample = add_sample(ann)
+    expect upload_file(ann, sample, "25", small_file("ann")).status() == 201
+    curves = List.filled_by(51, _ => build(ann, sample, 25))
+
+    first = ann.get("{sample}/curves")
+    last = ann.get("{sample}/curves?from={first.text_at("next")}")
+    expect first.int_at("items.size") == 50
+    expect last.int_at("items.size") == 1 and last.json_at("next") == "null"
+    for i, curve in curves {
+      listed = if i < 50 { first.json_at("items.{i}") } else { last.json_at("items.0") }
+      expect listed
+        == json.object()
+          .put("id", curve.text_at("id"))
+          .put("built_at", curve.text_at("built_at"))
+          .raw("reference", "25.000")
+          .finish()
+    }
+
+    for path in ["/samples", "{sample}/curves"] {
+      for (limit, status) in [(0, 400), (1, 200), (200, 200), (201, 400)] {
+        expect ann.get("{path}?limit={limit}").status() == status
+      }
     }
   })
 }

@@ -2,7 +2,7 @@ import codec
 import sha256
 import tasks
 import server/scenarios { count_files_containing, kill, start }
-import ./lab { add_sample, sign_up, upload, upload_file }
+import ./lab { add_sample, build, sign_up, upload, upload_file }
 import ./main
 import ./polymer
 
@@ -68,6 +68,37 @@ test "a file with ditto marks is refused at the first, and nothing is stored" {
 
     expect ann.get("{sample}/sweeps").int_at("items.size") == 0
     expect count_files_containing("dry") == 0
+  })
+}
+
+test "a fault on an earlier line is named before a ditto mark" {
+  scenarios.run(main.main, () => {
+    ann = sign_up("ann")
+    for (first_row, message) in [
+      ("1,0,dry", "line 2: frequency and modulus have to be positive numbers"),
+      ("1,10", "line 2: a row has a different number of cells than the header"),
+      ("1,10,dry", "line 3: a quoted cell can't span lines, and a ditto mark begins one"),
+    ] {
+      file = file_with_notes(`"`, is_note_last: true).replace("1,10,dry", first_row)
+      refused = upload_file(ann, add_sample(ann), "20", file)
+      expect refused.status() == 422 and refused.text_at("error") == "bad_file"
+      expect refused.text_at("message") == message
+    }
+  })
+}
+
+// README.md gives this as a known limit.
+test "a heading that spans lines may take in one that looks like a reading" {
+  scenarios.run(main.main, () => {
+    ann = sign_up("ann")
+    sample = add_sample(ann)
+    file = file_with_notes("dry", is_note_last: true).replace("note\n1,10,dry", "\"\n1,10,\"")
+    added = upload_file(ann, sample, "20", file)
+    expect added.status() == 201 and added.int_at("points") == 8
+
+    built = build(ann, sample, 20)
+    expect built.json_at("points.0.log_frequency") == "0.301029996"
+    expect built.json_at("points.0.log_modulus") == "1.301029996"
   })
 }
 

@@ -4,8 +4,8 @@ import sha256
 import tasks
 import server/scenarios { Reply, kill, start, wait }
 import ./lab {
-  Options, add_sample_of, build, build_raw, gap_reason, numbers, one_modulus, pair_of, sign_up,
-  two_moduli,
+  Options, add_sample_of, build, build_raw, float_at, gap_reason, numbers, one_modulus, pair_of,
+  sign_up, two_moduli,
 }
 import ./main
 
@@ -42,6 +42,27 @@ test "a window leaves out the spoiled readings, for its own build alone" {
     expect whole.text_at("doubtful_pairs.0.reason") == "ambiguous"
     expect bounds_of(whole) == "null to null" and left_out(whole) == (0, 0)
     expect whole.int_at("points.size") == 14
+  })
+}
+
+// The files of README.md's soft rubber.
+const rubber_at_15: Str = embed "../examples/both/15.csv"
+const rubber_at_25: Str = embed "../examples/both/25.csv"
+const rubber_at_35: Str = embed "../examples/both/35.csv"
+const rubber_at_45: Str = embed "../examples/both/45.csv"
+
+test "README.md's window keeps the soft rubber's WLF constants" {
+  scenarios.run(main.main, () => {
+    ann = sign_up("ann")
+    files: List<Text> = [rubber_at_15, rubber_at_25, rubber_at_35, rubber_at_45]
+    sample = add_sample_of(ann, files, at: [15, 25, 35, 45])
+    built = build(ann, sample, 25, Options { correct_for_temperature: true, max_frequency: 16.0 })
+    expect numbers(built, "shifts", "0.log_shift 1.log_shift 2.log_shift 3.log_shift")
+      == "0.9672 0.0000 -0.7939 -1.4572"
+    expect float_at(built, "wlf.c1").to_fixed(2) == "8.86"
+    expect float_at(built, "wlf.c2").to_fixed(1) == "101.6"
+    for i in 0..4 { expect built.int_at("shifts.{i}.points_left_out") == 3 }
+    expect built.int_at("points.size") == 28 and built.json_at("doubtful_pairs") == "[]"
   })
 }
 
@@ -118,6 +139,26 @@ test "a refused pair is told to try a wider window just if that left out one of 
           + "no one shift fits best. {advice}"
           + `","pairs":[{"colder":20.000,"warmer":30.000,"reason":"flat"}]}`
     }
+  })
+}
+
+test "in one refusal, only the pair that lost a reading is told to try a wider window" {
+  scenarios.run(main.main, () => {
+    ann = sign_up("ann")
+    files = [
+      one_modulus("1e10 1e11 1e12 1e13 1e14 1e15"),
+      one_modulus("1e3 1e4 1e5 1e6 1e7"),
+      one_modulus("1 10 100 1e3 1e4"),
+    ]
+
+    sample = add_sample_of(ann, files, at: [-5.5, 20, 30.25])
+    refused = build(ann, sample, 20, Options { max_frequency: 1e4 })
+    expect gap_reason(refused) == "no_common_modulus"
+    expect refused.text_at("pairs.1.reason") == "too_few_shared_points"
+    expect refused.text_at("message")
+      == "-5.5 °C and 20 °C can't be joined: their curves never overlap. Try a wider window first. "
+        + "20 °C and 30.25 °C can't be joined: where they agree best, they share fewer than three "
+        + "points of each. Add a sweep between them."
   })
 }
 
