@@ -23,22 +23,15 @@ const rival_probes = 2_048
 // No two log frequencies are further apart than this.
 pub type PairShift = Decades where -800 <= it <= 800
 
-// Why a shift may be wrong. The search gives the first two, and `doubt_about` the rest.
-pub type Doubt =
-  | ambiguous            // It has a rival.
-  | search_cut_short     // The search couldn't rule out both a rival and a better shift.
-  | same_readings        // One file may have been uploaded at both temperatures.
-  | wrong_direction      // The warmer sweep isn't shifted below the colder.
-  | other_modulus_apart  // The ranges of the modulus that's carried along don't meet.
-
 // `residual` is the root mean square of the gap that's left, in decades of modulus. If there are
-// two moduli, each also has its own, whether or not it was fitted. `doubt` is just the search's.
+// two moduli, each also has its own, whether or not it was fitted.
 pub data Alignment {
   log_shift: PairShift,
   residual: F64,
   storage_residual: F64?,
   loss_residual: F64?,
-  doubt: Doubt?,
+  is_best_certain: Bool,  // whether a better shift was ruled out
+  rival: Finding,
 }
 
 pub table Mismatch      | explanation: Literal {
@@ -120,16 +113,13 @@ pub fn align(fixed: Sweep, moving: Sweep, how: Method = Method {}) -> Alignment 
     }
   }
 
-  // The search has no doubt just if neither part of it left anything open, and a rival always
-  // comes first.
+  // What the two searches left open is passed on as they reported it.
   claim if succeeds {
     compared = overlays_of(fixed, moving, how)
     best = best_shift(compared)
     spans = rival_spans(fixed, moving, result.log_shift)
     rival = look_for_rival(compared, spans, result.residual, rival_probes + best.probes_left)
-    (result.doubt is none) == (best.is_certain and rival is :ruled_out)
-      and (result.doubt is some(:ambiguous)) == (rival is :found)
-      and result.doubt is none | some(:ambiguous | :search_cut_short)
+    result.is_best_certain == best.is_certain and result.rival == rival
   }
 
   fitted = how.fitted()
@@ -146,41 +136,14 @@ pub fn align(fixed: Sweep, moving: Sweep, how: Method = Method {}) -> Alignment 
 
   residual = residual_at(overlays, log_shift)
   spans = rival_spans(fixed, moving, log_shift)
-  rival = look_for_rival(overlays, spans, residual, rival_probes + probes_left)
   Alignment {
     log_shift,
     residual,
     storage_residual: own_residual(fixed, moving, how, :storage, log_shift),
     loss_residual: own_residual(fixed, moving, how, :loss, log_shift),
-    doubt: doubt_of(rival, is_certain),
+    is_best_certain: is_certain,
+    rival: look_for_rival(overlays, spans, residual, rival_probes + probes_left),
   }
-}
-
-// Returns the first reason to doubt a pair, given what `align(colder, warmer, how)` found.
-pub fn doubt_about(colder: Sweep, warmer: Sweep, how: Method, found: Alignment) -> Doubt? {
-  // The search's own doubt comes first.
-  claim if found.doubt is not none { result == found.doubt }
-  claim if found.doubt is none {
-    is_plausible = colder.points != warmer.points and found.log_shift < 0
-    other_meets = (if how.fit is some(:storage) { ranges_meet(colder, warmer, :loss, how) })
-      and if how.fit is some(:loss) { ranges_meet(colder, warmer, :storage, how) }
-    match result {
-      some(:same_readings) => colder.points == warmer.points
-      some(:wrong_direction) => colder.points != warmer.points and found.log_shift >= 0
-      some(:other_modulus_apart) => is_plausible and not other_meets
-      some(:ambiguous | :search_cut_short) => false
-      none => is_plausible and other_meets
-    }
-  }
-
-  if found.doubt is not none { return found.doubt }
-  if colder.points == warmer.points { return :same_readings }
-  if found.log_shift >= 0 { return :wrong_direction }
-  if how.carried() is some(other) and are_apart(colder, warmer, other, how) {
-    return :other_modulus_apart
-  }
-
-  none
 }
 
 fn own_residual(
@@ -194,13 +157,7 @@ fn own_residual(
   residual_at([overlay_of(fixed, moving, modulus, how)], shift)
 }
 
-table doubt_of(rival: Finding, is_best_certain: Bool) -> Doubt? {
-  :found     | _    => :ambiguous
-  :ruled_out | true => none
-  _          | _    => :search_cut_short
-}
-
-fn are_apart(a: Sweep, b: Sweep, modulus: Modulus, how: Method) -> Bool {
+pub fn are_apart(a: Sweep, b: Sweep, modulus: Modulus, how: Method) -> Bool {
   claim result == not ranges_meet(a, b, modulus, how)
 
   stays_below(a, b, modulus, how) or stays_below(b, a, modulus, how)

@@ -1,4 +1,5 @@
 import random
+import ./doubt
 import ./polymer { measure, sweep_from, sweep_of, true_shift, with_loss }
 
 // A sweep with these log moduli, a decade apart from 1 Hz.
@@ -182,7 +183,8 @@ fn peaked_plateau(first: Int) -> Sweep {
 
 test "a narrow peak is slid onto itself" {
   found = align(peaked_plateau(0), peaked_plateau(100))
-  expect found.log_shift == 0.3 and found.residual < 1e-6 and found.doubt is none
+  expect found.log_shift == 0.3 and found.residual < 1e-6
+  expect found.is_best_certain and found.rival is :ruled_out
 }
 
 // Moves the second reading almost onto the first. The near-vertical step between the two rules out
@@ -195,8 +197,10 @@ fn with_near_repeat(measured: Sweep) -> Sweep {
 
 test "a narrow peak is found though two readings have almost the same frequency" {
   ahead = each(37, 100, 211)
-  found = align(with_near_repeat(peaked_plateau(0)), peaked_plateau(ahead))
-  expect found.log_shift.units == ahead * 3_000_000 and found.doubt == some(:search_cut_short)
+  (fixed, moving) = (with_near_repeat(peaked_plateau(0)), peaked_plateau(ahead))
+  found = align(fixed, moving)
+  expect found.log_shift.units == ahead * 3_000_000
+  expect doubt.first_reason(fixed, moving, Method {}, found) == some(:search_cut_short)
 }
 
 type Stretch = Int where 0 <= it <= 495
@@ -310,13 +314,13 @@ fn Readings.sweep(self, edit rng: random.Rng) -> Sweep {
 }
 
 // src/doubt_model.tests has a model of its own for short sweeps. These are long, with narrow dips.
-test "a pair with no doubt has no rival, whatever the sweeps" (a: Readings, seed: u32) {
+test "if the search rules out a rival there is none, whatever the sweeps" (a: Readings, seed: u32) {
   set_time_limit(120s)
   var rng = random.new(seed)
   quiet = Readings { ..a, scatter: a.scatter / 16 }
   (fixed, moving) = (quiet.sweep(edit rng), Readings { ..quiet, from: 0 }.sweep(edit rng))
   found = align(fixed, moving) catch _ { return }
-  if found.doubt is not none { return }
+  if found.rival is not :ruled_out { return }
 
   overlays = overlays_of(fixed, moving, Method {})
   for step in -1_000..=1_000 {
@@ -362,9 +366,11 @@ test "a rival's residual is up to three times the chosen one's" {
 }
 
 test "a perfect fit has a rival if half a decade changes the modulus by under a millionth" {
-  for (slope, doubt) in [(1.98e-6, some(Doubt.ambiguous)), (2.03e-6, none)] {
+  for (slope, rival) in [(1.98e-6, Finding.found), (2.03e-6, Finding.ruled_out)] {
     gentle = stepped(List.filled_by(5, i => F64(i) * slope))
-    expect align(gentle, gentle).doubt == doubt
+    found = align(gentle, gentle)
+    expect found.rival == rival
+    if rival is :ruled_out { expect found.is_best_certain }
   }
 }
 
@@ -375,11 +381,12 @@ test "a rival counts if it's the very last shift that's allowed" {
   expect look_for_rival(overlays_of(repeating, repeating, Method {}), spans, 0.0, 0) == :found
 }
 
-test "a rival is reported even if the search for the best shift ran out of tries" {
+test "a rival is reported even if the search for the best shift ran out of probes" {
   fixed = with_near_repeat(stepped([1.3, 1.0, 2.0, 3.0, 4.0, 5.0]))
   moving = stepped([1.0, 1.5, 2.0, 3.9, 4.0, 5.0])
-  expect not best_shift(overlays_of(fixed, moving, Method {})).is_certain
-  expect align(fixed, moving).doubt == some(:ambiguous)
+  found = align(fixed, moving)
+  expect not found.is_best_certain
+  expect doubt.first_reason(fixed, moving, Method {}, found) == some(:ambiguous)
 }
 
 // Gives every point a loss, or none of them.
@@ -434,7 +441,7 @@ test "with both moduli, a pair is flat only if both of one sweep's never change"
 
   // Each has one flat modulus, and they agree best a decade apart, either way.
   crossed = align(with_loss(level(2.0), ramp(0.0)), with_loss(ramp(0.0), level(2.0)), both)
-  expect crossed.log_shift.abs() == 1 and crossed.doubt == some(:ambiguous)
+  expect crossed.log_shift.abs() == 1 and crossed.rival is :found
 }
 
 test "with both moduli, a pair still needs three shared points" {
@@ -445,11 +452,11 @@ test "with both moduli, a pair still needs three shared points" {
   ) fails :too_few_shared_points
 }
 
-type Outcome = joined(PairShift, F64, Doubt?) | refused(Mismatch)
+type Outcome = joined(PairShift, F64, Bool, Finding) | refused(Mismatch)
 
 fn outcome(fixed: Sweep, moving: Sweep, how: Method) -> Outcome {
   found = align(fixed, moving, how) catch reason { return :refused(reason) }
-  :joined(found.log_shift, found.residual, found.doubt)
+  :joined(found.log_shift, found.residual, found.is_best_certain, found.rival)
 }
 
 test "fitting one modulus gives just what that modulus alone would" (

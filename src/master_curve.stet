@@ -2,7 +2,8 @@
 // chains those shifts to the reference, and fits the WLF constants.
 import json { Json }
 import server/store
-import ./alignment { Alignment, Doubt, Mismatch, PairShift }
+import ./alignment { Alignment, Mismatch, PairShift }
+import ./doubt { Doubt }
 import ./method { Method, VerticalShift }
 import ./sweep { Celsius, Decades, Point, Sweep }
 import ./window { Window }
@@ -160,41 +161,48 @@ spec fn names_every_short_sweep(named: [Celsius], sweeps: [Sweep], window: Windo
       == sweeps.filter(each => window.readings_of(each).size < 5).map(each => each.temperature)
 }
 
-// Whether these two are joined, with this doubt or with none.
-spec fn has_doubt(colder: Sweep, warmer: Sweep, how: Method, doubt: Doubt?) -> Bool {
-  alignment.align(colder, warmer, how) returns found
-    and alignment.doubt_about(colder, warmer, how, found) == doubt
-}
-
 // Whether `pair` has these two temperatures, and their doubt.
-spec fn is_doubt_of(pair: DoubtfulPair, colder: Sweep, warmer: Sweep, how: Method) -> Bool {
+spec fn is_entry_for(pair: DoubtfulPair, colder: Sweep, warmer: Sweep, how: Method) -> Bool {
   pair.colder == colder.temperature
     and pair.warmer == warmer.temperature
-    and has_doubt(colder, warmer, how, pair.reason)
+    and doubt.is_joined_with(colder, warmer, how, pair.reason)
 }
 
 // Whether `doubts` has each adjacent pair that's doubted and no other, once and coldest first.
-spec fn names_every_doubt(doubts: [DoubtfulPair], sweeps: [Sweep], how: Method) -> Bool {
-  (every i in 1..sweeps.size {
-    has_doubt(sweeps[i - 1], sweeps[i], how, none)
-      or any pair in doubts { is_doubt_of(pair, sweeps[i - 1], sweeps[i], how) }
+spec fn names_every_doubt(doubts: [DoubtfulPair], placed: [Placed], how: Method) -> Bool {
+  opaque
+  (every i in 1..placed.size {
+    doubt.is_joined_with(placed[i - 1].sweep, placed[i].sweep, how, none) or any pair in doubts {
+      is_entry_for(pair, placed[i - 1].sweep, placed[i].sweep, how)
+    }
   })
     and (every pair in doubts {
-      any i in 1..sweeps.size { is_doubt_of(pair, sweeps[i - 1], sweeps[i], how) }
+      any i in 1..placed.size {
+        is_entry_for(pair, placed[i - 1].sweep, placed[i].sweep, how)
+      }
     })
     and every k in 1..doubts.size { doubts[k - 1].colder < doubts[k].colder }
 }
 
-// Whether a technician is warned about the pair that's sweep `i` and the one before it.
-spec fn MasterCurve.doubts_pair(self, i: Int) -> Bool {
-  1 <= i < @placed.size and @doubtful_pairs is some(doubts) and any pair in doubts {
-    pair.colder == @placed[i - 1].sweep.temperature and pair.warmer == @placed[i].sweep.temperature
+// Whether a technician can trust each pair that isn't in `doubts`. That's not claimed of every
+// MasterCurve, since one that was stored earlier needn't meet it.
+spec fn hides_no_mix_up(doubts: [DoubtfulPair], placed: [Placed], how: Method) -> Bool {
+  opaque
+  every i in 1..placed.size {
+    is_plausible(placed[i - 1], placed[i], how) or any pair in doubts {
+      pair.colder == placed[i - 1].sweep.temperature and pair.warmer == placed[i].sweep.temperature
+    }
   }
 }
 
-spec fn both_moduli_meet(a: Sweep, b: Sweep, how: Method) -> Bool {
-  opaque
-  alignment.ranges_meet(a, b, :storage, how) and alignment.ranges_meet(a, b, :loss, how)
+// Whether these are two measurements, and the warmer is shifted below the colder. If one of two
+// moduli decided their shift, their ranges also have to meet for both.
+spec fn is_plausible(colder: Placed, warmer: Placed, how: Method) -> Bool {
+  warmer.sweep.points != colder.sweep.points
+    and warmer.log_shift < colder.log_shift
+    and if how.fit is some(:storage | :loss) {
+      doubt.both_moduli_meet(colder.sweep, warmer.sweep, how)
+    }
 }
 
 // A sweep's shift, and how far its temperature is above the reference.
@@ -286,25 +294,8 @@ pub fn build(
   // Each pair's doubt comes from that pair alone, so it doesn't depend on the reference.
   claim if succeeds {
     result.doubtful_pairs is some(doubts)
-      and names_every_doubt(doubts, crop_all(sweeps, window), result.method)
-  }
-
-  // A pair with no doubt is two measurements, and the warmer is shifted below the colder. That's
-  // not claimed of the type, since a curve that was stored earlier needn't meet it.
-  claim if succeeds {
-    every i in 1..sweeps.size {
-      (colder, warmer) = (result.placed[i - 1], result.placed[i])
-      result.doubts_pair(i)
-        or (warmer.log_shift < colder.log_shift and warmer.sweep.points != colder.sweep.points)
-    }
-  }
-
-  // If one of two moduli decided a pair with no doubt, the sweeps' ranges meet for both.
-  claim if succeeds and asked.fit is some(:storage | :loss) {
-    every i in 1..sweeps.size {
-      result.doubts_pair(i)
-        or both_moduli_meet(result.placed[i - 1].sweep, result.placed[i].sweep, result.method)
-    }
+      and names_every_doubt(doubts, result.placed, result.method)
+      and hides_no_mix_up(doubts, result.placed, result.method)
   }
 
   claim (fails Refusal.unknown_reference) == not sweeps.any(each => each.temperature == reference)
@@ -343,7 +334,7 @@ pub fn build(
     reference,
     placed,
     wlf: fit_wlf(placed, reference),
-    doubtful_pairs: doubts_among(kept, pairs, how),
+    doubtful_pairs: list_doubtful_pairs(placed, pairs, how),
     method: how,
     window,
   }
@@ -396,6 +387,25 @@ pub proof fn reference_changes_no_pair(
     build(sweeps, other, asked, window) fails Refusal.gaps(those)
       and every gap in these { those.has(gap) }
   }
+
+  if build(sweeps, one, asked, window) returns a
+      and build(sweeps, other, asked, window) returns b
+      and a.doubtful_pairs is some(these)
+      and b.doubtful_pairs is some(those) {
+    same_sweeps_get_same_doubts(these, those, a.placed, b.placed, a.method)
+  }
+}
+
+proof fn same_sweeps_get_same_doubts(
+  these: [DoubtfulPair],
+  those: [DoubtfulPair],
+  a: [Placed],
+  b: [Placed],
+  how: Method,
+) {
+  require a.size == b.size, every i in 0..a.size { a[i].sweep == b[i].sweep }
+  require names_every_doubt(these, a, how), names_every_doubt(those, b, how)
+  claim every pair in these { those.has(pair) }
 }
 
 // Whatever is outside the window may be changed, added or taken away.
@@ -555,40 +565,28 @@ fn link_to(neighbor: Sweep, log_shift: PairShift, pair: Alignment) -> Link {
   Link { neighbor: neighbor.temperature, log_shift, residual, storage_residual, loss_residual }
 }
 
-fn doubts_among(sweeps: [Sweep], pairs: [Alignment], how: Method) -> List<DoubtfulPair> {
-  proved require every j in 0..sweeps.size {
-    every i in 0..j { sweeps[i].temperature < sweeps[j].temperature }
+// `pairs[i]` is what aligning `placed[i]` and the next sweep found.
+fn list_doubtful_pairs(placed: [Placed], pairs: [Alignment], how: Method) -> List<DoubtfulPair> {
+  proved require every j in 0..placed.size {
+    every i in 0..j { placed[i].sweep.temperature < placed[j].sweep.temperature }
   }
 
-  proved require every i in 1..sweeps.size {
+  proved require every i in 1..placed.size {
     i <= pairs.size
-      and alignment.align(sweeps[i - 1], sweeps[i], how) returns found
+      and alignment.align(placed[i - 1].sweep, placed[i].sweep, how) returns found
       and identical(found, pairs[i - 1])
-      and alignment.have_common_modulus(sweeps[i - 1], sweeps[i], how)
+      and alignment.have_common_modulus(placed[i - 1].sweep, placed[i].sweep, how)
+      and placed[i].log_shift.units - placed[i - 1].log_shift.units == found.log_shift.units
   }
 
-  claim names_every_doubt(result, sweeps, how)
-  claim if how.fit is some(:storage | :loss) {
-    every i in 1..sweeps.size {
-      both_moduli_meet(sweeps[i - 1], sweeps[i], how) or any pair in result {
-        pair.colder == sweeps[i - 1].temperature and pair.warmer == sweeps[i].temperature
-      }
-    }
-  }
+  claim names_every_doubt(result, placed, how)
+  claim hides_no_mix_up(result, placed, how)
 
   var doubts = List<DoubtfulPair>()
-  for i in 1..sweeps.size {
-    invariant if how.fit is some(:storage | :loss) {
-      every k in 1..i {
-        both_moduli_meet(sweeps[k - 1], sweeps[k], how) or any pair in doubts {
-          pair.colder == sweeps[k - 1].temperature and pair.warmer == sweeps[k].temperature
-        }
-      }
-    }
-
-    reason = alignment.doubt_about(sweeps[i - 1], sweeps[i], how, pairs[i - 1]) else continue
-    (colder, warmer) = (sweeps[i - 1].temperature, sweeps[i].temperature)
-    doubts.push(DoubtfulPair { colder, warmer, reason })
+  for i in 1..placed.size {
+    (colder, warmer) = (placed[i - 1].sweep, placed[i].sweep)
+    reason = doubt.first_reason(colder, warmer, how, pairs[i - 1]) else continue
+    doubts.push(DoubtfulPair { colder: colder.temperature, warmer: warmer.temperature, reason })
   }
 
   doubts
