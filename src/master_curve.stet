@@ -128,28 +128,24 @@ spec fn can_join(colder: Sweep, warmer: Sweep, how: Method) -> Bool {
   alignment.align(colder, warmer, how) succeeds
 }
 
-// Whether sweep `i` of `kept` and the one before it can't be joined, and `gap` has their
-// temperatures, the reason, and whether either has lost any readings.
-spec fn is_gap_before(gap: Gap, i: Int, measured: [Sweep], kept: [Sweep], how: Method) -> Bool {
-  1 <= i < kept.size
-    and kept.size == measured.size
-    and gap.colder == kept[i - 1].temperature
-    and gap.warmer == kept[i].temperature
-    and alignment.align(kept[i - 1], kept[i], how) fails reason
+// Whether `gap` has these two temperatures, the reason that they can't be joined, and whether
+// either has lost any readings.
+spec fn is_gap_between(gap: Gap, colder: Cropped, warmer: Cropped, how: Method) -> Bool {
+  gap.colder == colder.sweep.temperature
+    and gap.warmer == warmer.sweep.temperature
+    and alignment.align(colder.sweep, warmer.sweep, how) fails reason
     and gap.reason == reason
-    and gap.is_cropped
-      == (kept[i - 1].points.size < measured[i - 1].points.size
-        or kept[i].points.size < measured[i].points.size)
+    and gap.is_cropped == (colder.points_left_out > 0 or warmer.points_left_out > 0)
 }
 
-// Whether `gaps` has each adjacent pair of `kept` that can't be joined, and no other.
-spec fn names_every_gap(gaps: [Gap], measured: [Sweep], kept: [Sweep], how: Method) -> Bool {
-  (every i in 1..kept.size {
-    can_join(kept[i - 1], kept[i], how)
-      or any gap in gaps { is_gap_before(gap, i, measured, kept, how) }
+// Whether `gaps` has each adjacent pair that can't be joined, and no other.
+spec fn names_every_gap(gaps: [Gap], cropped: [Cropped], how: Method) -> Bool {
+  (every i in 1..cropped.size {
+    can_join(cropped[i - 1].sweep, cropped[i].sweep, how)
+      or any gap in gaps { is_gap_between(gap, cropped[i - 1], cropped[i], how) }
   })
     and every gap in gaps {
-      any i in 1..kept.size { is_gap_before(gap, i, measured, kept, how) }
+      any i in 1..cropped.size { is_gap_between(gap, cropped[i - 1], cropped[i], how) }
     }
 }
 
@@ -271,20 +267,25 @@ pub fn build(
 
   // Adjacent sweeps end up exactly as far apart as aligning them said.
   claim if succeeds {
-    kept = crop_all(sweeps, window)
     every i in 1..sweeps.size {
       result.placed[i].log_shift.units - result.placed[i - 1].log_shift.units
-        == alignment.align(kept[i - 1], kept[i], result.method).log_shift.units
+        == alignment.align(
+          result.placed[i - 1].sweep,
+          result.placed[i].sweep,
+          result.method,
+        ).log_shift.units
     }
   }
 
   // Each pairwise shift comes with the residuals of that same pair.
   claim if succeeds {
-    kept = crop_all(sweeps, window)
     every i in 1..sweeps.size {
       outer = if sweeps[i].temperature > reference { i } else { i - 1 }
       result.placed[outer].link is some(link)
-        and has_residuals_of(link, alignment.align(kept[i - 1], kept[i], result.method))
+        and has_residuals_of(
+          link,
+          alignment.align(result.placed[i - 1].sweep, result.placed[i].sweep, result.method),
+        )
     }
   }
 
@@ -310,7 +311,7 @@ pub fn build(
   claim if fails Refusal.too_few_points(named) { names_every_short_sweep(named, sweeps, window) }
   claim if fails Refusal.gaps(gaps) {
     not gaps.is_empty()
-      and names_every_gap(gaps, sweeps, crop_all(sweeps, window), asked.for_sweeps(sweeps))
+      and names_every_gap(gaps, crop_all(sweeps, window), asked.for_sweeps(sweeps))
   }
 
   reference_at =
@@ -318,18 +319,18 @@ pub fn build(
   if asked.fit is not none and not sweeps[0].has_loss() { fail Refusal.no_loss_modulus }
 
   how = asked.for_sweeps(sweeps)
-  kept = crop_all(sweeps, window)
-  pairs = align_neighbors(sweeps, kept, how)
+  cropped = crop_all(sweeps, window)
+  pairs = align_neighbors(cropped, how)
   shifts = chain(pairs, reference_at)
   placed = List.filled_by(sweeps.size, at => Placed {
-    sweep: kept[at],
+    sweep: cropped[at].sweep,
     log_shift: shifts[at],
-    link: link_of(kept, pairs, reference_at, at),
+    link: link_of(sweeps, pairs, reference_at, at),
     log_vertical_shift: how.vertical_shift(sweeps[at].temperature, reference),
-    points_left_out: sweeps[at].points.size - kept[at].points.size,
+    points_left_out: cropped[at].points_left_out,
   })
 
-  prove every i in 0..sweeps.size { placed[i].sweep == kept[i] }
+  prove every i in 0..sweeps.size { placed[i].sweep == cropped[i].sweep }
   MasterCurve {
     reference,
     placed,
@@ -439,7 +440,7 @@ pub proof fn outside_readings_change_no_shift(
 
   if build(these, reference, asked, window) returns a
       and build(those, reference, asked, window) returns b {
-    prove crop_all(these, window) == crop_all(those, window)
+    prove every i in 0..these.size { a.placed[i].sweep == b.placed[i].sweep }
     prove a.method == b.method
     equal_steps_keep_distance(a.placed, b.placed, these.size)
   }
@@ -461,62 +462,77 @@ proof fn equal_steps_keep_distance(a: [Placed], b: [Placed], n: Int) {
   if n > 1 { equal_steps_keep_distance(a, b, n - 1) }
 }
 
+// What a window leaves of a sweep.
+data Cropped { sweep: Sweep, points_left_out: Size }
+
 // A sweep that's left too short is never dropped, since a curve has to have every reading inside
 // its window.
-fn crop_all(sweeps: [Sweep], window: Window) -> List<Sweep> {
+fn crop_all(sweeps: [Sweep], window: Window) -> List<Cropped> {
   claim if succeeds {
-    result.size == sweeps.size and every i, each in sweeps { window.crop(each) == some(result[i]) }
+    result.size == sweeps.size and every i, each in sweeps {
+      window.crop(each) == some(result[i].sweep)
+        and result[i].sweep.points.size + result[i].points_left_out == each.points.size
+    }
   }
 
   claim if fails {
     fails Refusal.too_few_points(named) and names_every_short_sweep(named, sweeps, window)
   }
 
-  var kept = List<Sweep>(), too_short = List<Celsius>()
+  var cropped = List<Cropped>(), too_short = List<Celsius>()
   for each in sweeps {
     match window.crop(each) {
-      some(cropped) => kept.push(cropped)
+      some(kept) => {
+        points_left_out = each.points.size - kept.points.size
+        cropped.push(Cropped { sweep: kept, points_left_out })
+      }
       none => too_short.push(each.temperature)
     }
   }
 
   if not too_short.is_empty() { fail Refusal.too_few_points(too_short) }
-  kept
+  cropped
+}
+
+// Whether `pair` is what aligning these two finds.
+spec fn is_alignment_of(pair: Alignment, colder: Sweep, warmer: Sweep, how: Method) -> Bool {
+  alignment.align(colder, warmer, how) returns found
+    and identical(pair, found)
+    and alignment.share_three_points(colder, warmer, pair.log_shift.units)
+    and alignment.have_common_modulus(colder, warmer, how)
 }
 
 // Item i is the shift of sweep i + 1 against sweep i. A pair is always aligned that way round, so
-// that another reference moves the master curve without changing its shape. `kept` is what the
-// window leaves of `measured`.
-fn align_neighbors(measured: [Sweep], kept: [Sweep], how: Method) -> List<Alignment> {
-  require kept.size == measured.size
+// that another reference moves the master curve without changing its shape.
+fn align_neighbors(cropped: [Cropped], how: Method) -> List<Alignment> {
   claim if fails {
-    fails Refusal.gaps(gaps) and not gaps.is_empty() and names_every_gap(gaps, measured, kept, how)
+    fails Refusal.gaps(gaps) and not gaps.is_empty() and names_every_gap(gaps, cropped, how)
   }
 
   claim if succeeds {
-    every i in 1..kept.size {
+    every i in 1..cropped.size {
       i <= result.size
-        and identical(result[i - 1], alignment.align(kept[i - 1], kept[i], how))
-        and alignment.share_three_points(kept[i - 1], kept[i], result[i - 1].log_shift.units)
-        and alignment.have_common_modulus(kept[i - 1], kept[i], how)
+        and is_alignment_of(result[i - 1], cropped[i - 1].sweep, cropped[i].sweep, how)
     }
   }
 
   var pairs = List<Alignment>(), gaps = List<Gap>()
-  for i in 1..kept.size {
+  for i in 1..cropped.size {
     invariant if gaps.is_empty() {
       every k in 1..i {
-        identical(pairs[k - 1], alignment.align(kept[k - 1], kept[k], how))
-          and alignment.share_three_points(kept[k - 1], kept[k], pairs[k - 1].log_shift.units)
-          and alignment.have_common_modulus(kept[k - 1], kept[k], how)
+        is_alignment_of(pairs[k - 1], cropped[k - 1].sweep, cropped[k].sweep, how)
       }
     }
 
-    (colder, warmer) = (kept[i - 1], kept[i])
-    pair = alignment.align(colder, warmer, how) catch reason {
-      is_cropped = colder.points.size < measured[i - 1].points.size
-        or warmer.points.size < measured[i].points.size
-      gaps.push(Gap { colder: colder.temperature, warmer: warmer.temperature, reason, is_cropped })
+    (colder, warmer) = (cropped[i - 1], cropped[i])
+    pair = alignment.align(colder.sweep, warmer.sweep, how) catch reason {
+      gaps.push(Gap {
+        colder: colder.sweep.temperature,
+        warmer: warmer.sweep.temperature,
+        reason,
+        is_cropped: colder.points_left_out > 0 or warmer.points_left_out > 0,
+      })
+
       continue
     }
 
@@ -573,10 +589,8 @@ fn list_doubtful_pairs(placed: [Placed], pairs: [Alignment], how: Method) -> Lis
 
   proved require every i in 1..placed.size {
     i <= pairs.size
-      and alignment.align(placed[i - 1].sweep, placed[i].sweep, how) returns found
-      and identical(found, pairs[i - 1])
-      and alignment.have_common_modulus(placed[i - 1].sweep, placed[i].sweep, how)
-      and placed[i].log_shift.units - placed[i - 1].log_shift.units == found.log_shift.units
+      and is_alignment_of(pairs[i - 1], placed[i - 1].sweep, placed[i].sweep, how)
+      and placed[i].log_shift.units - placed[i - 1].log_shift.units == pairs[i - 1].log_shift.units
   }
 
   claim names_every_doubt(result, placed, how)
