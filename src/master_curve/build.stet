@@ -15,76 +15,27 @@ pub fn build(
 
   require every each in sweeps { each.has_loss() == sweeps[0].has_loss() }
 
+  // The curve is the one that was asked for, and has what the window leaves of each sweep.
   claim if succeeds {
     result.reference == reference
       and identical(result.window, window)
+      and is_method_for(result.method, asked, sweeps)
       and result.placed.size == sweeps.size
       and every i, each in result.placed { each.is_cropped_from(sweeps[i], window) }
   }
 
-  // Both moduli are fitted if there are two, unless the technician chose otherwise.
-  claim if succeeds {
-    result.method == asked.for_sweeps(sweeps)
-      and if sweeps[0].has_loss() {
-        result.method.fit == some(asked.fit else :both)
-      } else {
-        result.method.fit is none
-      }
-  }
+  // Each sweep is placed by its temperature and by aligning it with its neighbors.
+  claim if succeeds { has_vertical_shifts(result) and has_pairs_as_aligned(result) }
 
+  // The WLF constants and the doubts follow from where the sweeps were placed.
   claim if succeeds {
-    every each in result.placed {
-      each.log_vertical_shift.units
-        == if asked.correct_for_temperature {
-          sweep.log_kelvin(reference).units - sweep.log_kelvin(each.sweep.temperature).units
-        } else {
-          0
-        }
-    }
-  }
-
-  // Adjacent sweeps are shown at just the heights at which they were compared.
-  claim if succeeds {
-    every i in 1..sweeps.size {
-      result.placed[i].log_vertical_shift.units - result.placed[i - 1].log_vertical_shift.units
-        == asked.vertical_shift(sweeps[i].temperature, sweeps[i - 1].temperature).units
-    }
-  }
-
-  // Adjacent sweeps end up exactly as far apart as aligning them said.
-  claim if succeeds {
-    every i in 1..sweeps.size {
-      result.placed[i].log_shift.units - result.placed[i - 1].log_shift.units
-        == alignment.align(
-          result.placed[i - 1].sweep,
-          result.placed[i].sweep,
-          result.method,
-        ).log_shift.units
-    }
-  }
-
-  // Each pairwise shift comes with the residuals of that same pair.
-  claim if succeeds {
-    every i in 1..sweeps.size {
-      outer = if sweeps[i].temperature > reference { i } else { i - 1 }
-      result.placed[outer].link is some(link)
-        and has_residuals_of(
-          link,
-          alignment.align(result.placed[i - 1].sweep, result.placed[i].sweep, result.method),
-        )
-    }
-  }
-
-  // The WLF constants and their residual are those of every shift but the reference's.
-  claim if succeeds { is_fit_of(result.wlf, result.placed, reference) }
-
-  // Each pair's doubt comes from that pair alone, so it doesn't depend on the reference.
-  claim if succeeds {
-    result.doubtful_pairs is some(doubts)
+    is_fit_of(result.wlf, result.placed, reference)
+      and result.doubtful_pairs is some(doubts)
       and names_every_doubt(doubts, result.placed, result.method)
       and hides_no_mix_up(doubts, result.placed, result.method)
   }
 
+  // A build is refused for the first reason that applies.
   claim (fails Refusal.unknown_reference) == not sweeps.any(each => each.temperature == reference)
   claim (fails Refusal.no_loss_modulus)
     == (sweeps.any(each => each.temperature == reference)
@@ -94,6 +45,7 @@ pub fn build(
     (fails Refusal.too_few_points(_)) == sweeps.any(each => window.readings_of(each).size < 5)
   }
 
+  // A refusal names all that's at fault, and nothing else.
   claim if fails Refusal.too_few_points(named) { names_every_short_sweep(named, sweeps, window) }
   claim if fails Refusal.gaps(gaps) {
     not gaps.is_empty()
@@ -127,8 +79,39 @@ pub fn build(
   }
 }
 
-spec fn has_residuals_of(link: Link, pair: Alignment) -> Bool {
-  identical(link.residual, pair.residual)
-    and identical(link.storage_residual, pair.storage_residual)
-    and identical(link.loss_residual, pair.loss_residual)
+// Both moduli are fitted if there are two, unless the technician chose otherwise.
+spec fn is_method_for(how: Method, asked: Method, sweeps: [Sweep]) -> Bool {
+  how == asked.for_sweeps(sweeps)
+    and how.correct_for_temperature == asked.correct_for_temperature
+    and sweeps.first() is some(first)
+    and if first.has_loss() { how.fit == some(asked.fit else :both) } else { how.fit is none }
+}
+
+// With the correction, each sweep is raised by log T_ref - log T, and without it by nothing.
+spec fn has_vertical_shifts(curve: MasterCurve) -> Bool {
+  every each in curve.placed {
+    each.log_vertical_shift.units
+      == if curve.method.correct_for_temperature {
+        sweep.log_kelvin(curve.reference).units - sweep.log_kelvin(each.sweep.temperature).units
+      } else {
+        0
+      }
+  }
+}
+
+// Whether adjacent sweeps are shown at just the heights at which they were compared, exactly as far
+// apart as aligning them said, and with that pair's own residuals.
+spec fn has_pairs_as_aligned(curve: MasterCurve) -> Bool {
+  every i in 1..curve.placed.size {
+    (colder, warmer) = (curve.placed[i - 1], curve.placed[i])
+    lift = curve.method.vertical_shift(warmer.sweep.temperature, colder.sweep.temperature)
+    outer = if warmer.sweep.temperature > curve.reference { warmer } else { colder }
+    alignment.align(colder.sweep, warmer.sweep, curve.method) returns pair
+      and warmer.log_vertical_shift.units - colder.log_vertical_shift.units == lift.units
+      and warmer.log_shift.units - colder.log_shift.units == pair.log_shift.units
+      and outer.link is some(link)
+      and identical(link.residual, pair.residual)
+      and identical(link.storage_residual, pair.storage_residual)
+      and identical(link.loss_residual, pair.loss_residual)
+  }
 }

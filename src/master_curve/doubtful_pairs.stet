@@ -63,6 +63,7 @@ spec fn hides_no_mix_up(doubts: [DoubtfulPair], placed: [Placed], how: Method) -
 // Whether these are two measurements, and the warmer is shifted below the colder. If one of two
 // moduli decided their shift, their ranges also have to meet for both.
 spec fn is_plausible(colder: Placed, warmer: Placed, how: Method) -> Bool {
+  opaque
   warmer.sweep.points != colder.sweep.points
     and warmer.log_shift < colder.log_shift
     and if how.fit is some(:storage | :loss) {
