@@ -9,6 +9,7 @@ import ./curve_view { CurveView }
 import ./master_curve { MasterCurve, Refusal }
 import ./method { FittedModuli, Method }
 import ./paging { Page, PageQuery }
+import ./refusal_view
 import ./state { database, Source, State, StoredCurve, Upload }
 import ./sweep { Celsius }
 import ./uploads { send_file }
@@ -112,8 +113,8 @@ fn save(
   claim if fit.outcome is :refused(reason) {
     identical(state, old state)
       and if succeeds {
-        (reason is :gaps(gaps) and curve_view.lists_gaps(result, gaps))
-          or (reason is :too_few_points(short) and curve_view.lists_too_few(result, short))
+        (reason is :gaps(gaps) and refusal_view.lists_gaps(result, gaps))
+          or (reason is :too_few_points(short) and refusal_view.lists_too_few(result, short))
       }
   }
 
@@ -128,7 +129,7 @@ fn save(
   }
 
   match fit.outcome {
-    :refused(reason) => curve_view.refusal(reason)
+    :refused(reason) => refusal_view.respond(reason)
     :built(curve) => {
       sources = fit.uploads.map(((upload_id, upload)) => Source { upload_id, file: upload.file })
       stored = StoredCurve { built_at: now, curve, sources }

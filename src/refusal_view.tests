@@ -1,9 +1,6 @@
 // Checks what a technician is told to do about each pair that can't be joined.
-import json
-import ./curve_view
-import ./master_curve
 import ./polymer
-import ./sweep { Celsius, Sweep }
+import ./sweep { Sweep }
 import ./window { Window }
 
 // Two sweeps whose heights differ by 3 or 4 share too few points, and by more have no common
@@ -26,7 +23,7 @@ fn Drawn.sweep(self, temperature: Celsius) -> Sweep {
 fn refusal_of(drawn: [Drawn], window: Window) -> json.Doc? {
   sweeps = List.filled_by(drawn.size, i => drawn[i].sweep(Celsius(i * 10)))
   _ = master_curve.build(sweeps, 0, window: window) catch reason {
-    return json.parse(curve_view.refusal(reason).bytes() else panic("a refusal has a body"))
+    return json.parse(respond(reason).bytes() else panic("a refusal has a body"))
   }
 
   none
