@@ -42,7 +42,7 @@ test "a build returns each shift with its upload and residual, and every point" 
   })
 }
 
-test "a polymer's WLF constants are found, and the result survives a crash" {
+test "a polymer's WLF constants are found, and the curve survives a crash" {
   scenarios.run(main.main, () => {
     ann = sign_up("ann")
     sample = add_measured_sample(ann, [40, 5, 25, -5, 15])
@@ -154,7 +154,7 @@ test "a reference that wasn't measured is refused" {
   })
 }
 
-test "a retry gets the first result, even if the sweeps no longer fit" {
+test "a retry gets the first curve, even if the sweeps can no longer be joined" {
   scenarios.run(main.main, () => {
     ann = sign_up("ann")
     sample = add_measured_sample(ann, [25, 40])
@@ -166,7 +166,7 @@ test "a retry gets the first result, even if the sweeps no longer fit" {
   })
 }
 
-test "a replaced sweep's file is kept for just as long as a result names it" {
+test "a replaced sweep's file is kept for just as long as a curve names it" {
   scenarios.run(main.main, () => {
     ann = sign_up("ann")
     sample = add_measured_sample(ann, [25])
@@ -194,7 +194,7 @@ test "a replaced sweep's file is kept for just as long as a result names it" {
   })
 }
 
-test "deleting a sample never takes a result with it" {
+test "deleting a sample never takes a curve with it" {
   scenarios.run(main.main, () => {
     ann = sign_up("ann")
     (sample, other) = (add_measured_sample(ann, [25, 35]), add_measured_sample(ann, [25]))
@@ -207,7 +207,7 @@ test "deleting a sample never takes a result with it" {
   })
 }
 
-test "a fit whose sweep is deleted meanwhile isn't stored" {
+test "a build whose sweep is deleted meanwhile isn't stored" {
   scenarios.run(main.main, () => {
     ann = sign_up("ann")
     sample = add_measured_sample(ann, [25])
@@ -261,7 +261,7 @@ test "a build that races a deletion and an upload names just the files that it u
   })
 }
 
-test "whatever fails, an acknowledged result is kept and a retry doesn't save it twice" {
+test "whatever fails, an acknowledged curve is kept and a retry doesn't save it twice" {
   scenarios.run(main.main, () => {
     ann = sign_up("ann")
     sample = add_measured_sample(ann, [25, 35])

@@ -15,11 +15,13 @@ import ./sweep { Celsius }
 import ./uploads { send_file }
 import ./window { Frequency, Window }
 
-// If every search runs out of tries, the largest sample with two moduli takes about the usual 30 s.
+// The usual limit is 30 s, which is about what the largest sample with two moduli takes if every
+// search runs out of probes.
 const build_time_limit = 60s
 
-// A request may use 40 times its `cpu` in all, and only its fit can go on past that. The total has
-// to be over the time limit, or a fit that ends just short of it is stopped while it's being saved.
+// A request may use 40 times its `cpu` in all, and only `request.compute` can go on past that. The
+// total has to be over the time limit, or a build that ends just short of it is stopped while it's
+// being saved.
 const build_cpu = 2s
 
 pub fn add_routes(edit router: http.Router<Text>) {
@@ -47,15 +49,20 @@ NewCurve is Json { null_is_none = false }
 
 type Outcome = built(MasterCurve) | refused(Refusal)
 
-// What came of fitting some uploads, which are listed with their ids.
-type Fit { uploads: List<(Text, Upload)>, outcome: Outcome }
+// What came of building a curve from some uploads, which are listed with their ids.
+type Build { uploads: List<(Text, Upload)>, outcome: Outcome }
   claim if @outcome is :built(curve) {
     curve.placed.size == @uploads.size and every i, (_, upload) in @uploads {
       curve.placed[i].is_cropped_from(upload.sweep, curve.window)
     }
   }
 
-fn Fit.new(uploads: [(Text, Upload)], reference: Celsius, asked: Method, window: Window) -> Fit {
+fn Build.new(
+  uploads: [(Text, Upload)],
+  reference: Celsius,
+  asked: Method,
+  window: Window,
+) -> Build {
   claim result.uploads == uploads
   claim {
     measured = uploads.map(((_, upload)) => upload.sweep)
@@ -69,13 +76,13 @@ fn Fit.new(uploads: [(Text, Upload)], reference: Celsius, asked: Method, window:
 
   sweeps = uploads.map(((_, upload)) => upload.sweep)
   curve = master_curve.build(sweeps, reference, asked, window) catch reason {
-    return Fit { uploads, outcome: :refused(reason) }
+    return Build { uploads, outcome: :refused(reason) }
   }
 
-  Fit { uploads, outcome: :built(curve) }
+  Build { uploads, outcome: :built(curve) }
 }
 
-// Fitting can take seconds, so it's done before the change, where it holds up no other writer.
+// Building can take seconds, so it's done before the change, where it holds up no other writer.
 fn create(caller: SignedIn<Text>, request: Request, sample_id: Str, new: NewCurve) -> Response {
   uploads = database.read(request, state => {
     access.uploads_of(state, access.viewer_for(caller), sample_id)
@@ -83,25 +90,25 @@ fn create(caller: SignedIn<Text>, request: Request, sample_id: Str, new: NewCurv
 
   asked = Method { fit: new.fit, correct_for_temperature: new.correct_for_temperature }
   window = Window { min_frequency: new.min_frequency, max_frequency: new.max_frequency }
-  fit = request.compute(() => Fit(uploads, new.reference, asked, window))
+  build = request.compute(() => Build(uploads, new.reference, asked, window))
 
   // A refusal is also sent from inside the change. A retry of a build that was saved then gets its
-  // first response, even if the sweeps no longer fit.
+  // first response, even if the sweeps can no longer be joined.
   database.write(request, caller, (state, tx) => {
-    save(edit state, access.writer_for(tx), sample_id, tx.new_id(), tx.now, fit)
+    save(edit state, access.writer_for(tx), sample_id, tx.new_id(), tx.now, build)
   })
 }
 
-// Stores a curve under `id`, unless the uploads that it was fitted to have changed since.
+// Stores a curve under `id`, unless the uploads that it was built from have changed since.
 fn save(
   edit state: State,
   viewer: Viewer,
   sample_id: Str,
   id: Str,
   now: Moment,
-  fit: Fit,
+  build: Build,
 ) -> Response {
-  claim if succeeds and fit.outcome is :built(curve) {
+  claim if succeeds and build.outcome is :built(curve) {
     state.curves.row(viewer.part_key(sample_id, id)) is some(row)
       and viewer.read(row) is some(stored)
       and identical(stored.curve, curve)
@@ -110,7 +117,7 @@ fn save(
       and curve_view.has_curve(result, id, stored)
   }
 
-  claim if fit.outcome is :refused(reason) {
+  claim if build.outcome is :refused(reason) {
     identical(state, old state)
       and if succeeds {
         (reason is :gaps(gaps) and refusal_view.lists_gaps(result, gaps))
@@ -120,25 +127,25 @@ fn save(
 
   // If the uploads haven't changed, the curve is stored, or the sweeps at fault are named.
   claim if access.uploads_of(old state, viewer, sample_id) returns current
-      and current == fit.uploads {
-    succeeds or fit.outcome is :refused(:unknown_reference | :no_loss_modulus)
+      and current == build.uploads {
+    succeeds or build.outcome is :refused(:unknown_reference | :no_loss_modulus)
   }
 
-  if access.uploads_of(state, viewer, sample_id) != fit.uploads {
+  if access.uploads_of(state, viewer, sample_id) != build.uploads {
     fail error.conflict("the sweeps changed during the fit, so try again", code: "sweeps_changed")
   }
 
-  match fit.outcome {
+  match build.outcome {
     :refused(reason) => refusal_view.respond(reason)
     :built(curve) => {
-      sources = fit.uploads.map(((upload_id, upload)) => Source { upload_id, file: upload.file })
+      sources = build.uploads.map(((upload_id, upload)) => Source { upload_id, file: upload.file })
       stored = StoredCurve { built_at: now, curve, sources }
 
       prove stored.sources.size == state.uploads.count_in(:under((viewer.owner(), sample_id)))
       prove every i, source in stored.sources {
         state.uploads.row(viewer.part_key(sample_id, source.upload_id)) is some(row)
           and viewer.read(row) is some(upload)
-          and upload == fit.uploads[i].1
+          and upload == build.uploads[i].1
       }
 
       prove state.has_just_the_sources(viewer, sample_id, stored)

@@ -1,4 +1,4 @@
-// Compares a result's residuals and `doubtful_pairs` with a slow model, which tries shifts one by
+// Compares a curve's residuals and `doubtful_pairs` with a slow model, which tries shifts one by
 // one.
 import json
 import random

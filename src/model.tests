@@ -119,7 +119,7 @@ test "the server agrees with plain lists of sweeps and curves" (actions: Actions
   play(actions)
 }
 
-test "two results that share a file each keep it" {
+test "two curves that share a file each keep it" {
   play([
     :upload(3),
     :upload(0),

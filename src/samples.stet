@@ -39,7 +39,7 @@ fn list(caller: SignedIn<Text>, request: Request, query: PageQuery) -> Page<Samp
   })
 }
 
-// Deletes a sample and its sweeps. A result is only ever deleted by name, so a sample that still
+// Deletes a sample and its sweeps. A curve is only ever deleted by name, so a sample that still
 // has one is refused.
 fn delete(caller: SignedIn<Text>, request: Request, sample_id: Str) -> Response {
   database.write(request, caller, (state, tx) => {

@@ -74,9 +74,9 @@ test "an upload that's cut off isn't taken for a shorter sweep" {
   })
 }
 
-// The fit takes no simulated time, so the request is sent to arrive along with the signal, or just
-// before or after it, and the simulation tries the orders of their steps.
-test "a shutdown that races a fit saves the whole result and sends it, or saves nothing" {
+// The build takes no simulated time, so the request is sent to arrive along with the signal, or
+// just before or after it, and the simulation tries the orders of their steps.
+test "a shutdown that races a build saves the whole curve and sends it, or saves nothing" {
   set_time_limit(120s)
   lead = 1ms * each(0, 10, 12)
   send_at = Clock.monotonic() + 5s - lead

@@ -25,7 +25,7 @@ pub data Upload { sweep: Sweep, file: attachments.File }
 // An upload that a curve was built from. Holding the file keeps it after the upload is deleted.
 pub data Source { upload_id: Text, file: attachments.File }
 
-// A result. It has its own copy of the readings that it used, and `sources[i]` is where
+// A curve has its own copy of the readings that it used, and `sources[i]` is where
 // `curve.placed[i]` is from.
 pub data StoredCurve { built_at: Moment, curve: MasterCurve, sources: List<Source> }
   where sources.size == curve.placed.size

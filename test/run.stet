@@ -58,8 +58,8 @@ fn expect_true_constants(wlf: Wlf) {
 fn check_largest_sample(name: Str, has_loss: Bool) {
   url = settings.url("URL") else panic("URL isn't set")
 
-  // A script gets a build for development, whose fit takes about eight times as long as a
-  // release's.
+  // A script gets a build for development, which takes about eight times as long as a release to
+  // make a curve.
   var api = web.Client { site: web.site(url), timeout: 60s }, server = start()
   login = Login { name, password: "a long password" }
   token = api.post_json<Joined>("/join", json.encode(login)).token
@@ -91,7 +91,7 @@ fn check_largest_sample(name: Str, has_loss: Bool) {
   if cropped.points.size != most_sweeps * 734 { panic("the window has the wrong points") }
   expect_true_constants(cropped.wlf)
 
-  // The result and its files are really on the disk.
+  // The curve and its files are really on the disk.
   _ = exec.stop(server, :kill, 0s)
   server = start()
   if api.get_json<Curve>("/samples/{sample}/curves/{curve.id}") != curve {
