@@ -11,17 +11,37 @@ const byte_order_mark = "\u{feff}"
 // A quoted cell below the header that holds a line break, and the line on which it begins.
 type SpanningCell { line: Size }
 
+// The columns that each kind of file is read from, in the order that `read_point` takes them.
+table Kind    | columns: [Str]                   | in_words: Literal {
+  one_modulus | ["frequency", "modulus"]         | "frequency and modulus"
+  two_moduli  | ["frequency", "storage", "loss"] | "frequency, storage and loss"
+}
+
+// What comes of reading a file with one separator.
+type Attempt =
+  | without_loss(List<Point>)
+  | with_loss(List<Point>)
+  | spanning_cell(error.Error)
+  | other_fault(error.Error)  // The header has the columns, but something else is wrong.
+  | no_header(error.Error)
+
+// More than one separator may split the header into the names, so the rows decide. The lowest rank
+// gives the file's points or names its fault, and of two that tie, the earlier separator does.
+table rank(attempt: Attempt) -> Int {
+  :without_loss(_)  => 1
+  :with_loss(_)     => 2
+  :spanning_cell(_) => 3
+  :other_fault(_)   => 4
+  :no_header(_)     => 5
+}
+
 // Fails with 422 and a message for the technician if the file isn't a sweep.
 pub fn parse(temperature: Celsius, contents: [u8]) -> Sweep {
   // Only the columns that are used have to be ASCII. Instruments often write a "°C" in another
   // encoding.
-  points = read_points(contents.utf8_lossy()) catch failure {
-    fail match failure {
-      csv.ParseError(e) => bad_file("line {e.line}: {e.kind.message()}")
-      SpanningCell(cell) =>
-        bad_file("line {cell.line}: a quoted cell can't span lines, and a ditto mark begins one")
-      error.Error(e) => e
-    }
+  points = match best_attempt(contents.utf8_lossy()) {
+    :without_loss(found) | :with_loss(found) => found
+    :spanning_cell(fault) | :other_fault(fault) | :no_header(fault) => fail fault
   }
 
   Sweep(temperature, points) catch e {
@@ -36,37 +56,48 @@ pub fn parse(temperature: Celsius, contents: [u8]) -> Sweep {
   }
 }
 
-// More than one separator may split the header into the names, so the rows decide. A file that can
-// be read with a `modulus` column always is, whatever another separator would make of it.
-fn read_points(text: Str) -> List<Point> {
-  var with_loss: List<Point>? = none, spanning: SpanningCell? = none
+fn best_attempt(text: Str) -> Attempt {
+  var attempts = List<Attempt>()
   for separator in separators {
-    points = read_separated(text, separator) catch e {
-      if spanning is none and e is SpanningCell(cell) { spanning = cell }
-      continue
-    }
-
-    if points.all(point => point.log_loss is none) { return points }
-    if with_loss is none { with_loss = points }
+    attempt = attempt_with(separator, text)
+    if attempt is :without_loss(_) { return attempt }  // No later one could beat it.
+    attempts.push(attempt)
   }
 
-  if with_loss is some(points) { return points }
-  if spanning is some(cell) { fail cell }
+  best = attempts.min_by(rank) else panic("there are separators")
+  if best is not :no_header(_) { return best }
 
-  // None of them works, so the likeliest is used to say what's wrong.
-  likeliest = separators.first_where(each => has_header(text, each)) else csv.guess_separator(text)
-  read_separated(text, likeliest)
+  // No separator finds the columns, so the one that the file seems to use says what's wrong.
+  attempts[separators.find(csv.guess_separator(text)) else panic("a guess is one of the four")]
 }
 
-fn read_separated(text: Str, separator: csv.Separator) -> List<Point> {
+fn attempt_with(separator: csv.Separator, text: Str) -> Attempt {
   readable = hide_bare_quotes(text, separator)
   var reader = open(readable, separator)
-  names = read_names(edit reader)
-  has_loss = not names.has("modulus")
-  frequency_at = column_of("frequency", names, reader.line)
-  modulus_at = column_of(if has_loss { "storage" } else { "modulus" }, names, reader.line)
-  loss_at = if has_loss { column_of("loss", names, reader.line) } else { none }
+  names = read_names(edit reader) catch e { return :no_header(bad_csv(e)) }
+  kind: Kind = if names.has("modulus") { :one_modulus } else { :two_moduli }
+  has_header = kind.columns.all(column => names.has(column))
 
+  points = read_rows(edit reader, names, kind) catch failure {
+    fault = match failure {
+      SpanningCell(cell) => return :spanning_cell(spanning_fault(cell))
+      csv.ParseError(e) => bad_csv(e)
+      error.Error(e) => e
+    }
+
+    return if has_header { :other_fault(fault) } else { :no_header(fault) }
+  }
+
+  if points.all(point => point.log_loss is none) {
+    :without_loss(points)
+  } else {
+    :with_loss(points)
+  }
+}
+
+// Reads all that's below the header, and fails at the first fault.
+fn read_rows(edit reader: csv.Reader, names: [Text], kind: Kind) -> List<Point> {
+  columns = kind.columns.map(column => column_of(column, names, reader.line))
   var points = List<Point>()
   while next_line(edit reader) {
     if is_blank(reader.row) { continue }
@@ -78,22 +109,12 @@ fn read_separated(text: Str, separator: csv.Separator) -> List<Point> {
       fail bad_file("a sweep may have at most {max_points} points")
     }
 
-    point = read_point(reader.row[frequency_at], reader.row[modulus_at])
-      else fail not_positive(reader.line, has_loss)
-    points.push(match loss_at {
-      some(at) => add_loss(point, reader.row[at]) else fail not_positive(reader.line, has_loss)
-      none => point
-    })
+    point = read_point(reader.row, columns)
+      else fail bad_file("line {reader.line}: {kind.in_words} have to be positive numbers")
+    points.push(point)
   }
 
   points
-}
-
-fn has_header(text: Str, separator: csv.Separator) -> Bool {
-  readable = hide_bare_quotes(text, separator)
-  var reader = open(readable, separator)
-  names = read_names(edit reader) catch _ { return false }
-  names.has("frequency") and (names.has("modulus") or (names.has("storage") and names.has("loss")))
 }
 
 // A doubled quote leaves a quoted cell and enters it again, so it's an `edge` in between.
@@ -157,15 +178,19 @@ fn next_line(edit reader: csv.Reader) -> Bool {
 
 fn is_blank(row: [Text]) -> Bool { row.all(cell => cell.is_blank()) }
 
-fn read_point(frequency: Str, modulus: Str) -> Point? {
-  Point.measured(try frequency.trim().to_float(), try modulus.trim().to_float())
+// Returns none unless each of those columns has a positive number.
+fn read_point(row: [Text], columns: [Size]) -> Point? {
+  point = try Point.measured(try number_in(row[columns[0]]), try number_in(row[columns[1]]))
+  loss_at = columns.get(2) else return point
+  point.with_loss(try number_in(row[loss_at]))
 }
 
-fn add_loss(point: Point, loss: Str) -> Point? { point.with_loss(try loss.trim().to_float()) }
+fn number_in(cell: Str) -> F64? { cell.trim().to_float() }
 
-fn not_positive(line: Size, has_loss: Bool) -> error.Error {
-  columns: Literal = if has_loss { "frequency, storage and loss" } else { "frequency and modulus" }
-  bad_file("line {line}: {columns} have to be positive numbers")
+fn spanning_fault(cell: SpanningCell) -> error.Error {
+  bad_file("line {cell.line}: a quoted cell can't span lines, and a ditto mark begins one")
 }
+
+fn bad_csv(e: csv.ParseError) -> error.Error { bad_file("line {e.line}: {e.kind.message()}") }
 
 fn bad_file(take reason: error.Sentence) -> error.Error { error.new(422, reason, code: "bad_file") }

@@ -157,6 +157,17 @@ test "a cell that spans lines is named though an earlier separator could split t
   expect refusal(text + "6\t\"\t60\n7\t\"\t70\n") == spans_lines(7)
 }
 
+test "a fault is named by the first separator that finds the columns" {
+  expect refusal("frequency;modulus;a,b,c\n1;0;a,b,c\n")
+    == "line 2: frequency and modulus have to be positive numbers"
+  expect refusal("frequency;modulus;,frequency,storage,loss\n1;0;,1,1,0\n")
+    == "line 2: frequency, storage and loss have to be positive numbers"
+}
+
+test "if no separator finds the columns, the one that the file seems to use names the fault" {
+  expect refusal("frequency;frequency\n1;1\n") == "line 1: two columns have the same name"
+}
+
 // What a person might type as a note, with no thought for how CSV quotes a cell.
 const typed_notes: List<Text> = [
   `"`,
