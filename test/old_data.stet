@@ -4,10 +4,10 @@
 import codec
 import exec
 import io
-import json { Json }
-import settings
+import json
 import sha256
 import web
+import ./built_server
 
 const files_before_doubts = embed "../fixtures/before_doubts/data/"
 const reply_before_doubts: Str = embed "../fixtures/before_doubts/curve.json"
@@ -19,30 +19,30 @@ const files_before_mix_ups = embed "../fixtures/before_mix_ups/data/"
 const reply_before_mix_ups: Str = embed "../fixtures/before_mix_ups/curve.json"
 const reply_with_dittos: Str = embed "../fixtures/before_mix_ups/ditto_curve.json"
 
-data LoggedIn is Json { token: Text }
-
-// Starts the server, and waits until it says that it's ready.
-fn start() -> exec.Child {
-  program = settings.program("PROGRAM") else panic("PROGRAM isn't set")
-  options = exec.Start { output: :pipe, error: :inherit, overrides: exec.any_environment() }
-  :started(server) = exec.start(program, options) else panic("the server didn't start")
-  if Exec.stream(server, :output)?.next() is none { panic("the server didn't start") }
-  server
-}
+// Replies are compared as text, so that a change to the order of their fields or to a number's last
+// digit is noticed too. So the next two functions put the newer fields into an old reply's text.
+// Each step looks for some text that only one kind of object has.
 
 // Adds the fields that came with loss moduli, as they are for one that's uncorrected.
 fn with_one_modulus(reply: Str) -> Text {
   reply
+    // The curve itself is the only object with `wlf`.
     .replace(`"wlf":`, `"fit":null,"correct_for_temperature":false,"wlf":`)
+    // Each shift has a `pair`.
     .replace(`"pair":`, `"log_vertical_shift":0.000000000,"pair":`)
+    // This brace closes a shift's pair. The reference's is null, so it's left alone.
     .replace(`},"wlf_residual":`, `,"storage_residual":null,"loss_residual":null},"wlf_residual":`)
+    // Only a point has a comma before its `temperature`, since a shift begins with its own.
     .replace(`,"temperature":`, `,"log_loss":null,"temperature":`)
 }
 
 // Adds the fields that came with windows, as they are for a build with none.
 fn with_no_window(reply: Str) -> Text {
   reply
+    // This finds the curve itself.
     .replace(`"wlf":`, `"min_frequency":null,"max_frequency":null,"wlf":`)
+    // This finds each shift, by the quote that closes its `sha256`. A pair has a `log_shift` too,
+    // but that one follows a number.
     .replace(`","log_shift":`, `","points_left_out":0,"log_shift":`)
 }
 
@@ -69,6 +69,8 @@ fn build(api: web.Client, sample: Str, request: Str) -> Text {
   api.post("/samples/{sample}/curves", :bytes("application/json", request)).body.utf8_lossy()
 }
 
+// A new curve has its own `id` and `built_at`. They come first, so all that's after them is
+// compared.
 fn expect_same_values(rebuilt: Str, expected: Str) {
   values = expected.cut_text(`"reference":`).1 else panic("a reply has a reference")
   if not rebuilt.ends_with(values) { panic("the new curve is wrong") }
@@ -85,22 +87,20 @@ fn with_old_data<E>(files: [(Str, [u8])], expected: Str, work: fn(web.Client, St
     }
   }
 
-  url = settings.url("URL") else panic("URL isn't set")
-  var api = web.Client { site: web.site(url) }, server = start()
-  token = api.post_json<LoggedIn>("/login", `{"name":"ann","password":"ann password"}`).token
-  api.auth = web.bearer_from_secret(copy token, url)
+  var server = built_server.start()
+  api = built_server.sign_in("/login", "ann", "ann password")
   samples = json.parse(api.get("/samples").body)
   sample = samples.at("items").item(0).at("id").text()
   expect_old_curve(api, sample, expected)
   work(api, sample)
 
-  _ = exec.stop(server, :kill, 0s)
-  server = start()
+  server = built_server.crash_and_restart(server)
   expect_old_curve(api, sample, expected)
   _ = exec.stop(server, :term, 10s)
   io.remove_tree("data")
 }
 
+// The curve's `doubtful_pairs` goes just before its `shifts`.
 fn check_before_doubts() {
   reply = with_no_window(with_one_modulus(reply_before_doubts))
   expected = reply.replace(`"shifts":`, `"doubtful_pairs":null,"shifts":`)

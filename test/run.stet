@@ -2,12 +2,9 @@
 // and the largest sample that the limits allow.
 import exec
 import json { Json }
-import settings
 import unix
-import web
+import ./built_server
 
-data Login is Json { name: Text, password: Text }
-data Joined is Json { token: Text }
 data Created is Json { id: Text }
 data Wlf { c1: F64, c2: F64 }
 data Point { log_frequency: F64, log_loss: F64? }
@@ -40,15 +37,6 @@ fn sweep_file(temperature: F64, has_loss: Bool) -> Text {
   file + "x".repeat(largest_file - file.size)
 }
 
-// Starts the server, and waits until it says that it's ready.
-fn start() -> exec.Child {
-  program = settings.program("PROGRAM") else panic("PROGRAM isn't set")
-  options = exec.Start { output: :pipe, error: :inherit, overrides: exec.any_environment() }
-  :started(server) = exec.start(program, options) else panic("the server didn't start")
-  if Exec.stream(server, :output)?.next() is none { panic("the server didn't start") }
-  server
-}
-
 fn expect_true_constants(wlf: Wlf) {
   if (wlf.c1 - 8.86).abs() > 1e-4 or (wlf.c2 - 101.6).abs() > 1e-3 {
     panic("the constants are wrong: {wlf}")
@@ -56,14 +44,8 @@ fn expect_true_constants(wlf: Wlf) {
 }
 
 fn check_largest_sample(name: Str, has_loss: Bool) {
-  url = settings.url("URL") else panic("URL isn't set")
-
-  // A script gets a build for development, which takes about eight times as long as a release to
-  // make a curve.
-  var api = web.Client { site: web.site(url), timeout: 60s }, server = start()
-  login = Login { name, password: "a long password" }
-  token = api.post_json<Joined>("/join", json.encode(login)).token
-  api.auth = web.bearer_from_secret(copy token, url)
+  var server = built_server.start()
+  api = built_server.sign_in("/join", name, "a long password")
   sample = api.post_json<Created>("/samples", `{"name":"rubber"}`).id
 
   var last_sweep = ""
@@ -92,8 +74,7 @@ fn check_largest_sample(name: Str, has_loss: Bool) {
   expect_true_constants(cropped.wlf)
 
   // The curve and its files are really on the disk.
-  _ = exec.stop(server, :kill, 0s)
-  server = start()
+  server = built_server.crash_and_restart(server)
   if api.get_json<Curve>("/samples/{sample}/curves/{curve.id}") != curve {
     panic("the curve is lost")
   }
