@@ -101,12 +101,21 @@ const at_35: Str = embed "../examples/35.csv"
 const at_45: Str = embed "../examples/45.csv"
 const example_temperatures: List<Celsius> = [15, 25, 35, 45]
 
+test "README.md's first example has no doubts, and the values that it shows" {
+  scenarios.run(main.main, () => {
+    ann = sign_up("ann")
+    sample = add_sample_of(ann, [at_15, at_25, at_35, at_45], at: example_temperatures)
+    built = build(ann, sample, 25)
+    expect built.json_at("doubtful_pairs") == "[]" and built.int_at("points.size") == 40
+    expect numbers(built, "shifts", "0.log_shift 1.log_shift 2.log_shift 3.log_shift")
+      == "0.9673 0.0000 -0.7940 -1.4574"
+    expect numbers(built, "wlf", "c1 c2") == "8.8627 101.6234"
+  })
+}
+
 test "two swapped files keep their shifts and are doubted, at any reference and after a restart" {
   scenarios.run(main.main, () => {
     ann = sign_up("ann")
-    in_order = add_sample_of(ann, [at_15, at_25, at_35, at_45], at: example_temperatures)
-    expect build(ann, in_order, 25).json_at("doubtful_pairs") == "[]"
-
     sample = add_sample_of(ann, [at_15, at_25, at_45, at_35], at: example_temperatures)
     built = build(ann, sample, 25)
     expect numbers(built, "shifts", "0.log_shift 1.log_shift 2.log_shift 3.log_shift")
