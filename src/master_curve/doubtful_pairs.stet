@@ -3,6 +3,7 @@ part of master_curve
 
 // `pairs[i]` is what aligning `placed[i]` and the next sweep found.
 fn list_doubtful_pairs(placed: [Placed], pairs: [Alignment], how: Method) -> List<DoubtfulPair> {
+  proved require not placed.is_empty()
   proved require every j in 0..placed.size {
     every i in 0..j { placed[i].sweep.temperature < placed[j].sweep.temperature }
   }
@@ -18,6 +19,8 @@ fn list_doubtful_pairs(placed: [Placed], pairs: [Alignment], how: Method) -> Lis
 
   var doubts = List<DoubtfulPair>()
   for i in 1..placed.size {
+    invariant hides_no_mix_up(doubts, placed[..i], how)  // The prover is much slower without this.
+
     (colder, warmer) = (placed[i - 1].sweep, placed[i].sweep)
     reason = doubt.first_reason(colder, warmer, how, pairs[i - 1]) else continue
     doubts.push(DoubtfulPair { colder: colder.temperature, warmer: warmer.temperature, reason })
@@ -49,7 +52,7 @@ spec fn names_every_doubt(doubts: [DoubtfulPair], placed: [Placed], how: Method)
     and every k in 1..doubts.size { doubts[k - 1].colder < doubts[k].colder }
 }
 
-// Whether a technician can trust each pair that isn't in `doubts`. That's not claimed of every
+// Whether each adjacent pair is plausible or is in `doubts`. That's not claimed of every
 // MasterCurve, since one that was stored earlier needn't meet it.
 spec fn hides_no_mix_up(doubts: [DoubtfulPair], placed: [Placed], how: Method) -> Bool {
   opaque

@@ -101,7 +101,6 @@ pub proof fn outside_readings_change_no_shift(
   if build(these, reference, asked, window) returns a
       and build(those, reference, asked, window) returns b {
     prove every i in 0..these.size { a.placed[i].sweep == b.placed[i].sweep }
-    prove a.method == b.method
     equal_steps_keep_distance(a.placed, b.placed, these.size)
   }
 }
